@@ -1,0 +1,21 @@
+# Notes
+
+## Open questions about the spec
+- **What if a week misses its minimum cover even with no class in it,** because of leave or a peak?
+  There's then no intact minimum to leave, so no class runs that week. The other reading, that a
+  class may run if it makes nothing worse, would train sooner but take people off the phones in
+  the hub's worst weeks. A kind of call that nobody can take yet therefore needs a minimum of 0.
+- **Does a course take people off the phones for the whole week?** Here it takes only the course's
+  weekly hours. Hours are counted by the week, so the time of day is left to the manager.
+- **How many people are away, and when?** An absence is one agent away for a whole ordinary week:
+  usual demand, and nobody else on leave or in class. Leave and special weeks decide when classes
+  can run, but nobody is trained just for them.
+
+## Rules that must always hold
+1. An agent's hours are never counted toward two kinds of call at once, or toward calls and a class.
+2. Nobody takes calls with a skill, teaches it or builds on it before finishing its course.
+3. A class runs only in weeks whose minimum cover holds with its teacher and trainees off the phones.
+4. A class is taught by one of the course's teachers, has no more trainees than seats, and fits
+   in the plan's weeks and in everyone's working hours.
+5. I'm told that the hub can absorb an absence exactly when it can.
+6. Nobody is sent on a course that the plan could do without.
