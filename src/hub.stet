@@ -1,0 +1,88 @@
+// What the manager knows about the hub. People, skills, kinds of call and courses refer to each
+// other by their positions in the Hub's lists, and weeks are counted from 0.
+import time
+
+pub const working_days = 5
+
+// One person's hours in one week.
+pub type Hours = Int where 0 <= it <= 168, "must be 0 to 168, the hours in a week"
+
+pub data Hub {
+  start: time.Date,  // a Monday
+  week_count: Size,
+  skills: List<Text>,  // Languages and product skills are learned in the same way.
+  people: List<Person>,
+  calls: List<Call>,
+  courses: List<Course>,
+}
+
+pub data Person {
+  name: Text,
+  hours: Hours,
+  skills: List<Size>,
+  is_agent: Bool = true,  // The others are trainers, who only teach.
+  leave: List<Leave> = [],
+}
+
+// Days are counted from the hub's start, and both ends are included.
+pub data Leave { first_day: Int, last_day: Int }
+
+// A kind of call. It takes an agent who has both the language and the product skill.
+pub data Call {
+  language: Size,
+  product: Size,
+  usual: Demand,
+  special_weeks: List<SpecialWeeks> = [],
+}
+
+// Hours of calls in a week.
+pub data Demand { full: u32, minimum: u32 }
+
+pub type Level = minimum | full
+
+pub data SpecialWeeks { first: Int, last: Int, demand: Demand }
+
+pub data Course {
+  name: Text,
+  skill: Size,
+  prerequisites: List<Size> = [],
+  weeks: u32,
+  hours: Hours,  // each week, for the teacher and for each trainee
+  seats: u32,
+  teachers: List<Size>,
+}
+
+pub fn Hub.monday(self, week: Int) -> time.Date { @date(week * 7) }
+
+pub fn Hub.friday(self, week: Int) -> time.Date { @date(week * 7 + working_days - 1) }
+
+fn Hub.date(self, day: Int) -> time.Date {
+  @start.plus_days(day) else panic("the plan's dates are checked when the hub is read")
+}
+
+pub fn Hub.call_name(self, call: Size) -> Text {
+  "{@skills[@calls[call].language]} {@skills[@calls[call].product]}"
+}
+
+// Each weekday of leave takes a fifth of the week. Rounding down never counts time that isn't
+// there.
+pub fn Person.hours_in(self, week: Int) -> Hours {
+  var days_at_work = 0
+  for weekday in 0..working_days {
+    day = week * 7 + weekday
+    if not @leave.any(leave => leave.first_day <= day <= leave.last_day) { days_at_work += 1 }
+  }
+
+  @hours * days_at_work / working_days
+}
+
+pub fn Call.demand_in(self, week: Int) -> Demand {
+  @special_weeks.first_where(special => special.first <= week <= special.last)?.demand else @usual
+}
+
+pub fn Demand.at(self, level: Level) -> u32 {
+  match level {
+    :minimum => @minimum
+    :full => @full
+  }
+}

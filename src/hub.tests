@@ -1,0 +1,27 @@
+fn with_leave(take leave: List<Leave>) -> Person {
+  Person { name: "Ana", hours: 38, skills: [], leave }
+}
+
+test "each weekday of leave takes a fifth of the hours, and the rest is rounded down" {
+  friday_to_tuesday = with_leave([Leave { first_day: 4, last_day: 8 }])
+  expect [0, 1, 2].map(week => Int(friday_to_tuesday.hours_in(week))) == [30, 22, 38]
+  expect with_leave([Leave { first_day: -30, last_day: 4 }]).hours_in(0) == 0
+}
+
+test "a weekend takes no hours, and a day that's listed twice is taken once" {
+  expect with_leave([Leave { first_day: 5, last_day: 6 }]).hours_in(0) == 38
+  monday = Leave { first_day: 0, last_day: 0 }
+  expect with_leave([monday, monday]).hours_in(0) == 30
+}
+
+test "special weeks replace the usual demand" {
+  call = Call {
+    language: 0,
+    product: 1,
+    usual: Demand { full: 10, minimum: 5 },
+    special_weeks: [SpecialWeeks { first: 1, last: 2, demand: Demand { full: 30, minimum: 20 } }],
+  }
+
+  expect [0, 1, 2, 3].map(week => call.demand_in(week).at(:minimum)) == [5, 20, 20, 5]
+  expect [0, 1].map(week => call.demand_in(week).at(:full)) == [10, 30]
+}
