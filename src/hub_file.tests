@@ -1,0 +1,104 @@
+const sample = """
+  \{
+    "start": "2027-01-11", "weeks": 8,
+    "languages": ["Dutch", "German"], "skills": ["billing"],
+    "agents": [
+      \{"name": "João", "hours": 40, "languages": ["german"], "skills": ["billing"],
+        "leave": [\{"from": "2027-01-08", "to": "2027-01-19"}]}
+    ],
+    "trainers": [\{"name": "Tutor", "hours": 6, "languages": ["Dutch"]}],
+    "demand": [
+      \{"language": "Dutch", "skill": "billing", "hours": 20, "minimum": 0,
+        "special": [\{"from": "2027-01-25", "weeks": 2, "hours": 30, "minimum": 9}]}
+    ],
+    "courses": [
+      \{"name": "Dutch B2", "teaches": "Dutch", "prerequisites": ["German"],
+        "weeks": 4, "hours": 5, "seats": 3, "teachers": ["Tutor", "JOÃO"]}
+    ]
+  }
+  """
+
+test "names and dates become positions and days" {
+  parsed = parse(sample)
+  expect "{parsed.friday(parsed.week_count - 1)}" == "2027-03-05"
+  expect parsed.skills == ["Dutch", "German", "billing"]
+  expect parsed.people == [
+    Person {
+      name: "João",
+      hours: 40,
+      skills: [1, 2],
+      leave: [Leave { first_day: -3, last_day: 8 }],
+    },
+    Person { name: "Tutor", hours: 6, skills: [0], is_agent: false },
+  ]
+  expect parsed.calls == [
+    Call {
+      language: 0,
+      product: 2,
+      usual: Demand { full: 20, minimum: 0 },
+      special_weeks: [SpecialWeeks { first: 2, last: 3, demand: Demand { full: 30, minimum: 9 } }],
+    },
+  ]
+  expect parsed.courses == [
+    Course {
+      name: "Dutch B2",
+      skill: 0,
+      prerequisites: [1],
+      weeks: 4,
+      hours: 5,
+      seats: 3,
+      teachers: [1, 0],
+    },
+  ]
+}
+
+// Returns the message for the sample with one piece of it replaced.
+fn complaint(piece: Str, replacement: Str) -> Text {
+  _ = parse(sample.replace(piece, replacement)) catch e { return e.message }
+  "accepted"
+}
+
+test "a wrong name is refused" {
+  expect complaint(`["german"]`, `["Germn"]`) == `João: there's no language called "Germn"`
+  expect complaint(`["german"]`, `["billing"]`) == `João: there's no language called "billing"`
+  expect complaint(`"JOÃO"`, `"Jo"`) == `the course "Dutch B2": there's no person called "Jo"`
+  expect complaint(`"name": "Tutor"`, `"name": "joão"`) == `the person "joão" is listed twice`
+  expect complaint(`"Dutch", "German"`, `"Dutch", "Billing"`)
+    == `the language or skill "billing" is listed twice`
+  expect complaint(`"name": "Tutor"`, `"name": "a\u001b"`)
+    == `line 8: "trainers[0].name": can't be blank or hold control characters`
+  expect complaint(`"leave"`, `"laeve"`).contains("laeve")
+}
+
+test "a wrong number or date is refused" {
+  expect complaint("2027-01-11", "2027-01-12") == `line 2: "start": must be a Monday`
+  expect complaint(`"weeks": 8`, `"weeks": 0`).contains("weeks")
+  expect complaint(`"weeks": 8`, `"weeks": 4000000000`).contains("past the last possible date")
+  expect complaint(`"hours": 40`, `"hours": 169`).contains("must be 0 to 168")
+  expect complaint(`"hours": 5`, `"hours": 0`).contains("at least 1 hour")
+  expect complaint(`"minimum": 0`, `"minimum": 21`).contains("has a minimum above its hours")
+  expect complaint(`"minimum": 9`, `"minimum": 31`).contains("has a minimum above its hours")
+  expect complaint("2027-01-19", "2027-01-07").contains("ends before it starts")
+}
+
+test "entries that contradict each other are refused" {
+  expect complaint(`["German"],`, `["Dutch"],`) == `the course "Dutch B2" requires what it teaches`
+  expect complaint(
+    `"demand": [`,
+    `"demand": [{"language": "Dutch", "skill": "billing", "hours": 1, "minimum": 1},`,
+  ) == "the demand for Dutch billing is listed twice"
+  expect complaint(
+    `"special": [`,
+    `"special": [{"from": "2027-02-01", "weeks": 1, "hours": 1, "minimum": 1},`,
+  ) == "the demand for Dutch billing: the special weeks from 2027-01-25 overlap others"
+}
+
+test "a damaged file is read or refused, without a panic" (position: u16, new_byte: u8?) {
+  var damaged = copy sample.bytes
+  at = Int(position) % damaged.size
+  if new_byte is some(byte) { damaged[at] = byte } else { damaged.truncate(at) }
+  _ = parse(damaged.utf8_lossy()) catch e {
+    expect not e.message.is_empty()
+    return
+  }
+}
