@@ -1,0 +1,34 @@
+import ./fixtures { anouk, billing, bram, class_of, leave_in, peak_in, small_hub }
+
+test "a skill counts from the week after its class ends" {
+  hub = small_hub()
+  classes = [class_of(hub.courses[0], 1, anouk, [bram])]
+  expect not skills_in(hub, classes, bram, 2).has(billing)
+  expect skills_in(hub, classes, bram, 3).has(billing)
+  expect not week_rota(hub, classes, 2, :full).offers[bram].can_take[0]
+  expect week_rota(hub, classes, 3, :full).offers[bram].can_take[0]
+}
+
+test "a class takes its teacher and trainees off the phones while it runs" {
+  hub = small_hub()
+  classes = [class_of(hub.courses[0], 1, anouk, [bram])]
+  hours =
+    [0, 1, 2, 3].map(week => week_rota(hub, classes, week, :full).offers.map(offer => offer.hours))
+  expect hours == [[40, 40, 40, 40], [30, 30, 40, 40], [30, 30, 40, 40], [40, 40, 40, 40]]
+}
+
+test "leave and peaks count in their own week, and not in an ordinary one" {
+  var hub = small_hub()
+  hub.people[anouk].leave = [leave_in(0)]
+  hub.calls[0].special_weeks = [peak_in(1, 45)]
+  expect [0, 1, 2].map(week => week_rota(hub, [], week, :minimum).shortfall()) == [20, 5, 0]
+  expect week_rota(hub, [], 0, :full).shortfall() == 30
+  expect ordinary_rota(hub, [], :full).is_complete()
+}
+
+test "a trainer takes no calls" {
+  var hub = small_hub()
+  hub.people[anouk].is_agent = false
+  expect week_rota(hub, [], 0, :full).shortfall() == 30
+  expect ordinary_rota(hub, [], :full).shortfall() == 30
+}
