@@ -73,3 +73,16 @@ pub fn Rota.release(edit self, person: Size, call: Size, most: Size) {
   @idle[person] += hours
   @covered[call] -= hours
 }
+
+// Takes a person off the phones for the week. Their calls are left uncovered.
+pub fn Rota.send_away(edit self, person: Size) {
+  claim @offers[person].hours == 0
+
+  for call in 0..@needs.size {
+    invariant every earlier in 0..call { @given[person][earlier] == 0 }
+    @release(person, call, @given[person][call])
+  }
+
+  @idle[person] = 0
+  @offers[person].hours = 0
+}

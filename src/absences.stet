@@ -1,0 +1,69 @@
+// Tries each agent's absence against an ordinary week.
+import ./bottlenecks { Bottleneck }
+import ./cover
+import ./hub { Hub, Level }
+import ./rota { Rota }
+import ./staffing { Class }
+
+// Hours of calls that go unanswered, out of the minimum and out of the full demand. The minimum
+// comes first in the order, as it matters more.
+pub data Gap { minimum: Int = 0, full: Int = 0 }
+pub Gap is Ordered
+
+pub fn Gap.add(edit self, level: Level, hours: Int) {
+  match level {
+    :minimum => @minimum += hours
+    :full => @full += hours
+  }
+}
+
+// An ordinary week that falls short, with one agent away or with nobody away.
+pub data Shortage { away: Size?, level: Level, rota: Rota, bottlenecks: List<Bottleneck> }
+
+// Every way in which the hub can fall short, once some classes are over.
+pub type Outlook { pub readonly shortages: List<Shortage> }
+
+pub fn Outlook.new(hub: Hub, classes: [Class]) -> Outlook {
+  var outlook = Outlook { shortages: [] }
+  for level in Level.all {
+    everyone = staffing.ordinary_rota(hub, classes, level)
+    outlook.note(none, level, everyone)
+    for number, person in hub.people {
+      if not person.is_agent { continue }
+      var rota = copy everyone
+      rota.send_away(number)
+      cover.fill(edit rota)
+      outlook.note(number, level, rota)
+    }
+  }
+
+  outlook
+}
+
+fn Outlook.note(edit self, away: Size?, level: Level, take rota: Rota) {
+  if rota.is_complete() { return }
+  @shortages.push(Shortage { away, level, bottlenecks: bottlenecks.find(rota), rota })
+}
+
+pub fn Outlook.gap(self, away: Size?) -> Gap {
+  var gap = Gap {}
+  for shortage in @shortages {
+    if shortage.away == away { gap.add(shortage.level, shortage.rota.shortfall()) }
+  }
+
+  gap
+}
+
+// What an agent's absence adds to the gap that there is with everyone in. Otherwise one language
+// that nobody speaks would make every absence look alike.
+pub fn Outlook.cost_of_absence(self, agent: Size) -> Gap {
+  (with_agent, without) = (@gap(none), @gap(agent))
+  Gap { minimum: without.minimum - with_agent.minimum, full: without.full - with_agent.full }
+}
+
+// The sum of the gaps, which the planner tries to bring down to nothing.
+pub fn Outlook.risk(self) -> Gap {
+  var risk = Gap {}
+  for shortage in @shortages { risk.add(shortage.level, shortage.rota.shortfall()) }
+  risk
+}

@@ -1,0 +1,38 @@
+import ./fixtures { anouk, bram, call, carla, class_of, dirk, dutch, returns, small_hub }
+import ./model
+
+test "one person's absence leaves Dutch billing uncovered, until another is trained" {
+  hub = small_hub()
+  today = Outlook(hub, [])
+  expect today.cost_of_absence(anouk) == Gap { minimum: 20, full: 30 }
+  expect today.cost_of_absence(each(bram, carla, dirk)) == Gap {}
+  expect today.risk() == Gap { minimum: 20, full: 30 }
+  expect Outlook(hub, [class_of(hub.courses[0], 0, anouk, [bram])]).shortages.is_empty()
+}
+
+test "a second person who is already busy is no cover" {
+  var hub = small_hub()
+  hub.calls.push(call(dutch, returns, 35, 15))
+  after = Outlook(hub, [class_of(hub.courses[0], 0, anouk, [bram])])
+  expect after.cost_of_absence(anouk) == Gap { minimum: 0, full: 25 }
+}
+
+test "a gap that's there anyway isn't blamed on an absence" {
+  var hub = small_hub()
+  hub.calls[0] = call(dutch, fixtures.billing, 50, 20)
+  outlook = Outlook(hub, [])
+  expect outlook.gap(none) == Gap { full: 10 }
+  expect outlook.cost_of_absence(dirk) == Gap {}
+  expect outlook.cost_of_absence(anouk) == Gap { minimum: 20, full: 40 }
+}
+
+test "every absence's gap is the model's" (seed: u64) {
+  hub = model.random_hub(seed)
+  outlook = Outlook(hub, [])
+  expect (outlook.gap(none).minimum, outlook.gap(none).full) == model.ordinary_gap(hub, [], none)
+  for number, person in hub.people {
+    if not person.is_agent { continue }
+    gap = outlook.gap(number)
+    expect (gap.minimum, gap.full) == model.ordinary_gap(hub, [], number)
+  }
+}

@@ -1,0 +1,129 @@
+// Generated hubs, and a slow reading of the rules to judge the program by. It shares the program's
+// record types and none of its functions.
+import random
+import time
+import ./hub { Call, Course, Demand, Hub, Leave, Person, SpecialWeeks }
+import ./staffing { Class }
+
+// Returns a hub with 2 or 3 languages and products, which is tight enough to need training.
+pub fn random_hub(seed: u64) -> Hub {
+  var rng = random.new(seed)
+  language_count = 2 + rng.below(2)
+  skill_count = language_count + 2 + rng.below(2)
+  people = List.filled_by(3 + rng.below(6), at => random_person(edit rng, at, skill_count))
+  var calls = List<Call>()
+  for language in 0..language_count {
+    for product in language_count..skill_count {
+      if calls.size < 5 and rng.below(3) > 0 {
+        calls.push(random_call(edit rng, language, product))
+      }
+    }
+  }
+
+  Hub {
+    start: time.Date.of(2027, 1, 11) else panic("that's a date"),
+    week_count: 1 + rng.below(10),
+    skills: List.filled_by(skill_count, skill => "skill{skill}"),
+    courses: List.filled_by(
+      rng.below(9),
+      at => random_course(edit rng, at, skill_count, people.size),
+    ),
+    people,
+    calls,
+  }
+}
+
+fn some_of(edit rng: random.Rng, count: Size, percent: Int) -> List<Size> {
+  var chosen = List<Size>()
+  for at in 0..count {
+    if rng.below(100) < percent { chosen.push(at) }
+  }
+
+  chosen
+}
+
+fn random_person(edit rng: random.Rng, at: Int, skill_count: Size) -> Person {
+  first_day = rng.below(60) - 5
+  Person {
+    name: "person{at}",
+    hours: [0, 12, 20, 37, 40, 40, 40, 40][rng.below(8)],
+    skills: some_of(edit rng, skill_count, 55),
+    is_agent: rng.below(8) > 0,
+    leave: List.filled(rng.below(2), Leave { first_day, last_day: first_day + rng.below(14) }),
+  }
+}
+
+fn random_demand(edit rng: random.Rng, most: Size) -> Demand {
+  full = rng.below(most)
+  Demand { full: u32(full), minimum: u32(full * rng.below(4) / 3) }
+}
+
+fn random_call(edit rng: random.Rng, language: Size, product: Size) -> Call {
+  first = rng.below(10)
+  peak = SpecialWeeks { first, last: first + rng.below(2), demand: random_demand(edit rng, 60) }
+  Call {
+    language,
+    product,
+    usual: random_demand(edit rng, 35),
+    special_weeks: List.filled(rng.below(2), peak),
+  }
+}
+
+fn random_course(edit rng: random.Rng, at: Int, skill_count: Size, people: Size) -> Course {
+  skill = rng.below(skill_count)
+  Course {
+    name: "course{at}",
+    skill,
+    prerequisites: some_of(edit rng, skill_count, 20).filter(other => other != skill),
+    weeks: u32(1 + rng.below(3)),
+    hours: 1 + rng.below(24),
+    seats: u32(1 + rng.below(3)),
+    teachers: some_of(edit rng, people, 50),
+  }
+}
+
+pub fn knows(hub: Hub, classes: [Class], person: Size, skill: Size, week: Int) -> Bool {
+  hub.people[person].skills.has(skill) or classes.any(class => {
+    last_week = class.first_week + class.course.weeks - 1
+    class.course.skill == skill and class.trainees.has(person) and last_week < week
+  })
+}
+
+// By Hall's theorem, the hours that can't be covered are the most by which a set of calls needs
+// more than all who can take one of them have.
+pub fn uncovered(hub: Hub, classes: [Class], week: Int, needs: [Int], hours: [Int]) -> Int {
+  var worst = 0
+  for set in 0..(1 << hub.calls.size) {
+    var excess = 0, takes_one = List.filled(hub.people.size, false)
+    for at, call in hub.calls {
+      if (set >> at) & 1 == 0 { continue }
+      excess += needs[at]
+      for person in 0..hub.people.size {
+        if knows(hub, classes, person, call.language, week)
+            and knows(hub, classes, person, call.product, week) {
+          takes_one[person] = true
+        }
+      }
+    }
+
+    for at, person in hub.people {
+      if person.is_agent and takes_one[at] { excess -= hours[at] }
+    }
+
+    worst = max(worst, excess)
+  }
+
+  worst
+}
+
+// The uncovered hours of an ordinary week after the classes: of its minimum, and of all its demand.
+pub fn ordinary_gap(hub: Hub, classes: [Class], away: Size?) -> (Int, Int) {
+  var hours = hub.people.map(person => Int(person.hours))
+  if away is some(agent) { hours[agent] = 0 }
+  minimum = hub.calls.map(call => Int(call.usual.minimum))
+  full = hub.calls.map(call => Int(call.usual.full))
+  (
+    uncovered(hub, classes, hub.week_count, minimum, hours),
+    uncovered(hub, classes, hub.week_count, full, hours),
+  )
+}
