@@ -80,6 +80,7 @@ pub fn Rota.send_away(edit self, person: Size) {
 
   for call in 0..@needs.size {
     invariant every earlier in 0..call { @given[person][earlier] == 0 }
+
     @release(person, call, @given[person][call])
   }
 

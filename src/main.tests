@@ -1,0 +1,31 @@
+// These tests run the real main on a simulated machine.
+import server/scenarios { CommandResult, run_command }
+
+const lisbon: [u8] = embed "../examples/lisbon.json"
+
+fn with_tool(scene: fn()) {
+  scenarios.run(
+    main,
+    autostart: false,
+    files: [("hub.json", lisbon.utf8_lossy()), ("bad.json", "\{}")],
+    scene,
+  )
+}
+
+test "risks finds that Dutch billing depends on one person" with scenarios {
+  with_tool(() => {
+    result = run_command("risks hub.json")
+    expect result.exit_code == 0
+    expect result.stdout.contains("Dutch billing: 24 h a week, and only Anouk can take it (36 h)")
+  })
+}
+
+test "a bad hub exits with 1, and a missing file or command with 2" with scenarios {
+  with_tool(() => {
+    expect run_command("risks bad.json")
+      == CommandResult { exit_code: 1, stderr: "cover: bad.json: line 1: \"start\": is needed\n" }
+    expect run_command("risks x")
+      == CommandResult { exit_code: 2, stderr: "cover: \"x\": no such file or folder\n" }
+    expect run_command("").exit_code == 2
+  })
+}

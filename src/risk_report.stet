@@ -1,0 +1,120 @@
+// Describes which demand depends on too few people, and which absences the hub can absorb.
+import ./absences { Gap, Outlook }
+import ./hub { Hub }
+import ./layout
+
+// A bottleneck, with its shortfall for each absence that causes it.
+pub data Group {
+  calls: List<Size>,
+  agents: List<Size>,  // all who can take any of the calls
+  shortfalls: List<(Size?, Int)>,
+}
+
+// Returns the groups of demand that depend on too few people, the worst first.
+pub fn fragile_groups(outlook: Outlook) -> List<Group> {
+  var groups = Map<List<Size>, Group>()
+  for shortage in outlook.shortages {
+    if shortage.level is :minimum { continue }
+    for bottleneck in shortage.bottlenecks {
+      var agents = List<Size>()
+      for person, offer in shortage.rota.offers {
+        is_staff = offer.hours > 0 or shortage.away == person
+        if is_staff and bottleneck.calls.any(call => offer.can_take[call]) { agents.push(person) }
+      }
+
+      // A group that's short anyway turns up under everyone's absence.
+      if shortage.away is some(away) and not is_to_blame(outlook, away, agents) { continue }
+      new_group = Group { calls: bottleneck.calls, agents, shortfalls: [] }
+      edit group = groups.get_or_insert(bottleneck.calls, new_group)
+      group.shortfalls.push((shortage.away, bottleneck.shortfall))
+    }
+  }
+
+  groups.values().sorted_by(group => -group.worst_shortfall())
+}
+
+fn is_to_blame(outlook: Outlook, away: Size, agents: [Size]) -> Bool {
+  agents.has(away) and outlook.cost_of_absence(away).full > 0
+}
+
+fn Group.worst_shortfall(self) -> Int {
+  @shortfalls.map(((_, hours)) => hours).max() else panic("a group comes from a shortage")
+}
+
+pub fn names(hub: Hub, people: [Size]) -> List<Text> {
+  people.map(person => copy hub.people[person].name)
+}
+
+pub fn describe_group(hub: Hub, group: Group) -> Text {
+  title = group.calls.map(call => hub.call_name(call)).join(" + ")
+  demand = group.calls.sum(call => Int(hub.calls[call].usual.full))
+  supply = group.agents.sum(agent => Int(hub.people[agent].hours))
+  takers = match group.agents {
+    [] => "nobody can take it"
+    [only] => "only {hub.people[only].name} can take it ({supply} h)"
+    else => "{group.agents.size} agents can take it ({supply} h)"
+  }
+
+  var text = "  {title}: {demand} h a week, and {takers}\n"
+  for hours, causes in group.shortfalls.group_by(((_, hours)) => hours) {
+    absent = causes.filter_map(((away, _)) => away)
+    cause = match absent.size {
+      0 => "with everyone in"
+      1 => "without"
+      else => "without any one of"
+    }
+
+    text.add(layout.list(4, "{hours} h short {cause}", names(hub, absent)))
+  }
+
+  text
+}
+
+// Sorts every agent by what a week without them would do.
+pub fn describe_absences(hub: Hub, outlook: Outlook, indent: Size) -> Text {
+  var absorbed = List<Text>(), above_minimum = List<Text>(), below_minimum = List<Text>()
+  for number, person in hub.people {
+    if not person.is_agent { continue }
+    cost = outlook.cost_of_absence(number)
+    if cost.minimum > 0 {
+      below_minimum.push("{person.name} ({cost.minimum} h under)")
+    } else if cost.full > 0 {
+      above_minimum.push("{person.name} ({cost.full} h short)")
+    } else {
+      absorbed.push(person.name)
+    }
+  }
+
+  var text = ""
+  if outlook.gap(none) != Gap {} {
+    gap = describe_gap(outlook.gap(none))
+    text.add("{" ".repeat(indent)}With everyone in, the hub is {gap}. Absences add to that.\n")
+  }
+
+  if absorbed.is_empty() { absorbed.push("none") }
+  text.add(layout.list(indent, "Absorbed:", absorbed))
+  if not above_minimum.is_empty() {
+    text.add(layout.list(indent, "Minimum cover only:", above_minimum))
+  }
+
+  if not below_minimum.is_empty() {
+    text.add(layout.list(indent, "Below the minimum:", below_minimum))
+  }
+
+  text
+}
+
+pub fn describe_gap(gap: Gap) -> Text {
+  under = if gap.minimum > 0 { ", and {gap.minimum} h under the minimum" } else { "" }
+  "{gap.full} h short{under}"
+}
+
+pub fn report(hub: Hub, today: Outlook) -> Text {
+  groups = fragile_groups(today)
+  var text = "DEMAND THAT DEPENDS ON TOO FEW PEOPLE\n"
+  if groups.is_empty() { text.add("  None.\n") }
+  for group in groups { text.add(describe_group(hub, group)) }
+  text
+    + "\nABSENCES TODAY (one agent away for an ordinary week)\n"
+    + describe_absences(hub, today, 2)
+}
