@@ -127,3 +127,54 @@ pub fn ordinary_gap(hub: Hub, classes: [Class], away: Size?) -> (Int, Int) {
     uncovered(hub, classes, hub.week_count, full, hours),
   )
 }
+
+fn hours_left(hub: Hub, classes: [Class], number: Size, week: Int) -> Int {
+  person = hub.people[number]
+  days_off = [0, 1, 2, 3, 4].count(weekday => {
+    person.leave.any(leave => leave.first_day <= 7 * week + weekday <= leave.last_day)
+  })
+
+  attended =
+    running_in(classes, week).filter(class => (class.trainees + [class.teacher]).has(number))
+  person.hours * (5 - days_off) / 5 - attended.sum(class => Int(class.course.hours))
+}
+
+fn running_in(classes: [Class], week: Int) -> List<Class> {
+  classes.filter(class => 0 <= week - class.first_week < class.course.weeks)
+}
+
+fn minimum_in(call: Call, week: Int) -> Int {
+  for special in call.special_weeks {
+    if special.first <= week <= special.last { return special.demand.minimum }
+  }
+
+  call.usual.minimum
+}
+
+// Rules 1 to 4 of NOTES.md.
+pub fn is_allowed(hub: Hub, classes: [Class]) -> Bool {
+  for class in classes {
+    course = class.course
+    if not hub.courses.has(course) or not course.teachers.has(class.teacher) { return false }
+    if class.first_week + course.weeks > hub.week_count { return false }
+    if class.trainees.is_empty() or class.trainees.size > course.seats { return false }
+    if Set.of(class.trainees + [class.teacher]).size != class.trainees.size + 1 { return false }
+    if not knows(hub, classes, class.teacher, course.skill, class.first_week) { return false }
+    for trainee in class.trainees {
+      if not hub.people[trainee].is_agent { return false }
+      for skill in course.prerequisites {
+        if not knows(hub, classes, trainee, skill, class.first_week) { return false }
+      }
+    }
+  }
+
+  for week in 0..hub.week_count {
+    if running_in(classes, week).is_empty() { continue }
+    hours = List.filled_by(hub.people.size, person => hours_left(hub, classes, person, week))
+    if hours.any(left => left < 0) { return false }
+    needs = hub.calls.map(call => minimum_in(call, week))
+    if uncovered(hub, classes, week, needs, hours) > 0 { return false }
+  }
+
+  true
+}

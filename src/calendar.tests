@@ -1,0 +1,79 @@
+import random
+import ./fixtures { anouk, bram, carla, class_of, dirk, leave_in, peak_in, small_hub }
+import ./model
+
+test "a skill can be taught from the week after its course ends" {
+  hub = small_hub()
+  learns = class_of(hub.courses[0], 0, carla, [bram])
+  teaches = class_of(hub.courses[0], 2, bram, [dirk])
+  expect Calendar(hub, [teaches, learns]).classes == [learns, teaches]
+  expect Calendar(hub, [learns, Class { ..teaches, first_week: 1 }]) fails :unqualified
+  expect Calendar(hub, [teaches]) fails :unqualified
+}
+
+test "a prerequisite has to be finished first" {
+  var hub = small_hub()
+  hub.courses[1].prerequisites = [fixtures.billing]
+  first = class_of(hub.courses[0], 0, carla, [dirk])
+  expect Calendar(hub, [first, class_of(hub.courses[1], 2, bram, [dirk])]).classes.size == 2
+  expect Calendar(hub, [first, class_of(hub.courses[1], 1, bram, [dirk])]) fails :unqualified
+}
+
+test "the teacher's hours count against the minimum, to the hour, in every week of the class" {
+  var hub = small_hub()
+  class = class_of(hub.courses[0], 0, anouk, [bram])
+  hub.calls[0].special_weeks = [peak_in(each(0, 1), 30), peak_in(2, 99)]
+  expect Calendar(hub, [class]).classes == [class]
+  hub.calls[0].special_weeks[0].demand.minimum = 31
+  expect Calendar(hub, [class]) fails :below_minimum
+}
+
+test "classes that fit one at a time may not fit together" {
+  var hub = small_hub()
+  hub.calls[1].special_weeks = [peak_in(1, 105)]
+  classes = [bram, dirk].map(trainee => class_of(hub.courses[0], 0, anouk, [trainee]))
+  expect Calendar(hub, [classes[each(0, 1)]]).classes.size == 1
+  expect Calendar(hub, classes) fails :below_minimum
+}
+
+test "no class runs in a week that misses its minimum anyway" {
+  var hub = small_hub()
+  hub.people[anouk].leave = [leave_in(0)]
+  expect Calendar(hub, [class_of(hub.courses[0], 0, carla, [bram])]) fails :below_minimum
+}
+
+test "nobody is in class while on leave" {
+  var hub = small_hub()
+  hub.people[each(carla, bram)].leave = [leave_in(1)]
+  expect Calendar(hub, [class_of(hub.courses[0], 0, carla, [bram])]) fails :overbooked
+}
+
+test "a class keeps to its course's teachers and seats, and to the plan's weeks" {
+  hub = small_hub()
+  course = hub.courses[0]
+  class = each(
+    class_of(hub.courses[1], 0, anouk, [carla]),
+    class_of(course, 0, anouk, [bram, carla, dirk]),
+    class_of(course, 0, anouk, [bram, bram]),
+    class_of(course, 0, anouk, [anouk]),
+    class_of(course, 0, anouk, []),
+    class_of(course, 9, anouk, [bram]),
+    class_of(fixtures.course("Other", fixtures.billing, 1, [anouk]), 0, anouk, [bram]),
+  )
+  expect Calendar(hub, [class]) fails :not_offered
+}
+
+// Keeping the classes that pass builds up calendars in which classes depend on each other.
+test "a calendar is accepted exactly when the model allows it" (seed: u64) {
+  hub = model.random_hub(seed)
+  var rng = random.new(seed), classes = List<Class>()
+  for _ in 0..30 {
+    course = rng.choice(hub.courses) else break
+    teacher = rng.choice(course.teachers) else continue
+    trainees = List.filled_by(1 + rng.below(2), _ => Size(rng.below(hub.people.size)))
+    proposed = classes + [class_of(course, rng.below(hub.week_count), teacher, trainees)]
+    is_accepted = (Calendar(hub, proposed).classes.size == proposed.size) catch _ { false }
+    expect is_accepted == model.is_allowed(hub, proposed)
+    if is_accepted { classes = proposed }
+  }
+}
