@@ -1,0 +1,60 @@
+import ./fixtures {
+  anouk, billing, bram, carla, class_of, course, dirk, dutch, german, returns, small_hub,
+}
+
+// Each route to Dutch billing, as text.
+fn described(hub: Hub, agent: Size, classes: [Class] = []) -> List<Text> {
+  Routes(hub, classes).to_call(hub, agent, hub.calls[0]).map(route => {
+    route.steps
+      .map(step => "{hub.people[step.trainee].name}: {hub.courses[step.course].name}")
+      .join(", ")
+  })
+}
+
+test "a route teaches just what's missing" {
+  hub = small_hub()
+  expect described(hub, anouk) == []
+  expect described(hub, bram) == ["Bram: Billing"]
+  expect described(hub, dirk) == ["Dirk: Dutch, Dirk: Billing"]
+  expect described(hub, dirk, [class_of(hub.courses[0], 5, anouk, [dirk])]) == ["Dirk: Dutch"]
+}
+
+test "prerequisites come first, once each, by their shortest course" {
+  var hub = small_hub()
+  hub.people[dirk].skills = [german]
+  for edit taught in hub.courses { taught.prerequisites = [returns] }
+  hub.courses.append([course("Slow", returns, 3, [carla]), course("Quick", returns, 1, [carla])])
+  expect described(hub, dirk) == ["Dirk: Quick, Dirk: Dutch, Dirk: Billing"]
+}
+
+test "a teacher who lacks the skill is trained first" {
+  var hub = small_hub()
+  hub.courses = [
+    Course { ..course("Advanced", billing, 1, [anouk]), prerequisites: [dutch] },
+    course("Basic", billing, 1, [bram]),
+    course("Dutch", dutch, 4, [anouk]),
+  ]
+  expect described(hub, dirk)
+    == ["Dirk: Dutch, Dirk: Advanced", "Dirk: Dutch, Bram: Advanced, Dirk: Basic"]
+}
+
+test "courses that require each other lead nowhere" {
+  var hub = small_hub()
+  hub.courses[0].prerequisites = [dutch]
+  hub.courses[1].prerequisites = [billing]
+  expect described(hub, dirk) == []
+  expect described(hub, carla) == ["Carla: Dutch"]
+}
+
+test "a course needs a qualified teacher, an agent, and time for both" {
+  var hub = small_hub()
+  match each(0..5) {
+    0 => hub.courses[1].teachers = [dirk]
+    1 => hub.people[carla].is_agent = false
+    2 => hub.people[carla].hours = 9
+    3 => hub.people[bram].hours = 9
+    else => hub.week_count = 3
+  }
+
+  expect described(hub, carla) == []
+}
