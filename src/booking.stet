@@ -1,0 +1,93 @@
+// Finds teachers and dates for a route's steps, around the classes that are booked already.
+// A new class only takes hours in its own weeks, and only adds skills after them, so those weeks
+// are the only ones that need to be checked.
+import ./calendar
+import ./hub { Course, Hub }
+import ./routes { Route }
+import ./staffing { Class }
+
+// `end` is the first week in which the whole route is finished.
+pub data Booking { classes: List<Class>, end: Int }
+
+// Gives each step the earliest dates that keep the rules. Returns none if a step has none.
+pub fn book(hub: Hub, classes: [Class], route: Route) -> Booking? {
+  var booking = Booking { classes: copy classes, end: 0 }
+  for step in route.steps {
+    end = try enroll(hub, edit booking.classes, step.trainee, hub.courses[step.course])
+    booking.end = max(booking.end, end)
+  }
+
+  booking
+}
+
+// Puts a trainee in a class, and returns its end. A free seat is preferred to a new class on the
+// same dates, since it takes no more of a teacher's time.
+fn enroll(hub: Hub, edit classes: List<Class>, trainee: Size, course: Course) -> Int? {
+  var free_from = List.filled(course.teachers.size, 0)
+  for week in 0..=hub.week_count - course.weeks {
+    if join_class(hub, edit classes, trainee, course, week)
+        or open_class(hub, edit classes, trainee, course, week, edit free_from) {
+      return week + course.weeks
+    }
+  }
+
+  none
+}
+
+fn join_class(
+  hub: Hub,
+  edit classes: List<Class>,
+  trainee: Size,
+  course: Course,
+  week: Size,
+) -> Bool {
+  for at in 0..classes.size {
+    if classes[at].first_week != week or classes[at].course != course { continue }
+    if classes[at].trainees.size >= course.seats { continue }
+    classes[at].trainees.push(trainee)
+    if calendar.is_qualified(hub, classes, classes[at])
+        and last_bad_week(hub, classes, classes[at]) is none {
+      return true
+    }
+
+    _ = classes[at].trainees.pop()
+  }
+
+  false
+}
+
+// Of the teachers who could start that week, this picks the one whom the phones miss least.
+// `free_from` remembers, for each teacher, the week after the last one that was found not to work.
+fn open_class(
+  hub: Hub,
+  edit classes: List<Class>,
+  trainee: Size,
+  course: Course,
+  week: Size,
+  edit free_from: [Int],
+) -> Bool {
+  var possible = List<Class>()
+  for at, teacher in course.teachers {
+    if teacher == trainee or week < free_from[at] { continue }
+    class = Class { course, first_week: week, teacher, trainees: [trainee] }
+    if not calendar.is_qualified(hub, classes, class) { continue }
+    match last_bad_week(hub, classes + [class], class) {
+      some(bad_week) => free_from[at] = bad_week + 1
+      none => possible.push(class)
+    }
+  }
+
+  best = possible.min_by(
+    class => staffing.week_rota(hub, classes + [class], week, :full).shortfall()
+  ) else return false
+  classes.push(best)
+  true
+}
+
+fn last_bad_week(hub: Hub, classes: [Class], class: Class) -> Int? {
+  for week in reverse class.first_week..class.end() {
+    if calendar.week_fault(hub, classes, week) is not none { return week }
+  }
+
+  none
+}

@@ -1,0 +1,65 @@
+import ./fixtures { anouk, billing, bram, carla, class_of, dirk, leave_in, peak_in, small_hub }
+import ./model
+import ./routes { Routes, Step }
+
+fn route_of(steps: [(Size, Size)]) -> Route {
+  Route { steps: steps.map(((trainee, course)) => Step { trainee, course }) }
+}
+
+// Each class's first week, teacher and trainees.
+fn booked(hub: Hub, steps: [(Size, Size)]) -> List<(Size, Size, List<Size>)>? {
+  booking = try book(hub, [], route_of(steps))
+  booking.classes.map(class => (class.first_week, class.teacher, copy class.trainees))
+}
+
+test "trainees share a class until its seats run out" {
+  var hub = small_hub()
+  expect booked(hub, [(bram, 0), (dirk, 0)]) == some([(0, anouk, [bram, dirk])])
+  hub.courses[0].seats = 1
+  expect booked(hub, [(bram, 0), (dirk, 0)]) == some([(0, anouk, [bram]), (0, carla, [dirk])])
+}
+
+test "a class waits for a peak and for leave to pass" {
+  var hub = small_hub()
+  hub.calls[1].special_weeks = [peak_in(1, 115)]
+  hub.people[bram].leave = [leave_in(3)]
+  expect booked(hub, [(bram, 0)]) == some([(4, anouk, [bram])])
+  hub.week_count = 5
+  expect booked(hub, [(bram, 0)]) is none
+}
+
+test "a class waits for its prerequisites" {
+  var hub = small_hub()
+  hub.courses[1].prerequisites = [billing]
+  expect booked(hub, [(dirk, 0), (dirk, 1)]) == some([(0, anouk, [dirk]), (2, bram, [dirk])])
+  expect book(hub, [], route_of([(dirk, 0), (dirk, 1)]))?.end == 6
+}
+
+test "a new teacher starts once their own course is over" {
+  var hub = small_hub()
+  hub.courses[1] = fixtures.course("Basic", billing, 1, [bram])
+  expect booked(hub, [(bram, 0), (dirk, 1)]) == some([(0, anouk, [bram]), (2, bram, [dirk])])
+}
+
+test "a route is booked within the rules, on the earliest dates" (seed: u64) {
+  hub = model.random_hub(seed)
+  var classes = List<Class>()
+  for agent in 0..hub.people.size {
+    call = hub.calls.get(agent % 3) else continue
+    routes = Routes(hub, classes).to_call(hub, agent, call)
+    route = routes.first() else continue
+    booking = book(hub, classes, route)
+    if route.steps is [step] {
+      course = hub.courses[step.course]
+      latest_start = (booking?.end else hub.week_count + 1) - course.weeks
+      for week in 0..latest_start {
+        for teacher in course.teachers {
+          expect not model.is_allowed(hub, classes + [class_of(course, week, teacher, [agent])])
+        }
+      }
+    }
+
+    classes = booking?.classes else continue
+    expect model.is_allowed(hub, classes)
+  }
+}
