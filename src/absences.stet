@@ -67,3 +67,39 @@ pub fn Outlook.risk(self) -> Gap {
   for shortage in @shortages { risk.add(shortage.level, shortage.rota.shortfall()) }
   risk
 }
+
+// How far the risk would fall if an agent could take these calls too.
+pub fn Outlook.relief(self, agent: Size, new_calls: [Size]) -> Gap {
+  var relief = Gap {}
+  for shortage in @shortages {
+    if shortage.most_relief(agent, new_calls) == 0 { continue }
+    var rota = copy shortage.rota
+    for call in new_calls { rota.allow(agent, call) }
+    cover.fill(edit rota)
+    relief.add(shortage.level, shortage.rota.shortfall() - rota.shortfall())
+  }
+
+  relief
+}
+
+// An upper bound on `relief`, which is much quicker to find.
+pub fn Outlook.most_relief(self, agent: Size, new_calls: [Size]) -> Gap {
+  var most = Gap {}
+  for shortage in @shortages {
+    most.add(shortage.level, shortage.most_relief(agent, new_calls))
+  }
+
+  most
+}
+
+fn Shortage.most_relief(self, agent: Size, new_calls: [Size]) -> Int {
+  offer = @rota.offers[agent]
+  var in_reach = 0
+  for bottleneck in @bottlenecks {
+    // Someone who serves a bottleneck already could only help one by leaving another shorter.
+    if bottleneck.calls.any(call => offer.can_take[call]) { return 0 }
+    if bottleneck.calls.any(call => new_calls.has(call)) { in_reach += bottleneck.shortfall }
+  }
+
+  min(in_reach, offer.hours)
+}

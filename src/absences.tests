@@ -36,3 +36,16 @@ test "every absence's gap is the model's" (seed: u64) {
     expect (gap.minimum, gap.full) == model.ordinary_gap(hub, [], number)
   }
 }
+
+test "relief is the fall in risk that the skills bring, and is within its bound" (seed: u64) {
+  hub = model.random_hub(seed)
+  before = Outlook(hub, [])
+  var trained = copy hub
+  trained.people[0].skills.extend([seed % 2, 2 + seed % 3 % 2].map(skill => Size(skill)))
+  can_take = staffing.calls_taken_with(hub.calls, trained.people[0].skills)
+  calls = List.filled_by(hub.calls.size, call => Size(call)).filter(call => can_take[call])
+  (was, now) = (before.risk(), Outlook(trained, []).risk())
+  (relief, most) = (before.relief(0, calls), before.most_relief(0, calls))
+  expect relief == Gap { minimum: was.minimum - now.minimum, full: was.full - now.full }
+  expect relief.minimum <= most.minimum and relief.full <= most.full
+}

@@ -87,3 +87,6 @@ pub fn Rota.send_away(edit self, person: Size) {
   @idle[person] = 0
   @offers[person].hours = 0
 }
+
+// Lets a person take a kind of call, as they could after training.
+pub fn Rota.allow(edit self, person: Size, call: Size) { @offers[person].can_take[call] = true }

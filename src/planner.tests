@@ -1,0 +1,87 @@
+import ./fixtures {
+  anouk, billing, bram, call, carla, course, dirk, dutch, german, returns, small_hub,
+}
+import ./hub { Leave }
+import ./model
+
+fn planned(hub: Hub) -> List<Text> {
+  plan(hub).classes.map(class => {
+    trainees = class.trainees.map(trainee => copy hub.people[trainee].name).join(" and ")
+    "{class.course.name} for {trainees} in week {class.first_week}"
+  })
+}
+
+test "the cheapest way to a second person is chosen" {
+  expect planned(small_hub()) == ["Billing for Bram in week 0"]
+}
+
+test "a hub with no risk gets no classes" {
+  var hub = small_hub()
+  hub.people[bram].skills.push(billing)
+  expect planned(hub) == []
+}
+
+test "a longer route is taken if the cheapest finds no dates" {
+  var hub = small_hub()
+  hub.people[bram].leave = [Leave { first_day: 0, last_day: 99 }]
+  hub.courses[1].teachers = [anouk]
+  expect planned(hub) == ["Dutch for Carla in week 0"]
+}
+
+test "someone with no hours to spare isn't trained" {
+  var hub = small_hub()
+  hub.calls.push(call(dutch, returns, 40, 30))
+  hub.courses[1].prerequisites = [billing]
+  hub.courses[0].prerequisites = [dutch]
+  expect planned(hub) == ["Dutch for Carla in week 0"]
+}
+
+test "a language that nobody speaks is taught to two agents, by a trainer" {
+  var hub = small_hub()
+  hub.people[anouk].is_agent = false
+  hub.people[bram].skills = [german, billing, returns]
+  hub.calls = [call(dutch, billing, 20, 0), call(german, returns, 30, 30)]
+  hub.courses[1].teachers = [anouk]
+  expect planned(hub) == ["Dutch for Bram and Carla in week 0"]
+}
+
+test "the minimum cover gets the first dates" {
+  var hub = small_hub()
+  hub.people[carla].skills = [german, returns]
+  hub.people[bram].skills = [dutch, german]
+  hub.people[bram].hours = 15
+  hub.people[dirk].skills = [german]
+  hub.people[dirk].hours = 5
+  hub.calls = [call(german, returns, 30, 0), call(dutch, billing, 5, 5)]
+  hub.courses = [course("Returns", returns, 1, [carla]), course("Billing", billing, 3, [anouk])]
+  expect planned(hub) == ["Billing for Bram in week 0", "Returns for Bram in week 3"]
+}
+
+fn model_risk(hub: Hub, classes: [Class]) -> (Int, Int) {
+  var risk = model.ordinary_gap(hub, classes, none)
+  for number, person in hub.people {
+    if not person.is_agent { continue }
+    gap = model.ordinary_gap(hub, classes, number)
+    risk = (risk.0 + gap.0, risk.1 + gap.1)
+  }
+
+  risk
+}
+
+test "a plan keeps the rules, and no one more class could lower its risk" (seed: u64) {
+  hub = model.random_hub(seed)
+  classes = plan(hub).classes
+  expect model.is_allowed(hub, classes)
+  risk = model_risk(hub, classes)
+  for taught in hub.courses {
+    for trainee in 0..hub.people.size {
+      class = fixtures.class_of(taught, 0, 0, [trainee])
+      if taught.weeks > hub.week_count or model_risk(hub, classes + [class]) == risk { continue }
+      for first_week in 0..=hub.week_count - taught.weeks {
+        for teacher in taught.teachers {
+          expect not model.is_allowed(hub, classes + [Class { ..class, first_week, teacher }])
+        }
+      }
+    }
+  }
+}
