@@ -18,8 +18,39 @@ pub data Candidate { agent: Size, route: Route, new_calls: List<Size>, most_wort
 
 pub fn plan(hub: Hub) -> Calendar {
   var classes = List<Class>()
-  while best_booking(hub, classes) is some(booked) { classes = booked.classes }
+
+  // Dropping a seat frees hours, which may make room for more. This ends, since each booking
+  // lowers the risk and no dropped seat raises it.
+  loop {
+    while best_booking(hub, classes) is some(booked) { classes = booked.classes }
+    if not drop_needless_seats(hub, edit classes) { break }
+  }
+
   Calendar(hub, classes) catch fault { panic("the planner broke a rule: {fault.message}") }
+}
+
+// A later choice can make an earlier one pointless. Returns whether any seat was dropped.
+fn drop_needless_seats(hub: Hub, edit classes: List<Class>) -> Bool {
+  risk = Outlook(hub, classes).risk()
+  var has_dropped = false
+  for at in reverse 0..classes.size {
+    for seat in reverse 0..classes[at].trainees.size {
+      var fewer = copy classes
+      _ = fewer[at].trainees.remove(seat)
+      if fewer[at].trainees.is_empty() { _ = fewer.remove(at) }
+      if Outlook(hub, fewer).risk() == risk and keeps_rules(hub, fewer) {
+        classes = fewer
+        has_dropped = true
+      }
+    }
+  }
+
+  has_dropped
+}
+
+fn keeps_rules(hub: Hub, classes: [Class]) -> Bool {
+  _ = Calendar(hub, classes) catch _ { return false }
+  true
 }
 
 // Of the routes that are worth most, this takes the one that ends first, with the fewest classes.

@@ -85,3 +85,26 @@ test "a plan keeps the rules, and no one more class could lower its risk" (seed:
     }
   }
 }
+
+test "a quick, partial fix is dropped once a full one is booked" {
+  var hub = small_hub()
+  hub.people[bram] = fixtures.agent("Bram", [dutch])
+  hub.people[bram].hours = 20
+  hub.calls = [call(dutch, billing, 30, 0)]
+  expect best_booking(hub, [])?.classes
+    == some([fixtures.class_of(hub.courses[0], 0, anouk, [bram])])
+  expect planned(hub) == ["Dutch for Carla in week 0"]
+}
+
+test "without any one of its seats, a plan would have more risk or break a rule" (seed: u64) {
+  hub = model.random_hub(seed)
+  classes = plan(hub).classes
+  for at, class in classes {
+    for trainee in class.trainees {
+      var fewer = copy classes
+      fewer[at].trainees.retain(other => other != trainee)
+      fewer.retain(other => not other.trainees.is_empty())
+      expect model_risk(hub, fewer) > model_risk(hub, classes) or not model.is_allowed(hub, fewer)
+    }
+  }
+}
