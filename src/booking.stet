@@ -66,20 +66,21 @@ fn open_class(
   week: Size,
   edit free_from: [Int],
 ) -> Bool {
-  var possible = List<Class>()
+  var possible = List<(Class, Int)>()
   for at, teacher in course.teachers {
     if teacher == trainee or week < free_from[at] { continue }
     class = Class { course, first_week: week, teacher, trainees: [trainee] }
     if not calendar.is_qualified(hub, classes, class) { continue }
-    match last_bad_week(hub, classes + [class], class) {
+    classes.push(copy class)
+    match last_bad_week(hub, classes, class) {
       some(bad_week) => free_from[at] = bad_week + 1
-      none => possible.push(class)
+      none => possible.push((class, staffing.week_rota(hub, classes, week, :full).shortfall()))
     }
+
+    _ = classes.pop()
   }
 
-  best = possible.min_by(
-    class => staffing.week_rota(hub, classes + [class], week, :full).shortfall()
-  ) else return false
+  (best, _) = possible.min_by(((_, shortfall)) => shortfall) else return false
   classes.push(best)
   true
 }

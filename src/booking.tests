@@ -63,3 +63,9 @@ test "a route is booked within the rules, on the earliest dates" (seed: u64) {
     expect model.is_allowed(hub, classes)
   }
 }
+
+test "the teacher is the one whom the phones miss least" {
+  var hub = small_hub()
+  hub.calls[0].usual.full = 35
+  expect booked(hub, [(bram, 0)]) == some([(0, carla, [bram])])
+}
