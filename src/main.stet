@@ -5,12 +5,15 @@ import system
 import ./absences { Outlook }
 import ./hub { Hub }
 import ./hub_file
+import ./plan_report
+import ./planner
 import ./risk_report
 
 // Plans training for a support hub, so that every kind of call has cover when someone is away.
 data Options { command: Command }
 
 type Command =
+  | plan(hub: cli.File)   // print a training calendar, and what each course achieves
   | risks(hub: cli.File)  // list the demand that depends on too few people
 
 Options is cli.Cli { command as "COMMAND" }
@@ -23,6 +26,10 @@ fn read_hub(file: cli.File) -> Hub {
 
 fn run(command: Command) -> Text {
   match command {
+    :plan(file) => {
+      hub = read_hub(file)
+      plan_report.report(hub, planner.plan(hub))
+    }
     :risks(file) => {
       hub = read_hub(file)
       risk_report.report(hub, Outlook(hub, []))

@@ -29,3 +29,12 @@ test "a bad hub exits with 1, and a missing file or command with 2" with scenari
     expect run_command("").exit_code == 2
   })
 }
+
+test "plan ends with cover for every kind of call in Lisbon" with scenarios {
+  with_tool(() => {
+    result = run_command("plan hub.json")
+    expect result.exit_code == 0
+    expect result.stdout.starts_with(run_command("risks hub.json").stdout)
+    expect result.stdout.ends_with("Every kind of call has cover when any one agent is away.\n")
+  })
+}

@@ -1,0 +1,140 @@
+// Describes a plan: its calendar, what each class achieves, and what it leaves undone.
+import ./absences { Gap, Outlook }
+import ./calendar { Calendar }
+import ./hub { Hub }
+import ./layout
+import ./planner { Candidate }
+import ./risk_report { Group, names }
+import ./staffing { Class }
+
+pub fn report(hub: Hub, calendar: Calendar) -> Text {
+  classes = calendar.classes
+  sections = [
+    risk_report.report(hub, Outlook(hub, [])),
+    describe_calendar(hub, classes),
+    describe_progress(hub, classes),
+    describe_short_weeks(hub, classes),
+    describe_remaining(hub, classes),
+  ]
+  sections.filter(section => not section.is_empty()).join("\n")
+}
+
+fn describe_calendar(hub: Hub, classes: [Class]) -> Text {
+  heading = "TRAINING CALENDAR ({hub.monday(0)} to {hub.friday(hub.week_count - 1)})\n"
+  if classes.is_empty() { return "{heading}  No classes.\n" }
+  var rows: List<List<Text>> = [["#", "From", "To", "Course", "h/week", "Teacher", "Trainees"]]
+  for at, class in classes {
+    rows.push([
+      "{at + 1}",
+      "{hub.monday(class.first_week)}",
+      "{hub.friday(class.end() - 1)}",
+      class.course.name,
+      "{class.course.hours}",
+      hub.people[class.teacher].name,
+      names(hub, class.trainees.sorted()).join(", "),
+    ])
+  }
+
+  hours = classes.sum(class => Int(class.course.weeks) * class.course.hours * class.trainees.size)
+  total = "  Trainees spend {hours.with_commas()} h in class in all.\n"
+  heading + layout.columns(rows, [:right, :left, :left, :left, :right]) + total
+}
+
+fn describe_progress(hub: Hub, classes: [Class]) -> Text {
+  if classes.is_empty() { return "" }
+  var text = "ABSENCES AFTER EACH COURSE\n", before = costs_of_absence(hub, Outlook(hub, []))
+  for at, class in classes {
+    outlook = Outlook(hub, classes[..at + 1])
+    after = costs_of_absence(hub, outlook)
+    text.add("  From {hub.monday(class.end())}, after #{at + 1} {class.course.name}\n")
+    var newly_absorbed = List<Size>()
+    for person, cost in after {
+      if cost == Gap {} and before[person] != Gap {} { newly_absorbed.push(person) }
+    }
+
+    if not newly_absorbed.is_empty() {
+      text.add(layout.list(4, "Newly absorbed:", names(hub, newly_absorbed)))
+    }
+
+    text.add(risk_report.describe_absences(hub, outlook, 4))
+    before = after
+  }
+
+  text
+}
+
+fn costs_of_absence(hub: Hub, outlook: Outlook) -> Map<Size, Gap> {
+  var costs = Map<Size, Gap>()
+  for number, person in hub.people {
+    if person.is_agent { costs[number] = outlook.cost_of_absence(number) }
+  }
+
+  costs
+}
+
+// A class may use hours above the minimum, so the manager should see what that costs.
+fn describe_short_weeks(hub: Hub, classes: [Class]) -> Text {
+  notes = List.filled_by(hub.week_count, week => describe_week(hub, classes, week))
+  var text = "", first = 0
+  for run in notes.chunks_by(note => note[..]) {
+    if not run[0].is_empty() {
+      text.add("  {hub.monday(first)} to {hub.friday(first + run.size - 1)}: {run[0]}\n")
+    }
+
+    first += run.size
+  }
+
+  if text.is_empty() {
+    ""
+  } else {
+    "WEEKS THAT FALL SHORT (with their leave, peaks and classes)\n{text}"
+  }
+}
+
+fn describe_week(hub: Hub, classes: [Class], week: Int) -> Text {
+  full = staffing.week_rota(hub, classes, week, :full).shortfall()
+  if full == 0 { return "" }
+  minimum = staffing.week_rota(hub, classes, week, :minimum).shortfall()
+  finished = classes.filter(class => class.end() <= week)
+  for_classes = full - staffing.week_rota(hub, finished, week, :full).shortfall()
+  remark = if minimum > 0 {
+    ", so no class can run"
+  } else if for_classes > 0 {
+    ", {for_classes} h of it for classes; the minimum holds"
+  } else {
+    "; the minimum holds"
+  }
+
+  "{risk_report.describe_gap(Gap { minimum, full })}{remark}"
+}
+
+fn describe_remaining(hub: Hub, classes: [Class]) -> Text {
+  outlook = Outlook(hub, classes)
+  var text = "AT THE END OF THE PLAN\n"
+  groups = risk_report.fragile_groups(outlook)
+  if groups.is_empty() {
+    return "{text}  Every kind of call has cover when any one agent is away.\n"
+  }
+
+  candidates = planner.candidates(hub, classes, outlook)
+  for group in groups {
+    text.add(risk_report.describe_group(hub, group))
+    text.add("    {obstacle(outlook, group, candidates)}\n")
+  }
+
+  text
+}
+
+// Says why the plan leaves a group as it is.
+fn obstacle(outlook: Outlook, group: Group, candidates: [Candidate]) -> Str {
+  would_help = candidates.any(candidate => {
+    new_calls = candidate.new_calls.filter(call => group.calls.has(call))
+    not group.agents.has(candidate.agent) and outlook.relief(candidate.agent, new_calls) != Gap {}
+  })
+
+  if would_help {
+    "Training would help, but no dates fit the plan's weeks, people's hours and the minimum cover."
+  } else {
+    "No course on offer would bring in an agent who has hours to spare."
+  }
+}

@@ -1,0 +1,92 @@
+import ./fixtures { anouk, call, leave_in, peak_in, small_hub }
+import ./model
+
+fn lines_from(heading: Str, hub: Hub) -> List<Text> {
+  lines = report(hub, planner.plan(hub)).lines().map(line => "{line}")
+  copy lines[lines.find_where(line => line.starts_with(heading)) else panic("no {heading}")..]
+}
+
+test "the calendar, the absences after each course and the short weeks" {
+  var hub = small_hub()
+  hub.people[anouk].leave = [leave_in(0)]
+  hub.calls[1] = call(fixtures.german, fixtures.returns, 80, 30)
+  hub.calls[1].special_weeks = [peak_in(5, 130)]
+  hub.calls[1].special_weeks[0].demand.minimum = 30
+  expect lines_from("TRAINING", hub) == [
+    "TRAINING CALENDAR (2027-01-11 to 2027-03-19)",
+    "  #  From        To          Course   h/week  Teacher  Trainees",
+    "  1  2027-01-18  2027-01-29  Billing      10  Anouk    Bram",
+    "  Trainees spend 20 h in class in all.",
+    "",
+    "ABSENCES AFTER EACH COURSE",
+    "  From 2027-02-01, after #1 Billing",
+    "    Newly absorbed: Anouk",
+    "    Absorbed: Anouk, Bram, Carla, Dirk",
+    "",
+    "WEEKS THAT FALL SHORT (with their leave, peaks and classes)",
+    "  2027-01-11 to 2027-01-15: 30 h short, and 20 h under the minimum, so no class can run",
+    "  2027-02-15 to 2027-02-19: 10 h short; the minimum holds",
+    "",
+    "AT THE END OF THE PLAN",
+    "  Every kind of call has cover when any one agent is away.",
+  ]
+}
+
+test "the calls that a class leaves unanswered are shown" {
+  var hub = small_hub()
+  hub.calls[0].usual.full = 34
+  hub.courses[0].teachers = [anouk]
+  expect lines_from("WEEKS", hub)[1]
+    == "  2027-01-11 to 2027-01-22: 4 h short, 4 h of it for classes; the minimum holds"
+}
+
+test "a group that's left fragile for want of dates says so" {
+  var hub = small_hub()
+  hub.week_count = 3
+  hub.calls[0].special_weeks = [peak_in(1, 41)]
+  expect lines_from("TRAINING", hub)[1] == "  No classes."
+  expect lines_from("AT THE END", hub) == [
+    "AT THE END OF THE PLAN",
+    "  Dutch billing: 30 h a week, and only Anouk can take it (40 h)",
+    "    30 h short without Anouk",
+    "    Training would help, but no dates fit the plan's weeks, people's hours and the minimum cover.",
+  ]
+}
+
+test "a group that no course can help says so" {
+  var hub = small_hub()
+  hub.courses = []
+  expect lines_from("AT THE END", hub)[3]
+    == "    No course on offer would bring in an agent who has hours to spare."
+}
+
+test "a plan promises full cover exactly when the model finds no gap" (seed: u64) {
+  hub = model.random_hub(seed)
+  plan = planner.plan(hub)
+  var has_gap = model.ordinary_gap(hub, plan.classes, none) != (0, 0)
+  for person in 0..hub.people.size {
+    if model.ordinary_gap(hub, plan.classes, person) != (0, 0) { has_gap = true }
+  }
+
+  expect report(hub, plan).contains("Every kind of call has cover") == not has_gap
+}
+
+test "after each course, the absences called absorbed are those that the model can absorb" (
+  seed: u64,
+) {
+  hub = model.random_hub(seed)
+  plan = planner.plan(hub)
+  lines = report(hub, plan)
+    .lines()
+    .map(line => "{line.trim()}")
+    .filter(line => line.starts_with("Absorbed:"))
+  expect lines.size == plan.classes.size + 1
+  for finished, line in lines {
+    classes = plan.classes[..finished]
+    for number, person in hub.people {
+      adds_nothing =
+        model.ordinary_gap(hub, classes, number) == model.ordinary_gap(hub, classes, none)
+      expect line.contains(person.name) == (person.is_agent and adds_nothing)
+    }
+  }
+}
