@@ -18,7 +18,31 @@ pub fn Gap.add(edit self, level: Level, hours: Int) {
 }
 
 // An ordinary week that falls short, with one agent away or with nobody away.
-pub data Shortage { away: Size?, level: Level, rota: Rota, bottlenecks: List<Bottleneck> }
+pub type Shortage {
+  pub readonly away: Size?,
+  pub readonly level: Level,
+  pub readonly rota: Rota,
+  pub readonly bottlenecks: List<Bottleneck>,
+  bottleneck_of: List<Size?>,  // by call
+  spare_hours: List<Int>,      // by person: the most that they could give to a bottleneck
+}
+
+fn Shortage.new(away: Size?, level: Level, take rota: Rota) -> Shortage {
+  found = bottlenecks.find(rota)
+  var bottleneck_of = List<Size?>.filled(rota.needs.size, none)
+  for at, bottleneck in found {
+    for call in bottleneck.calls { bottleneck_of[call] = at }
+  }
+
+  // Someone who serves a bottleneck already could only help one by leaving another shorter.
+  all_idle = rota.idle.sum()
+  spare_hours = rota.offers.map(offer => {
+    is_tied_up = found.any(bottleneck => bottleneck.calls.any(call => offer.can_take[call]))
+    if is_tied_up { 0 } else { min(Int(offer.hours), all_idle) }
+  })
+
+  Shortage { away, level, rota, bottlenecks: found, bottleneck_of, spare_hours }
+}
 
 // Every way in which the hub can fall short, once some classes are over.
 pub type Outlook { pub readonly shortages: List<Shortage> }
@@ -41,8 +65,7 @@ pub fn Outlook.new(hub: Hub, classes: [Class]) -> Outlook {
 }
 
 fn Outlook.note(edit self, away: Size?, level: Level, take rota: Rota) {
-  if rota.is_complete() { return }
-  @shortages.push(Shortage { away, level, bottlenecks: bottlenecks.find(rota), rota })
+  if not rota.is_complete() { @shortages.push(Shortage(away, level, rota)) }
 }
 
 pub fn Outlook.gap(self, away: Size?) -> Gap {
@@ -93,13 +116,13 @@ pub fn Outlook.most_relief(self, agent: Size, new_calls: [Size]) -> Gap {
 }
 
 fn Shortage.most_relief(self, agent: Size, new_calls: [Size]) -> Int {
-  offer = @rota.offers[agent]
+  if @spare_hours[agent] == 0 { return 0 }
   var in_reach = 0
-  for bottleneck in @bottlenecks {
-    // Someone who serves a bottleneck already could only help one by leaving another shorter.
-    if bottleneck.calls.any(call => offer.can_take[call]) { return 0 }
-    if bottleneck.calls.any(call => new_calls.has(call)) { in_reach += bottleneck.shortfall }
+  for at, call in new_calls {
+    bottleneck = @bottleneck_of[call] else continue
+    is_counted = new_calls[..at].any(earlier => @bottleneck_of[earlier] == bottleneck)
+    if not is_counted { in_reach += @bottlenecks[bottleneck].shortfall }
   }
 
-  min(in_reach, offer.hours)
+  min(in_reach, @spare_hours[agent])
 }

@@ -10,6 +10,12 @@ import ./staffing { Class }
 // Relief for each hour in class: of the minimum cover first, and then of the full demand.
 type Worth = (F64, F64)
 
+const worthless: Worth = (0.0, 0.0)
+
+// How many routes of equal worth are given dates, to see which ends first. A large hub can have
+// hundreds.
+const max_ties = 8
+
 fn worth(relief: Gap, hours: Int) -> Worth {
   (F64(relief.minimum) / F64(hours), F64(relief.full) / F64(hours))
 }
@@ -22,7 +28,7 @@ pub fn plan(hub: Hub) -> Calendar {
   // Dropping a seat frees hours, which may make room for more. This ends, since each booking
   // lowers the risk and no dropped seat raises it.
   loop {
-    while best_booking(hub, classes) is some(booked) { classes = booked.classes }
+    add_classes(hub, edit classes)
     if not drop_needless_seats(hub, edit classes) { break }
   }
 
@@ -53,19 +59,56 @@ fn keeps_rules(hub: Hub, classes: [Class]) -> Bool {
   true
 }
 
+// Books routes until none is left that lowers the risk and finds dates.
+fn add_classes(hub: Hub, edit classes: List<Class>) {
+  var last_worth = Map<Route, Worth>()
+  loop {
+    is_fresh_look = last_worth.is_empty()
+    match best_booking(hub, classes, edit last_worth) {
+      some(booked) => classes = booked.classes
+      none if is_fresh_look => return
+      none => last_worth.clear()
+    }
+  }
+}
+
 // Of the routes that are worth most, this takes the one that ends first, with the fewest classes.
-fn best_booking(hub: Hub, classes: [Class]) -> Booking? {
+//
+// Measuring a route is slow, and a route seldom gains worth from the booking of another. So one
+// isn't measured again while its `last_worth` is below the best. The exceptions get their turn in
+// a fresh look.
+fn best_booking(hub: Hub, classes: [Class], edit last_worth: Map<Route, Worth>) -> Booking? {
   outlook = Outlook(hub, classes)
-  var best: Booking? = none, best_worth: Worth = (0.0, 0.0)
-  for candidate in candidates(hub, classes, outlook) {
-    if candidate.most_worth < best_worth { break }
+  var queue = candidates(hub, classes, outlook)
+  for edit candidate in queue {
+    if last_worth.get(candidate.route) is some(last) and last < candidate.most_worth {
+      candidate.most_worth = last
+    }
+  }
+
+  queue.retain(candidate => candidate.most_worth > worthless)
+  queue.sort_by(candidate => (-candidate.most_worth.0, -candidate.most_worth.1))
+  var best: Booking? = none, best_worth = worthless, ties = 0
+  for candidate in queue {
+    is_worth_a_look =
+      candidate.most_worth > best_worth or (candidate.most_worth == best_worth and ties < max_ties)
+    if not is_worth_a_look { break }
     relief = outlook.relief(candidate.agent, candidate.new_calls)
     its_worth = worth(relief, candidate.route.hours(hub))
-    if relief == Gap {} or its_worth < best_worth { continue }
-    booked = booking.book(hub, classes, candidate.route) else continue
-    if its_worth == best_worth and best is some(other) and not is_sooner(booked, other) { continue }
-    best = booked
-    best_worth = its_worth
+    last_worth[candidate.route] = its_worth
+    if its_worth == worthless or its_worth < best_worth { continue }
+    ties = if its_worth == best_worth { ties + 1 } else { ties }
+    if its_worth == best_worth and ties > max_ties { continue }
+    booked = booking.book(hub, classes, candidate.route) else {
+      last_worth[candidate.route] = worthless
+      continue
+    }
+
+    if its_worth > best_worth {
+      (best, best_worth, ties) = (booked, its_worth, 0)
+    } else if best is some(other) and is_sooner(booked, other) {
+      best = booked
+    }
   }
 
   best
@@ -75,7 +118,7 @@ fn is_sooner(one: Booking, other: Booking) -> Bool {
   (one.end, one.classes.size) < (other.end, other.classes.size)
 }
 
-// Every route that might relieve a bottleneck, the most promising first.
+// Every route that might relieve a bottleneck.
 pub fn candidates(hub: Hub, classes: [Class], outlook: Outlook) -> List<Candidate> {
   var short_calls = Set<Size>()
   for shortage in outlook.shortages {
@@ -98,7 +141,6 @@ pub fn candidates(hub: Hub, classes: [Class], outlook: Outlook) -> List<Candidat
     }
   }
 
-  found.sort_by(candidate => (-candidate.most_worth.0, -candidate.most_worth.1))
   found
 }
 

@@ -91,7 +91,8 @@ test "a quick, partial fix is dropped once a full one is booked" {
   hub.people[bram] = fixtures.agent("Bram", [dutch])
   hub.people[bram].hours = 20
   hub.calls = [call(dutch, billing, 30, 0)]
-  expect best_booking(hub, [])?.classes
+  var last_worth = Map<Route, Worth>()
+  expect best_booking(hub, [], edit last_worth)?.classes
     == some([fixtures.class_of(hub.courses[0], 0, anouk, [bram])])
   expect planned(hub) == ["Dutch for Carla in week 0"]
 }
