@@ -5,7 +5,7 @@ type Few = Int where 0 <= it <= 12
 data DrawnOffer { hours: Few, can_take: [Bool; 4] }
 
 fn bottlenecks_of(needs: [Few; 4], drawn: [DrawnOffer]) -> List<Bottleneck> {
-  offers = drawn.map(offer => Offer { hours: offer.hours, can_take: copy offer.can_take[..] })
+  offers = drawn.map(offer => Offer { hours: u8(offer.hours), can_take: copy offer.can_take[..] })
   var rota = Rota(needs.map(hours => Size(hours)), offers)
   cover.fill(edit rota)
   find(rota)

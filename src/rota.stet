@@ -2,14 +2,14 @@
 // cover is read from a Rota, and only this module can change one.
 
 // What one person can offer the phones. `can_take` has an entry for each kind of call.
-pub data Offer { hours: Size, can_take: List<Bool> }
+pub data Offer { hours: u8, can_take: List<Bool> }
 
 pub type Rota {
-  pub readonly needs: List<Size>,       // by call
-  pub readonly offers: List<Offer>,     // by person
-  pub readonly given: List<List<Int>>,  // by person, and then by call
-  pub readonly idle: List<Int>,         // by person
-  pub readonly covered: List<Int>,      // by call
+  pub readonly needs: List<Size>,      // by call
+  pub readonly offers: List<Offer>,    // by person
+  pub readonly given: List<List<u8>>,  // by person, and then by call
+  pub readonly idle: List<Int>,        // by person
+  pub readonly covered: List<Int>,     // by call
 }
   claim @given.size == @offers.size and @idle.size == @offers.size and @covered.size == @needs.size
   claim every offer in @offers { offer.can_take.size == @needs.size }
@@ -38,7 +38,7 @@ pub fn Rota.new(take needs: List<Size>, take offers: List<Offer>) -> Rota {
   claim result.needs == needs and result.offers == offers
 
   Rota {
-    given: List.filled(offers.size, List.filled(needs.size, 0)),
+    given: List.filled(offers.size, List.filled(needs.size, u8(0))),
     idle: offers.map(offer => Int(offer.hours)),
     covered: List.filled(needs.size, 0),
     needs,
@@ -61,15 +61,15 @@ pub fn Rota.is_complete(self) -> Bool {
 pub fn Rota.assign(edit self, person: Size, call: Size, most: Size) {
   if not @offers[person].can_take[call] { return }
   hours = min(most, min(@idle[person], @missing(call)))
-  @given[person][call] += hours
+  @given[person][call] += u8(hours)
   @idle[person] -= hours
   @covered[call] += hours
 }
 
 // Takes back the hours that a person gives to a call, up to `most`.
 pub fn Rota.release(edit self, person: Size, call: Size, most: Size) {
-  hours = min(most, @given[person][call])
-  @given[person][call] -= hours
+  hours = min(most, Int(@given[person][call]))
+  @given[person][call] -= u8(hours)
   @idle[person] += hours
   @covered[call] -= hours
 }

@@ -45,7 +45,7 @@ pub fn calls_taken_with(calls: [Call], skills: [Size]) -> List<Bool> {
 pub fn week_rota(hub: Hub, classes: [Class], week: Int, level: Level) -> Rota {
   needs = hub.calls.map(call => Size(call.demand_in(week).at(level)))
   offers = List.filled_by(hub.people.size, person => Offer {
-    hours: if hub.people[person].is_agent { free_hours(hub, classes, person, week) } else { 0 },
+    hours: if hub.people[person].is_agent { u8(free_hours(hub, classes, person, week)) } else { 0 },
     can_take: calls_taken_with(hub.calls, skills_in(hub, classes, person, week)),
   })
 
@@ -56,7 +56,7 @@ pub fn week_rota(hub: Hub, classes: [Class], week: Int, level: Level) -> Rota {
 pub fn ordinary_rota(hub: Hub, classes: [Class], level: Level) -> Rota {
   needs = hub.calls.map(call => Size(call.usual.at(level)))
   offers = List.filled_by(hub.people.size, person => Offer {
-    hours: if hub.people[person].is_agent { hub.people[person].hours } else { 0 },
+    hours: if hub.people[person].is_agent { u8(hub.people[person].hours) } else { 0 },
     can_take: calls_taken_with(hub.calls, final_skills(hub, classes, person)),
   })
 
