@@ -1,7 +1,8 @@
 // The rules that every training calendar has to keep. The planner only proposes classes, and
 // nothing is printed about them until they've become a Calendar here.
 import ./hub { Hub }
-import ./staffing { Class }
+import ./rota { Rota }
+import ./staffing { Class, has_skill }
 
 pub table Fault | message: Str {
   not_offered   | "a class isn't one that the hub can offer"
@@ -14,12 +15,62 @@ pub table Fault | message: Str {
 pub type Calendar { pub readonly classes: List<Class> }
 
 pub fn Calendar.new(hub: Hub, proposed: [Class]) -> Calendar {
+  claim if succeeds { is_permutation(result.classes, proposed) }
+  claim if succeeds { keeps_rules(hub, result.classes) }
+
   classes = proposed.sorted_by(class => (class.end(), class.first_week))
   check(hub, classes)
   Calendar { classes }
 }
 
+pub spec fn keeps_rules(hub: Hub, classes: [Class]) -> Bool {
+  every class in classes {
+    class.course.teachers.has(class.teacher)
+      and class.trainees.size <= class.course.seats
+      and class.first_week + class.course.weeks <= hub.week_count
+      and has_its_skills(hub, classes, class)
+      and every week in class.first_week..class.first_week + class.course.weeks {
+        has_minimum_cover(hub, classes, week)
+      }
+  }
+}
+
+spec fn has_its_skills(hub: Hub, classes: [Class], class: Class) -> Bool {
+  has_skill(hub, classes, class.teacher, class.course.skill, class.first_week)
+    and every trainee in class.trainees {
+      every skill in class.course.prerequisites {
+        has_skill(hub, classes, trainee, skill, class.first_week)
+      }
+    }
+}
+
+// There's a way to share out the hours that the classes leave which gives every call its minimum.
+spec fn has_minimum_cover(hub: Hub, classes: [Class], week: Int) -> Bool {
+  any rota: Rota { meets_minimum(rota, hub, classes, week) }
+}
+
+spec fn meets_minimum(rota: Rota, hub: Hub, classes: [Class], week: Int) -> Bool {
+  staffing.is_honest(rota, hub, classes, week) and every at, call in hub.calls {
+    rota.given.sum(row => Int(row[at])) >= call.demand_in(week).minimum
+  }
+}
+
+// The harm that the minimum is there to prevent: a week in which everyone who could answer a call
+// is in class, on leave or not yet trained.
+pub proof fn someone_can_answer(hub: Hub, classes: [Class], week: Int, at: Size) {
+  require has_minimum_cover(hub, classes, week)
+  require at < hub.calls.size and hub.calls[at].demand_in(week).minimum > 0
+  claim any number, person in hub.people {
+    person.is_agent
+      and staffing.class_hours(classes, number, week) < person.hours_in(week)
+      and has_skill(hub, classes, number, hub.calls[at].language, week)
+      and has_skill(hub, classes, number, hub.calls[at].product, week)
+  }
+}
+
 fn check(hub: Hub, classes: [Class]) {
+  claim if succeeds { keeps_rules(hub, classes) }
+
   if not classes.all(class => is_offered(hub, class)) { fail Fault.not_offered }
   if not classes.all(class => is_qualified(hub, classes, class)) { fail Fault.unqualified }
   for week in 0..hub.week_count {
@@ -41,6 +92,8 @@ fn is_offered(hub: Hub, class: Class) -> Bool {
 
 // Whether the teacher has the skill, and the trainees its prerequisites, when the class starts.
 pub fn is_qualified(hub: Hub, classes: [Class], class: Class) -> Bool {
+  claim result == has_its_skills(hub, classes, class)
+
   staffing.skills_in(hub, classes, class.teacher, class.first_week).has(class.course.skill)
     and class.trainees.all(trainee => {
       skills = staffing.skills_in(hub, classes, trainee, class.first_week)
@@ -50,9 +103,14 @@ pub fn is_qualified(hub: Hub, classes: [Class], class: Class) -> Bool {
 
 // Says why the classes that run in a week can't all run then, or returns none if they can.
 pub fn week_fault(hub: Hub, classes: [Class], week: Int) -> Fault? {
+  claim if result is none { has_minimum_cover(hub, classes, week) }
+
   for person in 0..hub.people.size {
     if staffing.free_hours(hub, classes, person, week) < 0 { return :overbooked }
   }
 
-  if staffing.week_rota(hub, classes, week, :minimum).is_complete() { none } else { :below_minimum }
+  rota = staffing.week_rota(hub, classes, week, :minimum)
+  if not rota.is_complete() { return :below_minimum }
+  prove meets_minimum(rota, hub, classes, week)
+  none
 }

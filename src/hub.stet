@@ -67,6 +67,11 @@ pub fn Hub.call_name(self, call: Size) -> Text {
 // Each weekday of leave takes a fifth of the week. Rounding down never counts time that isn't
 // there.
 pub fn Person.hours_in(self, week: Int) -> Hours {
+  claim result <= @hours
+  claim if @leave.any(leave => leave.first_day <= week * 7 and week * 7 + 4 <= leave.last_day) {
+    result == 0
+  }
+
   var days_at_work = 0
   for weekday in 0..working_days {
     day = week * 7 + weekday

@@ -23,6 +23,8 @@ fn worth(relief: Gap, hours: Int) -> Worth {
 pub data Candidate { agent: Size, route: Route, new_calls: List<Size>, most_worth: Worth }
 
 pub fn plan(hub: Hub) -> Calendar {
+  claim calendar.keeps_rules(hub, result.classes)
+
   var classes = List<Class>()
 
   // Dropping a seat frees hours, which may make room for more. This ends, since each booking
@@ -44,7 +46,7 @@ fn drop_needless_seats(hub: Hub, edit classes: List<Class>) -> Bool {
       var fewer = copy classes
       _ = fewer[at].trainees.remove(seat)
       if fewer[at].trainees.is_empty() { _ = fewer.remove(at) }
-      if Outlook(hub, fewer).risk() == risk and keeps_rules(hub, fewer) {
+      if Outlook(hub, fewer).risk() == risk and is_allowed(hub, fewer) {
         classes = fewer
         has_dropped = true
       }
@@ -54,7 +56,7 @@ fn drop_needless_seats(hub: Hub, edit classes: List<Class>) -> Bool {
   has_dropped
 }
 
-fn keeps_rules(hub: Hub, classes: [Class]) -> Bool {
+fn is_allowed(hub: Hub, classes: [Class]) -> Bool {
   _ = Calendar(hub, classes) catch _ { return false }
   true
 }

@@ -13,7 +13,55 @@ pub fn Class.runs_in(self, week: Int) -> Bool { @first_week <= week < @end() }
 
 pub fn Class.involves(self, person: Size) -> Bool { @teacher == person or @trainees.has(person) }
 
+// A person has a skill if they began with it, or the last week of a class in it is behind them.
+pub spec fn has_skill(hub: Hub, classes: [Class], person: Size, skill: Size, week: Int) -> Bool {
+  person < hub.people.size
+    and (hub.people[person].skills.has(skill) or any class in classes {
+      class.course.skill == skill
+        and class.trainees.has(person)
+        and class.first_week + class.course.weeks - 1 < week
+    })
+}
+
+// The hours that a person spends teaching or learning in a week.
+pub spec fn class_hours(classes: [Class], person: Size, week: Int) -> Int {
+  classes.sum(class => {
+    is_running = 0 <= week - class.first_week < class.course.weeks
+    if is_running and (class.teacher == person or class.trainees.has(person)) {
+      Int(class.course.hours)
+    } else {
+      0
+    }
+  })
+}
+
+// A rota is honest about a week if it counts no hour that's spent in class, on leave or by a
+// trainer, and no skill before its course is over.
+pub spec fn is_honest(rota: Rota, hub: Hub, classes: [Class], week: Int) -> Bool {
+  rota.offers.size == hub.people.size
+    and rota.needs.size == hub.calls.size
+    and every person in 0..hub.people.size {
+      is_honest_offer(rota.offers[person], hub, classes, person, week)
+    }
+}
+
+spec fn is_honest_offer(offer: Offer, hub: Hub, classes: [Class], person: Size, week: Int) -> Bool {
+  person < hub.people.size
+    and offer.can_take.size == hub.calls.size
+    and (hub.people[person].is_agent or offer.hours == 0)
+    and offer.hours + class_hours(classes, person, week) <= hub.people[person].hours_in(week)
+    and every at, call in hub.calls {
+      offer.can_take[at]
+        == (has_skill(hub, classes, person, call.language, week)
+          and has_skill(hub, classes, person, call.product, week))
+    }
+}
+
 pub fn skills_in(hub: Hub, classes: [Class], person: Size, week: Int) -> List<Size> {
+  claim every skill: Size {
+    result.has(skill) == has_skill(hub, classes, person, skill, week)
+  }
+
   var skills = copy hub.people[person].skills
   for class in classes {
     if class.end() <= week and class.trainees.has(person) { skills.push(class.course.skill) }
@@ -29,6 +77,8 @@ pub fn final_skills(hub: Hub, classes: [Class], person: Size) -> List<Size> {
 
 // What's left of a person's week after leave and classes. It's negative if they're overbooked.
 pub fn free_hours(hub: Hub, classes: [Class], person: Size, week: Int) -> Int {
+  claim result == hub.people[person].hours_in(week) - class_hours(classes, person, week)
+
   var hours = Int(hub.people[person].hours_in(week))
   for class in classes {
     if class.runs_in(week) and class.involves(person) { hours -= class.course.hours }
@@ -43,13 +93,22 @@ pub fn calls_taken_with(calls: [Call], skills: [Size]) -> List<Bool> {
 
 // The best rota for one of the plan's weeks. Nobody may be overbooked in it.
 pub fn week_rota(hub: Hub, classes: [Class], week: Int, level: Level) -> Rota {
-  needs = hub.calls.map(call => Size(call.demand_in(week).at(level)))
-  offers = List.filled_by(hub.people.size, person => Offer {
-    hours: if hub.people[person].is_agent { u8(free_hours(hub, classes, person, week)) } else { 0 },
-    can_take: calls_taken_with(hub.calls, skills_in(hub, classes, person, week)),
-  })
+  claim is_honest(result, hub, classes, week)
+  claim every at, call in hub.calls { result.needs[at] == call.demand_in(week).at(level) }
 
+  needs = hub.calls.map(call => Size(call.demand_in(week).at(level)))
+  offers = List.filled_by(hub.people.size, person => offer_in(hub, classes, person, week))
   filled_rota(needs, offers)
+}
+
+fn offer_in(hub: Hub, classes: [Class], person: Size, week: Int) -> Offer {
+  claim is_honest_offer(result, hub, classes, person, week)
+
+  hours = u8(free_hours(hub, classes, person, week))
+  Offer {
+    hours: if hub.people[person].is_agent { hours } else { 0 },
+    can_take: calls_taken_with(hub.calls, skills_in(hub, classes, person, week)),
+  }
 }
 
 // The best rota for an ordinary week after these classes: usual demand, and everyone on the phones.
