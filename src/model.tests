@@ -10,7 +10,7 @@ pub fn random_hub(seed: u64) -> Hub {
   var rng = random.new(seed)
   language_count = 2 + rng.below(2)
   skill_count = language_count + 2 + rng.below(2)
-  people = List.filled_by(3 + rng.below(6), at => random_person(edit rng, at, skill_count))
+  people = List.filled_by(4 + rng.below(6), at => random_person(edit rng, at, skill_count))
   var calls = List<Call>()
   for language in 0..language_count {
     for product in language_count..skill_count {
@@ -20,12 +20,22 @@ pub fn random_hub(seed: u64) -> Hub {
     }
   }
 
+  // A minimum that nobody can meet stops all training, so only a few hubs keep one.
+  for edit call in calls {
+    takers = people.filter(
+      person => person.is_agent
+        and person.skills.has(call.language)
+        and person.skills.has(call.product)
+    )
+    if takers.is_empty() and rng.below(10) > 0 { call.usual.minimum = 0 }
+  }
+
   Hub {
     start: time.Date.of(2027, 1, 11) else panic("that's a date"),
-    week_count: 1 + rng.below(10),
+    week_count: 1 + rng.below(12),
     skills: List.filled_by(skill_count, skill => "skill{skill}"),
     courses: List.filled_by(
-      rng.below(9),
+      7 + rng.below(6),
       at => random_course(edit rng, at, skill_count, people.size),
     ),
     people,
@@ -47,7 +57,7 @@ fn random_person(edit rng: random.Rng, at: Int, skill_count: Size) -> Person {
   Person {
     name: "person{at}",
     hours: [0, 12, 20, 37, 40, 40, 40, 40][rng.below(8)],
-    skills: some_of(edit rng, skill_count, 55),
+    skills: some_of(edit rng, skill_count, 45),
     is_agent: rng.below(8) > 0,
     leave: List.filled(rng.below(2), Leave { first_day, last_day: first_day + rng.below(14) }),
   }
@@ -64,7 +74,7 @@ fn random_call(edit rng: random.Rng, language: Size, product: Size) -> Call {
   Call {
     language,
     product,
-    usual: random_demand(edit rng, 35),
+    usual: random_demand(edit rng, 28),
     special_weeks: List.filled(rng.below(2), peak),
   }
 }
@@ -76,9 +86,9 @@ fn random_course(edit rng: random.Rng, at: Int, skill_count: Size, people: Size)
     skill,
     prerequisites: some_of(edit rng, skill_count, 20).filter(other => other != skill),
     weeks: u32(1 + rng.below(3)),
-    hours: 1 + rng.below(24),
+    hours: 1 + rng.below(20),
     seats: u32(1 + rng.below(3)),
-    teachers: some_of(edit rng, people, 50),
+    teachers: some_of(edit rng, people, 70),
   }
 }
 

@@ -109,3 +109,10 @@ test "without any one of its seats, a plan would have more risk or break a rule"
     }
   }
 }
+
+// Without this, the tests above could pass on empty plans.
+test "the generated hubs often need training, and often several classes" {
+  sizes = List.filled_by(200, seed => plan(model.random_hub(u64(seed))).classes.size)
+  expect sizes.count(size => size >= 1) >= 120
+  expect sizes.count(size => size >= 3) >= 40
+}
