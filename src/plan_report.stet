@@ -116,7 +116,8 @@ fn describe_remaining(hub: Hub, classes: [Class]) -> Text {
     return "{text}  Every kind of call has cover when any one agent is away.\n"
   }
 
-  candidates = planner.candidates(hub, classes, outlook)
+  // With no end to the plan, these include the courses that are too long for it.
+  candidates = planner.candidates(Hub { ..hub, week_count: u32.max_value() }, classes, outlook)
   for group in groups {
     text.add(risk_report.describe_group(hub, group))
     text.add("    {obstacle(outlook, group, candidates)}\n")

@@ -90,3 +90,9 @@ test "after each course, the absences called absorbed are those that the model c
     }
   }
 }
+
+test "a course that's longer than the plan counts as wanting dates" {
+  var hub = small_hub()
+  hub.week_count = 1
+  expect lines_from("AT THE END", hub)[3].starts_with("    Training would help, but no dates fit")
+}
