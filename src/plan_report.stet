@@ -1,5 +1,6 @@
 // Describes a plan: its calendar, what each class achieves, and what it leaves undone.
 import ./absences { Gap, Outlook }
+import ./bottlenecks
 import ./calendar { Calendar }
 import ./hub { Hub }
 import ./layout
@@ -94,11 +95,13 @@ fn describe_short_weeks(hub: Hub, classes: [Class]) -> Text {
 fn describe_week(hub: Hub, classes: [Class], week: Int) -> Text {
   full = staffing.week_rota(hub, classes, week, :full).shortfall()
   if full == 0 { return "" }
-  minimum = staffing.week_rota(hub, classes, week, :minimum).shortfall()
+  at_minimum = staffing.week_rota(hub, classes, week, :minimum)
+  minimum = at_minimum.shortfall()
   finished = classes.filter(class => class.end() <= week)
   for_classes = full - staffing.week_rota(hub, finished, week, :full).shortfall()
   remark = if minimum > 0 {
-    ", so no class can run"
+    calls = bottlenecks.find(at_minimum).flat_map(bottleneck => copy bottleneck.calls)
+    " for {calls.map(call => hub.call_name(call)).join(" + ")}, so no class can run"
   } else if for_classes > 0 {
     ", {for_classes} h of it for classes; the minimum holds"
   } else {

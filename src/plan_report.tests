@@ -24,7 +24,7 @@ test "the calendar, the absences after each course and the short weeks" {
     "    Absorbed: Anouk, Bram, Carla, Dirk",
     "",
     "WEEKS THAT FALL SHORT (with their leave, peaks and classes)",
-    "  2027-01-11 to 2027-01-15: 30 h short, and 20 h under the minimum, so no class can run",
+    "  2027-01-11 to 2027-01-15: 30 h short, and 20 h under the minimum for Dutch billing, so no class can run",
     "  2027-02-15 to 2027-02-19: 10 h short; the minimum holds",
     "",
     "AT THE END OF THE PLAN",
