@@ -19,3 +19,19 @@
    in the plan's weeks and in everyone's working hours.
 5. I'm told that the hub can absorb an absence exactly when it can.
 6. Nobody is sent on a course that the plan could do without.
+
+## Other rules that a user would notice
+- An absence is absorbed if it leaves no more hours unanswered than there are with everyone in. A gap
+  that's there anyway is printed beside the absences.
+- Training for the minimum cover is chosen before training for the full demand. Within each, the most
+  hours of cover for each trainee's hour in class comes first.
+- A class gets the earliest dates that keep the rules, even if that leaves calls above the minimum
+  unanswered. The plan lists those weeks.
+- A class runs in consecutive weeks, and its skill counts from the Monday after it ends.
+- Someone may be in several classes in a week, if their hours allow.
+- A trainee takes a free seat before a new class opens on the same dates. A new class goes to the
+  teacher whose time costs the fewest calls in its first week.
+- Each weekday of leave takes a fifth of that week's hours, and what's left is rounded down. Leave on
+  a Saturday or a Sunday takes none.
+- Names match whatever their case. A name that's unknown or declared twice, an unknown field, and
+  special weeks that overlap are refused.
