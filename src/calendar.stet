@@ -111,6 +111,8 @@ pub fn week_fault(hub: Hub, classes: [Class], week: Int) -> Fault? {
 
   rota = staffing.week_rota(hub, classes, week, :minimum)
   if not rota.is_complete() { return :below_minimum }
+
+  // This rota is the one that has_minimum_cover says exists.
   prove meets_minimum(rota, hub, classes, week)
   none
 }
