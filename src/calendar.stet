@@ -1,6 +1,6 @@
 // The rules that every training calendar has to keep. The planner only proposes classes, and
 // nothing is printed about them until they've become a Calendar here.
-import ./hub { Hub }
+import ./hub { Hub, hours_after_leave }
 import ./rota { Rota }
 import ./staffing { Class, has_skill }
 
@@ -62,7 +62,7 @@ pub proof fn someone_can_answer(hub: Hub, classes: [Class], week: Int, at: Size)
   require at < hub.calls.size and hub.calls[at].demand_in(week).minimum > 0
   claim any number, person in hub.people {
     person.is_agent
-      and staffing.class_hours(classes, number, week) < person.hours_in(week)
+      and staffing.class_hours(classes, number, week) < hours_after_leave(person, week)
       and has_skill(hub, classes, number, hub.calls[at].language, week)
       and has_skill(hub, classes, number, hub.calls[at].product, week)
   }

@@ -64,9 +64,19 @@ pub fn Hub.call_name(self, call: Size) -> Text {
   "{@skills[@calls[call].language]} {@skills[@calls[call].product]}"
 }
 
+spec fn is_on_leave(person: Person, day: Int) -> Bool {
+  any leave in person.leave { leave.first_day <= day <= leave.last_day }
+}
+
 // Each weekday of leave takes a fifth of the week. Rounding down never counts time that isn't
 // there.
+pub spec fn hours_after_leave(person: Person, week: Int) -> Int {
+  days_off = range_list(0, 5).count(weekday => is_on_leave(person, 7 * week + weekday))
+  person.hours * (5 - days_off) / 5
+}
+
 pub fn Person.hours_in(self, week: Int) -> Hours {
+  claim result == hours_after_leave(self, week)
   claim result <= @hours
   claim if @leave.any(leave => leave.first_day <= week * 7 and week * 7 + 4 <= leave.last_day) {
     result == 0
@@ -81,11 +91,21 @@ pub fn Person.hours_in(self, week: Int) -> Hours {
   @hours * days_at_work / working_days
 }
 
+pub spec fn SpecialWeeks.includes(self, week: Int) -> Bool { @first <= week <= @last }
+
 pub fn Call.demand_in(self, week: Int) -> Demand {
+  claim if any special in @special_weeks { special.includes(week) } {
+    any special in @special_weeks { special.includes(week) and result == special.demand }
+  } else {
+    result == @usual
+  }
+
   @special_weeks.first_where(special => special.first <= week <= special.last)?.demand else @usual
 }
 
 pub fn Demand.at(self, level: Level) -> u32 {
+  claim result == if level is :full { @full } else { @minimum }
+
   match level {
     :minimum => @minimum
     :full => @full

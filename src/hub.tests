@@ -25,3 +25,22 @@ test "special weeks replace the usual demand" {
   expect [0, 1, 2, 3].map(week => call.demand_in(week).at(:minimum)) == [5, 20, 20, 5]
   expect [0, 1].map(week => call.demand_in(week).at(:full)) == [10, 30]
 }
+
+test "every spell of leave counts, in whatever order they're listed" {
+  person = with_leave([
+    Leave { first_day: 14, last_day: 18 },
+    Leave { first_day: 0, last_day: 0 },
+    Leave { first_day: 3, last_day: 7 },
+  ])
+  expect [0, 1, 2, 3].map(week => Int(person.hours_in(week))) == [15, 30, 0, 38]
+}
+
+test "every run of special weeks counts, in whatever order they're listed" {
+  runs = [(4, 4, 7), (-1, 0, 8), (1, 2, 0)].map(((first, last, hours)) => {
+    SpecialWeeks { first, last, demand: Demand { full: u32(hours), minimum: 0 } }
+  })
+
+  usual = Demand { full: 10, minimum: 5 }
+  call = Call { language: 0, product: 1, usual, special_weeks: copy runs[..] }
+  expect [0, 1, 2, 3, 4].map(week => call.demand_in(week).full) == [8, 0, 0, 10, 7]
+}

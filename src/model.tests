@@ -53,14 +53,21 @@ fn some_of(edit rng: random.Rng, count: Size, percent: Int) -> List<Size> {
 }
 
 fn random_person(edit rng: random.Rng, at: Int, skill_count: Size) -> Person {
-  first_day = rng.below(60) - 5
   Person {
     name: "person{at}",
     hours: [0, 12, 20, 37, 40, 40, 40, 40][rng.below(8)],
     skills: some_of(edit rng, skill_count, 45),
     is_agent: rng.below(8) > 0,
-    leave: List.filled(rng.below(2), Leave { first_day, last_day: first_day + rng.below(14) }),
+    leave: List.filled_by(none_to_three(edit rng), _ => random_leave(edit rng)),
   }
+}
+
+fn none_to_three(edit rng: random.Rng) -> Size { [0, 0, 0, 0, 1, 1, 2, 3][rng.below(8)] }
+
+// One person's spells are in no order, and may overlap or begin before the plan.
+fn random_leave(edit rng: random.Rng) -> Leave {
+  first_day = rng.below(60) - 5
+  Leave { first_day, last_day: first_day + rng.below(14) }
 }
 
 fn random_demand(edit rng: random.Rng, most: Size) -> Demand {
@@ -69,14 +76,15 @@ fn random_demand(edit rng: random.Rng, most: Size) -> Demand {
 }
 
 fn random_call(edit rng: random.Rng, language: Size, product: Size) -> Call {
-  first = rng.below(10)
-  peak = SpecialWeeks { first, last: first + rng.below(2), demand: random_demand(edit rng, 60) }
-  Call {
-    language,
-    product,
-    usual: random_demand(edit rng, 28),
-    special_weeks: List.filled(rng.below(2), peak),
+  var special_weeks = List<SpecialWeeks>(), last = -3
+  for _ in 0..none_to_three(edit rng) {
+    first = last + 1 + rng.below(12 / (special_weeks.size * 2 + 1))
+    last = first + rng.below(2)
+    special_weeks.push(SpecialWeeks { first, last, demand: random_demand(edit rng, 60) })
   }
+
+  rng.shuffle(edit special_weeks)
+  Call { language, product, usual: random_demand(edit rng, 28), special_weeks }
 }
 
 fn random_course(edit rng: random.Rng, at: Int, skill_count: Size, people: Size) -> Course {
@@ -153,12 +161,20 @@ fn running_in(classes: [Class], week: Int) -> List<Class> {
   classes.filter(class => 0 <= week - class.first_week < class.course.weeks)
 }
 
-fn minimum_in(call: Call, week: Int) -> Int {
+fn demand_in(call: Call, week: Int) -> Demand {
   for special in call.special_weeks {
-    if special.first <= week <= special.last { return special.demand.minimum }
+    if special.first <= week <= special.last { return special.demand }
   }
 
-  call.usual.minimum
+  call.usual
+}
+
+// The uncovered hours of one of the plan's weeks: of its minimum, and of all its demand.
+pub fn week_gap(hub: Hub, classes: [Class], week: Int) -> (Int, Int) {
+  hours = List.filled_by(hub.people.size, person => hours_left(hub, classes, person, week))
+  minimum = hub.calls.map(call => Int(demand_in(call, week).minimum))
+  full = hub.calls.map(call => Int(demand_in(call, week).full))
+  (uncovered(hub, classes, week, minimum, hours), uncovered(hub, classes, week, full, hours))
 }
 
 // Rules 1 to 4 of NOTES.md.
@@ -182,7 +198,7 @@ pub fn is_allowed(hub: Hub, classes: [Class]) -> Bool {
     if running_in(classes, week).is_empty() { continue }
     hours = List.filled_by(hub.people.size, person => hours_left(hub, classes, person, week))
     if hours.any(left => left < 0) { return false }
-    needs = hub.calls.map(call => minimum_in(call, week))
+    needs = hub.calls.map(call => Int(demand_in(call, week).minimum))
     if uncovered(hub, classes, week, needs, hours) > 0 { return false }
   }
 

@@ -1,6 +1,6 @@
 // Who has which skills and how many hours for the phones, given a list of classes.
 import ./cover
-import ./hub { Call, Course, Hub, Level }
+import ./hub { Call, Course, Hub, Level, hours_after_leave }
 import ./rota { Offer, Rota }
 
 // One run of a course, in consecutive weeks.
@@ -49,7 +49,8 @@ spec fn is_honest_offer(offer: Offer, hub: Hub, classes: [Class], person: Size, 
   person < hub.people.size
     and offer.can_take.size == hub.calls.size
     and (hub.people[person].is_agent or offer.hours == 0)
-    and offer.hours + class_hours(classes, person, week) <= hub.people[person].hours_in(week)
+    and offer.hours + class_hours(classes, person, week)
+      <= hours_after_leave(hub.people[person], week)
     and every at, call in hub.calls {
       offer.can_take[at]
         == (has_skill(hub, classes, person, call.language, week)
@@ -77,7 +78,7 @@ pub fn final_skills(hub: Hub, classes: [Class], person: Size) -> List<Size> {
 
 // What's left of a person's week after leave and classes. It's negative if they're overbooked.
 pub fn free_hours(hub: Hub, classes: [Class], person: Size, week: Int) -> Int {
-  claim result == hub.people[person].hours_in(week) - class_hours(classes, person, week)
+  claim result == hours_after_leave(hub.people[person], week) - class_hours(classes, person, week)
 
   var hours = Int(hub.people[person].hours_in(week))
   for class in classes {

@@ -1,4 +1,5 @@
 import ./fixtures { anouk, billing, bram, class_of, leave_in, peak_in, small_hub }
+import ./model
 
 test "a skill counts from the week after its class ends" {
   hub = small_hub()
@@ -31,4 +32,19 @@ test "a trainer takes no calls" {
   hub.people[anouk].is_agent = false
   expect week_rota(hub, [], 0, :full).shortfall() == 30
   expect ordinary_rota(hub, [], :full).shortfall() == 30
+}
+
+test "every week's gap is the model's, with its leave and its special demand" (seed: u64) {
+  hub = model.random_hub(seed)
+  for week in 0..hub.week_count {
+    minimum = week_rota(hub, [], week, :minimum).shortfall()
+    expect (minimum, week_rota(hub, [], week, :full).shortfall()) == model.week_gap(hub, [], week)
+  }
+}
+
+// Without this, the test above could pass on code that reads only the first of each.
+test "the generated hubs often have several spells of leave, and several special runs" {
+  hubs = List.filled_by(200, seed => model.random_hub(u64(seed)))
+  expect hubs.count(hub => hub.people.any(person => person.leave.size > 1)) >= 100
+  expect hubs.count(hub => hub.calls.any(call => call.special_weeks.size > 1)) >= 100
 }
