@@ -1,3 +1,5 @@
+import ./model
+
 const sample = """
   \{
     "start": "2027-01-11", "weeks": 8,
@@ -101,4 +103,108 @@ test "a damaged file is read or refused, without a panic" (position: u16, new_by
     expect not e.message.is_empty()
     return
   }
+}
+
+// The manager's file for a hub whose agents come first, as do its languages among its skills. Names
+// are declared in lower case, and used in capitals.
+fn file_for(written: Hub, language_count: Size) -> Text {
+  people =
+    written.people.map(person => (person.is_agent, person_for(written, person, language_count)))
+  object([
+    ("start", date_for(written, 0)),
+    ("weeks", "{written.week_count}"),
+    ("languages", json.encode(copy written.skills[..language_count])),
+    ("skills", json.encode(copy written.skills[language_count..])),
+    ("agents", array(people.filter(person => person.0).map(person => copy person.1))),
+    ("trainers", array(people.filter(person => not person.0).map(person => copy person.1))),
+    ("demand", array(written.calls.map(call => call_for(written, call)))),
+    ("courses", array(written.courses.map(course => course_for(written, course)))),
+  ])
+}
+
+fn person_for(written: Hub, person: Person, language_count: Size) -> Text {
+  spells = person.leave.map(leave => {
+    object([
+      ("from", date_for(written, leave.first_day)),
+      ("to", date_for(written, leave.last_day)),
+    ])
+  })
+
+  object([
+    ("name", json.encode(person.name)),
+    ("hours", "{person.hours}"),
+    ("languages", skills_for(written, person.skills.filter(skill => skill < language_count))),
+    ("skills", skills_for(written, person.skills.filter(skill => skill >= language_count))),
+    ("leave", array(spells)),
+  ])
+}
+
+fn call_for(written: Hub, call: Call) -> Text {
+  runs = call.special_weeks.map(special => object([
+    ("from", date_for(written, special.first * 7)),
+    ("weeks", "{special.last - special.first + 1}"),
+    ("hours", "{special.demand.full}"),
+    ("minimum", "{special.demand.minimum}"),
+  ]))
+
+  object([
+    ("language", in_capitals(written.skills[call.language])),
+    ("skill", in_capitals(written.skills[call.product])),
+    ("hours", "{call.usual.full}"),
+    ("minimum", "{call.usual.minimum}"),
+    ("special", array(runs)),
+  ])
+}
+
+fn course_for(written: Hub, course: Course) -> Text {
+  object([
+    ("name", json.encode(course.name)),
+    ("teaches", in_capitals(written.skills[course.skill])),
+    ("prerequisites", skills_for(written, course.prerequisites)),
+    ("weeks", "{course.weeks}"),
+    ("hours", "{course.hours}"),
+    ("seats", "{course.seats}"),
+    ("teachers", array(course.teachers.map(teacher => in_capitals(written.people[teacher].name)))),
+  ])
+}
+
+fn skills_for(written: Hub, skills: [Size]) -> Text {
+  array(skills.map(skill => in_capitals(written.skills[skill])))
+}
+
+fn date_for(written: Hub, day: Int) -> Text {
+  date = written.start.plus_days(day) else panic("generated dates are near the start")
+  "\"{date}\""
+}
+
+fn in_capitals(name: Str) -> Text { "\"{name.upper_ascii()}\"" }
+
+fn array(items: [Text]) -> Text { "[{items.join(", ")}]" }
+
+fn object(fields: [(Text, Text)]) -> Text {
+  "\{{fields.map(((name, value)) => "\"{name}\": {value}").join(", ")}}"
+}
+
+test "a hub that's written out is read back whole" (seed: u64) {
+  var written = model.random_hub(seed)
+  agent_count = written.people.count(person => person.is_agent)
+  for at in 0..written.people.size { written.people[at].is_agent = at < agent_count }
+  language_count = written.calls.map(call => call.product).min() else 2
+  expect parse(file_for(written, language_count)) == written
+}
+
+test "every prerequisite, spell of leave and run of special weeks is read" {
+  parsed = parse(
+    sample
+      .replace(`["German"],`, `["German", "billing", "german"],`)
+      .replace(`"leave": [`, `"leave": [{"from": "2027-02-01", "to": "2027-02-01"},`)
+      .replace(
+        `"special": [`,
+        `"special": [{"from": "2027-02-08", "weeks": 1, "hours": 1, "minimum": 1},`,
+      )
+  )
+  expect parsed.courses[0].prerequisites == [1, 2]
+  expect parsed.people[0].leave.map(leave => (leave.first_day, leave.last_day))
+    == [(21, 21), (-3, 8)]
+  expect parsed.calls[0].special_weeks.map(run => (run.first, run.last)) == [(4, 4), (2, 3)]
 }
