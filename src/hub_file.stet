@@ -57,43 +57,147 @@ fn is_printable(name: Str) -> Bool {
   not unicode.trim(name).is_empty() and not name.char_list().any(c => c.is_unsafe_to_print())
 }
 
-// The names of one sort of thing, numbered in the order that they're listed from `first` on.
-type Names { noun: Text, numbers: Map<Text, Size> }
+// The hub holds all that the file says, and nothing else.
+spec fn is_hub_of(parsed: Hub, file: HubEntry) -> Bool {
+  opaque
 
-fn Names.new(noun: Str, names: [Text], first: Size = 0) -> Names {
+  people = file.agents + file.trainers
+  names = parsed.people.map(person => person.name)
+  parsed.start == file.start
+    and parsed.week_count == file.weeks
+    and parsed.skills == file.languages + file.skills
+    and parsed.people.size == people.size
+    and parsed.calls.size == file.demand.size
+    and parsed.courses.size == file.courses.size
+    and every at, person in parsed.people {
+      is_person_of(person, people[at], file.start, parsed.skills)
+        and person.is_agent == (at < file.agents.size)
+    }
+    and every at, call in parsed.calls {
+      is_call_of(call, file.demand[at], file.start, parsed.skills)
+    }
+    and every at, course in parsed.courses {
+      is_course_of(course, file.courses[at], parsed.skills, names)
+    }
+}
+
+spec fn is_person_of(person: Person, entry: PersonEntry, start: time.Date, skills: [Text]) -> Bool {
+  person.name == entry.name
+    and person.hours == entry.hours
+    and are_numbers_of(person.skills, entry.languages + entry.skills, skills)
+    and person.leave.size == entry.leave.size
+    and every at, leave in person.leave {
+      leave.first_day == time.days_between(start, entry.leave[at].from)
+        and leave.last_day == time.days_between(start, entry.leave[at].to)
+    }
+}
+
+spec fn is_call_of(call: Call, entry: CallEntry, start: time.Date, skills: [Text]) -> Bool {
+  is_number_of(call.language, entry.language, skills)
+    and is_number_of(call.product, entry.skill, skills)
+    and call.usual.full == entry.hours
+    and call.usual.minimum == entry.minimum
+    and call.special_weeks.size == entry.special.size
+    and every at, special in call.special_weeks { is_special_of(special, entry.special[at], start) }
+    and are_apart(call.special_weeks)
+}
+
+spec fn is_special_of(special: SpecialWeeks, entry: SpecialEntry, start: time.Date) -> Bool {
+  7 * special.first == time.days_between(start, entry.from)
+    and special.last - special.first + 1 == entry.weeks
+    and special.demand.full == entry.hours
+    and special.demand.minimum == entry.minimum
+}
+
+// No week is in two runs, so each week has just one demand.
+spec fn are_apart(runs: [SpecialWeeks]) -> Bool {
+  every at, run in runs {
+    every earlier in 0..at {
+      runs[earlier].last < run.first or run.last < runs[earlier].first
+    }
+  }
+}
+
+spec fn is_course_of(course: Course, entry: CourseEntry, skills: [Text], people: [Text]) -> Bool {
+  course.name == entry.name
+    and is_number_of(course.skill, entry.teaches, skills)
+    and are_numbers_of(course.prerequisites, entry.prerequisites, skills)
+    and course.weeks == entry.weeks
+    and course.hours == entry.hours
+    and course.seats == entry.seats
+    and are_numbers_of(course.teachers, entry.teachers, people)
+}
+
+spec fn are_numbers_of(numbers: [Size], names: [Name], declared: [Text]) -> Bool {
+  every name in names {
+    any number in numbers { is_number_of(number, name, declared) }
+  }
+    and every number in numbers {
+      any name in names { is_number_of(number, name, declared) }
+    }
+}
+
+spec fn is_number_of(number: Size, name: Str, declared: [Text]) -> Bool {
+  number < declared.size and unicode.name_key(declared[number]) == unicode.name_key(name)
+}
+
+// The names of one sort of thing, numbered by their places among those that the file declares.
+type Names { noun: Text, numbers: Map<Text, Size>, declared: List<Text> }
+  claim every key, number in @numbers {
+    number < @declared.size and unicode.name_key(@declared[number]) == key
+  }
+
+// Holds the names from `first` up to `end`, or to the last one.
+fn Names.new(noun: Str, declared: [Text], first: Size = 0, end: Size? = none) -> Names {
+  claim if succeeds { result.declared == declared }
+
   var numbers = Map<Text, Size>()
-  for at, name in names {
+  for at in first..(end else declared.size) {
+    name = declared[at]
     key = unicode.name_key(name)
     if numbers.has(key) {
       fail Invalid { message: "the {noun} \"{name}\" is listed twice" }
     }
 
-    numbers[key] = first + at
+    numbers[key] = at
   }
 
-  Names { noun, numbers }
+  Names { noun, numbers, declared: copy declared }
 }
 
 // `owner` is the entry that uses the name, for the message.
 fn Names.number(self, name: Str, owner: Str) -> Size {
+  claim if succeeds { is_number_of(result, name, @declared) }
+
   @numbers.get(unicode.name_key(name))
     else fail Invalid { message: "{owner}: there's no {@noun} called \"{name}\"" }
 }
 
 fn Names.distinct_numbers(self, names: [Name], owner: Str) -> List<Size> {
+  claim if succeeds { are_numbers_of(result, names, @declared) }
+
   var numbers = List<Size>()
   for name in names { numbers.push_unique(@number(name, owner)) }
   numbers
 }
 
 // What an entry can refer to.
-type Scope { start: time.Date, languages: Names, products: Names, skills: Names, people: Names }
+type Scope { start: Monday, languages: Names, products: Names, skills: Names, people: Names }
+  claim @languages.declared == @skills.declared and @products.declared == @skills.declared
 
 pub fn parse(text: Str) -> Hub {
+  claim if succeeds { is_hub_of(result, json.decode_strict<HubEntry>(text)) }
+
   file = json.decode_strict<HubEntry>(text) catch e {
     place = if e.offset is some(at) { "line {scan.position(text, at).line}: " } else { "" }
     fail Invalid { message: "{place}{e}" }
   }
+
+  hub_of(file)
+}
+
+fn hub_of(file: HubEntry) -> Hub {
+  claim if succeeds { is_hub_of(result, file) }
 
   if file.start.plus_days(Int(file.weeks) * 7) is none {
     fail Invalid { message: "{file.weeks} weeks from {file.start} is past the last possible date" }
@@ -102,8 +206,8 @@ pub fn parse(text: Str) -> Hub {
   skills: List<Text> = (file.languages + file.skills).map(name => "{name}")
   scope = Scope {
     start: file.start,
-    languages: Names("language", skills[..file.languages.size]),
-    products: Names("skill", skills[file.languages.size..], first: file.languages.size),
+    languages: Names("language", skills, end: file.languages.size),
+    products: Names("skill", skills, first: file.languages.size),
     skills: Names("language or skill", skills),
     people: Names("person", (file.agents + file.trainers).map(person => "{person.name}")),
   }
@@ -121,6 +225,7 @@ pub fn parse(text: Str) -> Hub {
     courses: file.courses.map(entry => scope.course(entry)),
   }
 
+  prove parsed.people.map(person => person.name) == scope.people.declared
   refuse_repeated_calls(parsed)
   parsed
 }
@@ -137,6 +242,10 @@ fn refuse_repeated_calls(parsed: Hub) {
 fn Scope.day(self, date: time.Date) -> Int { time.days_between(@start, date) }
 
 fn Scope.person(self, entry: PersonEntry, is_agent: Bool) -> Person {
+  claim if succeeds {
+    is_person_of(result, entry, @start, @skills.declared) and result.is_agent == is_agent
+  }
+
   languages = @languages.distinct_numbers(entry.languages, entry.name)
   products = @products.distinct_numbers(entry.skills, entry.name)
   Person {
@@ -152,6 +261,8 @@ fn Scope.person(self, entry: PersonEntry, is_agent: Bool) -> Person {
 }
 
 fn Scope.call(self, entry: CallEntry) -> Call {
+  claim if succeeds { is_call_of(result, entry, @start, @skills.declared) }
+
   owner = "the demand for {entry.language} {entry.skill}"
   var special_weeks = List<SpecialWeeks>()
   for special in entry.special {
@@ -174,6 +285,10 @@ fn Scope.call(self, entry: CallEntry) -> Call {
 }
 
 fn Scope.course(self, entry: CourseEntry) -> Course {
+  claim if succeeds {
+    is_course_of(result, entry, @skills.declared, @people.declared)
+  }
+
   owner = "the course \"{entry.name}\""
   skill = @skills.number(entry.teaches, owner)
   prerequisites = @skills.distinct_numbers(entry.prerequisites, owner)
