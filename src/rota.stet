@@ -49,7 +49,20 @@ pub fn Rota.new(take needs: List<Size>, take offers: List<Offer>) -> Rota {
 pub fn Rota.missing(self, call: Size) -> Int { @needs[call] - @covered[call] }
 
 // The hours of calls that nobody answers.
-pub fn Rota.shortfall(self) -> Int { @needs.sum() - @covered.sum() }
+pub spec fn Rota.unanswered(self) -> Int { @needs.sum() - @covered.sum() }
+
+// No other way to share out the same people's hours answers more calls.
+pub spec fn Rota.is_best(self) -> Bool {
+  every other: Rota {
+    if other.needs == @needs and other.offers == @offers { @unanswered() <= other.unanswered() }
+  }
+}
+
+pub fn Rota.shortfall(self) -> Int {
+  claim result == @unanswered()
+
+  @needs.sum() - @covered.sum()
+}
 
 pub fn Rota.is_complete(self) -> Bool {
   claim result == every call in 0..@needs.size { @given.sum(row => row[call]) == @needs[call] }
