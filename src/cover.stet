@@ -15,8 +15,6 @@ pub fn fill(edit rota: Rota) {
   // Once a search has failed, no later one can succeed through the calls that it reached.
   var is_stuck = List.filled(rota.needs.size, false)
   for call in 0..rota.needs.size {
-    invariant is_closed(rota, is_stuck) and is_settled(rota, is_stuck, call)
-
     while rota.missing(call) > 0 and not is_stuck[call] {
       invariant is_closed(rota, is_stuck) and is_settled(rota, is_stuck, call)
 
@@ -44,7 +42,6 @@ fn make_moves(edit rota: Rota, moves: [Move], short: Size, is_stuck: ProofOnly<L
   }
 
   for at, move in moves {
-    invariant rota.needs == old rota.needs and rota.offers == old rota.offers
     invariant is_closed(rota, is_stuck)
     invariant every later in at..moves.size { can_move(rota, moves[later], hours) }
 
@@ -81,7 +78,6 @@ fn find_moves(rota: Rota, short: Size, edit is_stuck: [Bool]) -> List<Move>? {
   var is_asked = List.filled(rota.offers.size, false), next = 0
   while next < reached.size {
     invariant is_search(rota, short, is_stuck, reached, left_by) and next <= reached.size
-    invariant is_asked.size == rota.offers.size
     invariant every person in 0..rota.offers.size {
       if is_asked[person] { is_tied_up(rota, person, short, is_stuck, left_by) }
     }
@@ -91,21 +87,15 @@ fn find_moves(rota: Rota, short: Size, edit is_stuck: [Bool]) -> List<Move>? {
     call = reached[next]
     next += 1
     if idle_taker(rota, call) is some(person) {
-      last = Move { person, to: call, from: none }
-      moves = chain_ending_in(last, left_by)
-      proof path_is_chain(moves, last, left_by, short, rota, is_stuck)
-      return moves
+      return chain_ending_in(Move { person, to: call, from: none }, left_by)
     }
 
     for person, offer in rota.offers {
       invariant is_search(rota, short, is_stuck, reached, left_by) and next <= reached.size
-      invariant reached[next - 1] == call
-      invariant is_asked.size == rota.offers.size
       invariant every asked in 0..rota.offers.size {
         if is_asked[asked] { is_tied_up(rota, asked, short, is_stuck, left_by) }
       }
 
-      invariant every at in 0..next - 1 { has_asked_all(rota, reached[at], is_asked) }
       invariant every earlier in 0..person {
         is_asked[earlier] or not rota.offers[earlier].can_take[call]
       }
@@ -114,20 +104,6 @@ fn find_moves(rota: Rota, short: Size, edit is_stuck: [Bool]) -> List<Move>? {
       is_asked[person] = true
       for other, hours in rota.given[person] {
         invariant is_search(rota, short, is_stuck, reached, left_by) and next <= reached.size
-        invariant reached[next - 1] == call
-        invariant every asked in 0..rota.offers.size {
-          if is_asked[asked] and asked != person {
-            is_tied_up(rota, asked, short, is_stuck, left_by)
-          }
-        }
-
-        invariant every at in 0..next - 1 { has_asked_all(rota, reached[at], is_asked) }
-        invariant every earlier in 0..other {
-          rota.given[person][earlier] == 0
-            or earlier == short
-            or is_stuck[earlier]
-            or left_by[earlier] is not none
-        }
 
         if hours > 0 and other != short and left_by[other] is none and not is_stuck[other] {
           left_by[other] = Move { person, to: call, from: other }

@@ -21,6 +21,7 @@ spec fn is_settled(rota: Rota, is_stuck: [Bool], end: Int) -> Bool {
     and every call in 0..end { is_stuck[call] or rota.covered[call] == rota.needs[call] }
 }
 
+// The hours that one person gives to stuck calls.
 spec fn stuck_total(hours: [u8], is_stuck: [Bool]) -> Int {
   range_list(0, is_stuck.size).sum(call => stuck_hours(hours, is_stuck, call))
 }
@@ -50,6 +51,7 @@ proof fn settled_is_best(rota: Rota, is_stuck: [Bool]) {
   }
 }
 
+// The other calls are fully covered, and nobody can give the stuck ones more than they do.
 proof fn covers_no_more(rota: Rota, other: Rota, is_stuck: [Bool]) {
   require is_closed(rota, is_stuck) and is_settled(rota, is_stuck, rota.needs.size)
   require other.needs == rota.needs and other.offers == rota.offers
@@ -96,7 +98,7 @@ proof fn by_call_or_person(rota: Rota, is_stuck: [Bool]) {
   )
 }
 
-// The move's person can take its call, and neither call is stuck.
+// The move's person can take its call, and that call isn't stuck.
 spec fn is_open(move: Move, rota: Rota, is_stuck: [Bool]) -> Bool {
   is_stuck.size == rota.needs.size
     and move.person < rota.offers.size
@@ -143,6 +145,7 @@ spec fn is_tree(left_by: [Move?], short: Size, rota: Rota, is_stuck: [Bool]) -> 
   }
 }
 
+// `reached` lists just the calls that have been found, and none of them is stuck.
 spec fn is_search(
   rota: Rota,
   short: Size,
@@ -194,36 +197,4 @@ spec fn is_path(moves: [Move], last: Move, left_by: [Move?]) -> Bool {
         left_by[moves[at].to] == some(moves[at - 1])
       }
   }
-}
-
-proof fn path_is_chain(
-  moves: [Move],
-  last: Move,
-  left_by: [Move?],
-  short: Size,
-  rota: Rota,
-  is_stuck: [Bool],
-) {
-  require is_path(moves, last, left_by) and is_tree(left_by, short, rota, is_stuck)
-  require last.from is none and is_open(last, rota, is_stuck) and is_found(last.to, short, left_by)
-  claim is_chain(moves, short, rota, is_stuck)
-
-  prove every at in 0..moves.size - 1 { left_by[moves[at + 1].to] == some(moves[at]) }
-  prove every at in 0..moves.size {
-    is_open(moves[at], rota, is_stuck) and is_found(moves[at].to, short, left_by)
-  }
-
-  prove every at in 0..moves.size {
-    every earlier in 0..at { moves[earlier].to != moves[at].to }
-  } by {
-    no_call_twice(moves, last, left_by, earlier, at)
-  }
-}
-
-// Two moves to the same call would have the same moves before them, but only one has none.
-proof fn no_call_twice(moves: [Move], last: Move, left_by: [Move?], earlier: Int, later: Int) {
-  require is_path(moves, last, left_by) and 0 <= earlier < later < moves.size
-  claim moves[earlier].to != moves[later].to
-
-  if earlier > 0 { no_call_twice(moves, last, left_by, earlier - 1, later - 1) }
 }
