@@ -3,7 +3,7 @@ import ./bottlenecks { Bottleneck }
 import ./cover
 import ./hub { Hub, Level }
 import ./rota { Rota }
-import ./staffing { Class }
+import ./staffing { Class, is_ordinary }
 
 // Hours of calls that go unanswered, out of the minimum and out of the full demand. The minimum
 // comes first in the order, as it matters more.
@@ -14,6 +14,44 @@ pub fn Gap.add(edit self, level: Level, hours: Int) {
   match level {
     :minimum => @minimum += hours
     :full => @full += hours
+  }
+}
+
+// However the hours are shared out with everyone in, the others could leave no more calls
+// unanswered without this agent. That goes for the minimum and for the full demand.
+pub spec fn can_absorb(hub: Hub, classes: [Class], agent: Size) -> Bool {
+  every level: Level {
+    every with_agent: Rota {
+      if is_ordinary(with_agent, hub, classes, level, none) {
+        any without: Rota {
+          is_ordinary(without, hub, classes, level, agent)
+            and without.unanswered() <= with_agent.unanswered()
+        }
+      }
+    }
+  }
+}
+
+// Some way to share out an ordinary week leaves just these hours unanswered, and none leaves fewer.
+spec fn is_least_gap(hours: Int, hub: Hub, classes: [Class], level: Level, away: Size?) -> Bool {
+  (any rota: Rota {
+    is_ordinary(rota, hub, classes, level, away) and rota.unanswered() == hours
+  })
+    and every rota: Rota {
+      if is_ordinary(rota, hub, classes, level, away) { hours <= rota.unanswered() }
+    }
+}
+
+// The outlook has the true gaps of a week after these classes, with nobody away or with any agent.
+pub spec fn is_outlook(outlook: Outlook, hub: Hub, classes: [Class]) -> Bool {
+  every level: Level { has_level(outlook, hub, classes, level, hub.people.size) }
+}
+
+spec fn has_level(outlook: Outlook, hub: Hub, classes: [Class], level: Level, end: Int) -> Bool {
+  is_least_gap(outlook.noted(none, level), hub, classes, level, none) and every agent: Size {
+    if agent < end and agent < hub.people.size and hub.people[agent].is_agent {
+      is_least_gap(outlook.noted(agent, level), hub, classes, level, agent)
+    }
   }
 }
 
@@ -28,6 +66,8 @@ pub type Shortage {
 }
 
 fn Shortage.new(away: Size?, level: Level, take rota: Rota) -> Shortage {
+  claim result.away == away and result.level == level and result.rota == rota
+
   found = bottlenecks.find(rota)
   var bottleneck_of = List<Size?>.filled(rota.needs.size, none)
   for at, bottleneck in found {
@@ -47,16 +87,46 @@ fn Shortage.new(away: Size?, level: Level, take rota: Rota) -> Shortage {
 // Every way in which the hub can fall short, once some classes are over.
 pub type Outlook { pub readonly shortages: List<Shortage> }
 
+spec fn Outlook.noted(self, away: Size?, level: Level) -> Int {
+  @shortages.sum(shortage => {
+    if shortage.away == away and shortage.level == level { shortage.rota.unanswered() } else { 0 }
+  })
+}
+
 pub fn Outlook.new(hub: Hub, classes: [Class]) -> Outlook {
+  claim is_outlook(result, hub, classes)
+
   var outlook = Outlook { shortages: [] }
-  for level in Level.all {
+  for done, level in Level.all {
+    invariant every other: Level {
+      if Int(other) < done {
+        has_level(outlook, hub, classes, other, hub.people.size)
+      } else {
+        every away: Size? { outlook.noted(away, other) == 0 }
+      }
+    }
+
+    spec before = outlook
     everyone = staffing.ordinary_rota(hub, classes, level)
+    proof best_is_least(everyone, hub, classes, level, none)
     outlook.note(none, level, everyone)
     for number, person in hub.people {
+      invariant has_level(outlook, hub, classes, level, number)
+      invariant every later: Size {
+        if later >= number { outlook.noted(later, level) == 0 }
+      }
+
+      invariant every other: Level {
+        every away: Size? {
+          other == level or outlook.noted(away, other) == before.noted(away, other)
+        }
+      }
+
       if not person.is_agent { continue }
       var rota = copy everyone
       rota.send_away(number)
       cover.fill(edit rota)
+      proof best_is_least(rota, hub, classes, level, number)
       outlook.note(number, level, rota)
     }
   }
@@ -64,11 +134,31 @@ pub fn Outlook.new(hub: Hub, classes: [Class]) -> Outlook {
   outlook
 }
 
+proof fn best_is_least(rota: Rota, hub: Hub, classes: [Class], level: Level, away: Size?) {
+  require is_ordinary(rota, hub, classes, level, away) and rota.is_best()
+  claim is_least_gap(rota.unanswered(), hub, classes, level, away)
+
+  prove every other: Rota {
+    if is_ordinary(other, hub, classes, level, away) {
+      other.needs == rota.needs and other.offers == rota.offers
+    }
+  }
+}
+
 fn Outlook.note(edit self, away: Size?, level: Level, take rota: Rota) {
+  claim every whose: Size? {
+    every which: Level {
+      added = if whose == away and which == level { rota.unanswered() } else { 0 }
+      @noted(whose, which) == (old self).noted(whose, which) + added
+    }
+  }
+
   if not rota.is_complete() { @shortages.push(Shortage(away, level, rota)) }
 }
 
 pub fn Outlook.gap(self, away: Size?) -> Gap {
+  claim result.minimum == @noted(away, :minimum) and result.full == @noted(away, :full)
+
   var gap = Gap {}
   for shortage in @shortages {
     if shortage.away == away { gap.add(shortage.level, shortage.rota.shortfall()) }
@@ -80,8 +170,26 @@ pub fn Outlook.gap(self, away: Size?) -> Gap {
 // What an agent's absence adds to the gap that there is with everyone in. Otherwise one language
 // that nobody speaks would make every absence look alike.
 pub fn Outlook.cost_of_absence(self, agent: Size) -> Gap {
+  claim result.minimum == @noted(agent, :minimum) - @noted(none, :minimum)
+  claim result.full == @noted(agent, :full) - @noted(none, :full)
+
   (with_agent, without) = (@gap(none), @gap(agent))
   Gap { minimum: without.minimum - with_agent.minimum, full: without.full - with_agent.full }
+}
+
+pub fn Outlook.absorbs(self, agent: Size) -> Bool {
+  cost = @cost_of_absence(agent)
+  cost.minimum <= 0 and cost.full <= 0
+}
+
+// Rule 5 of NOTES.md.
+pub proof fn absorbs_just_what_it_can(outlook: Outlook, hub: Hub, classes: [Class], agent: Size) {
+  require is_outlook(outlook, hub, classes)
+  require agent < hub.people.size and hub.people[agent].is_agent
+  claim outlook.absorbs(agent) == can_absorb(hub, classes, agent)
+
+  prove has_level(outlook, hub, classes, :minimum, hub.people.size)
+  prove has_level(outlook, hub, classes, :full, hub.people.size)
 }
 
 // The sum of the gaps, which the planner tries to bring down to nothing.

@@ -49,3 +49,11 @@ test "relief is the fall in risk that the skills bring, and is within its bound"
   expect relief == Gap { minimum: was.minimum - now.minimum, full: was.full - now.full }
   expect relief.minimum <= most.minimum and relief.full <= most.full
 }
+
+test "an absence is absorbed to the hour" {
+  var hub = small_hub()
+  hub.calls[1].usual.full = 80
+  expect Outlook(hub, []).absorbs(dirk)
+  hub.calls[1].usual.full = 81
+  expect not Outlook(hub, []).absorbs(dirk)
+}

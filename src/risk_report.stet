@@ -76,12 +76,12 @@ pub fn describe_absences(hub: Hub, outlook: Outlook, indent: Size) -> Text {
   for number, person in hub.people {
     if not person.is_agent { continue }
     cost = outlook.cost_of_absence(number)
-    if cost.minimum > 0 {
-      below_minimum.push("{person.name} ({cost.minimum} h under)")
-    } else if cost.full > 0 {
-      above_minimum.push("{person.name} ({cost.full} h short)")
-    } else {
+    if outlook.absorbs(number) {
       absorbed.push(person.name)
+    } else if cost.minimum > 0 {
+      below_minimum.push("{person.name} ({cost.minimum} h under)")
+    } else {
+      above_minimum.push("{person.name} ({cost.full} h short)")
     }
   }
 

@@ -90,6 +90,11 @@ pub fn Rota.release(edit self, person: Size, call: Size, most: Size) {
 // Takes a person off the phones for the week. Their calls are left uncovered.
 pub fn Rota.send_away(edit self, person: Size) {
   claim @offers[person].hours == 0
+  claim @needs == old @needs and @offers.size == old @offers.size
+  claim every at, offer in @offers {
+    offer.can_take == (old @offers)[at].can_take
+      and (at == person or offer.hours == (old @offers)[at].hours)
+  }
 
   for call in 0..@needs.size {
     invariant every earlier in 0..call { @given[person][earlier] == 0 }

@@ -23,6 +23,13 @@ pub spec fn has_skill(hub: Hub, classes: [Class], person: Size, skill: Size, wee
     })
 }
 
+// A person has a skill once all of these classes are over.
+pub spec fn has_final_skill(hub: Hub, classes: [Class], person: Size, skill: Size) -> Bool {
+  person < hub.people.size
+    and (hub.people[person].skills.has(skill)
+      or any class in classes { class.course.skill == skill and class.trainees.has(person) })
+}
+
 // The hours that a person spends teaching or learning in a week.
 pub spec fn class_hours(classes: [Class], person: Size, week: Int) -> Int {
   classes.sum(class => {
@@ -58,6 +65,23 @@ spec fn is_honest_offer(offer: Offer, hub: Hub, classes: [Class], person: Size, 
     }
 }
 
+// A rota is for an ordinary week after these classes if it has the usual demand, the full hours of
+// every agent but one who's away, and just the skills that people began with or were taught.
+pub spec fn is_ordinary(rota: Rota, hub: Hub, classes: [Class], level: Level, away: Size?) -> Bool {
+  rota.offers.size == hub.people.size
+    and rota.needs.size == hub.calls.size
+    and every at, call in hub.calls { rota.needs[at] == call.usual.at(level) }
+    and every person in 0..hub.people.size {
+      is_in = hub.people[person].is_agent and away != some(person)
+      rota.offers[person].hours == (if is_in { hub.people[person].hours } else { 0 })
+        and every at, call in hub.calls {
+          rota.offers[person].can_take[at]
+            == (has_final_skill(hub, classes, person, call.language)
+              and has_final_skill(hub, classes, person, call.product))
+        }
+    }
+}
+
 pub fn skills_in(hub: Hub, classes: [Class], person: Size, week: Int) -> List<Size> {
   claim every skill: Size {
     result.has(skill) == has_skill(hub, classes, person, skill, week)
@@ -73,6 +97,10 @@ pub fn skills_in(hub: Hub, classes: [Class], person: Size, week: Int) -> List<Si
 
 // The skills that a person has once all of these classes are over.
 pub fn final_skills(hub: Hub, classes: [Class], person: Size) -> List<Size> {
+  claim every skill: Size {
+    result.has(skill) == has_final_skill(hub, classes, person, skill)
+  }
+
   skills_in(hub, classes, person, Int.max_value())
 }
 
@@ -94,7 +122,7 @@ pub fn calls_taken_with(calls: [Call], skills: [Size]) -> List<Bool> {
 
 // The best rota for one of the plan's weeks. Nobody may be overbooked in it.
 pub fn week_rota(hub: Hub, classes: [Class], week: Int, level: Level) -> Rota {
-  claim is_honest(result, hub, classes, week)
+  claim is_honest(result, hub, classes, week) and result.is_best()
   claim every at, call in hub.calls { result.needs[at] == call.demand_in(week).at(level) }
 
   needs = hub.calls.map(call => Size(call.demand_in(week).at(level)))
@@ -114,6 +142,8 @@ fn offer_in(hub: Hub, classes: [Class], person: Size, week: Int) -> Offer {
 
 // The best rota for an ordinary week after these classes: usual demand, and everyone on the phones.
 pub fn ordinary_rota(hub: Hub, classes: [Class], level: Level) -> Rota {
+  claim is_ordinary(result, hub, classes, level, none) and result.is_best()
+
   needs = hub.calls.map(call => Size(call.usual.at(level)))
   offers = List.filled_by(hub.people.size, person => Offer {
     hours: if hub.people[person].is_agent { u8(hub.people[person].hours) } else { 0 },
