@@ -11,8 +11,14 @@ pub table Fault | message: Str {
   below_minimum | "a class runs in a week without its minimum cover"
 }
 
-// Its classes are in the order in which they end.
 pub type Calendar { pub readonly classes: List<Class> }
+  // Its classes are in the order in which they end.
+  claim every at, class in @classes {
+    every earlier in 0..at {
+      @classes[earlier].first_week + @classes[earlier].course.weeks
+        <= class.first_week + class.course.weeks
+    }
+  }
 
 pub fn Calendar.new(hub: Hub, proposed: [Class]) -> Calendar {
   claim if succeeds { is_permutation(result.classes, proposed) }

@@ -6,14 +6,14 @@ import ./hub { Hub }
 import ./layout
 import ./planner { Candidate }
 import ./risk_report { Group, names }
-import ./staffing { Class }
+import ./staffing { Class, has_final_skill, has_skill }
 
 pub fn report(hub: Hub, calendar: Calendar) -> Text {
   classes = calendar.classes
   sections = [
     risk_report.report(hub, Outlook(hub, [])),
     describe_calendar(hub, classes),
-    describe_progress(hub, classes),
+    describe_progress(hub, calendar),
     describe_short_weeks(hub, classes),
     describe_remaining(hub, classes),
   ]
@@ -41,18 +41,36 @@ fn describe_calendar(hub: Hub, classes: [Class]) -> Text {
   heading + layout.columns(rows, [:right, :left, :left, :left, :right]) + total
 }
 
-fn describe_progress(hub: Hub, classes: [Class]) -> Text {
-  if classes.is_empty() { return "" }
-  var text = "ABSENCES AFTER EACH COURSE\n", before = costs_of_absence(hub, Outlook(hub, []))
-  for at, class in classes {
-    outlook = Outlook(hub, classes[..at + 1])
-    after = costs_of_absence(hub, outlook)
-    text.add("  From {hub.monday(class.end())}, after #{at + 1} {class.course.name}\n")
-    var newly_absorbed = List<Size>()
-    for person, cost in after {
-      if cost == Gap {} and before[person] != Gap {} { newly_absorbed.push(person) }
-    }
+// Where the hub stands from the first week after one of the calendar's classes.
+data Milestone { week: Int, outlook: Outlook }
 
+fn milestone(hub: Hub, calendar: Calendar, at: Size) -> Milestone {
+  spec counted = calendar.classes[..at + 1]
+  claim result.week == counted[at].first_week + counted[at].course.weeks
+  claim absences.is_outlook(result.outlook, hub, counted)
+
+  // It counts no skill whose course is unfinished that week, and all that were there a week before.
+  claim every person: Size {
+    every skill: Size {
+      if has_final_skill(hub, counted, person, skill) {
+        has_skill(hub, calendar.classes, person, skill, result.week)
+      } else {
+        not has_skill(hub, calendar.classes, person, skill, result.week - 1)
+      }
+    }
+  }
+
+  Milestone { week: calendar.classes[at].end(), outlook: Outlook(hub, calendar.classes[..at + 1]) }
+}
+
+fn describe_progress(hub: Hub, calendar: Calendar) -> Text {
+  if calendar.classes.is_empty() { return "" }
+  var text = "ABSENCES AFTER EACH COURSE\n", before = absorbed_agents(hub, Outlook(hub, []))
+  for at, class in calendar.classes {
+    Milestone { week, outlook } = milestone(hub, calendar, at)
+    after = absorbed_agents(hub, outlook)
+    text.add("  From {hub.monday(week)}, after #{at + 1} {class.course.name}\n")
+    newly_absorbed = after.filter(agent => not before.has(agent))
     if not newly_absorbed.is_empty() {
       text.add(layout.list(4, "Newly absorbed:", names(hub, newly_absorbed)))
     }
@@ -64,13 +82,13 @@ fn describe_progress(hub: Hub, classes: [Class]) -> Text {
   text
 }
 
-fn costs_of_absence(hub: Hub, outlook: Outlook) -> Map<Size, Gap> {
-  var costs = Map<Size, Gap>()
+fn absorbed_agents(hub: Hub, outlook: Outlook) -> List<Size> {
+  var agents = List<Size>()
   for number, person in hub.people {
-    if person.is_agent { costs[number] = outlook.cost_of_absence(number) }
+    if person.is_agent and outlook.absorbs(number) { agents.push(number) }
   }
 
-  costs
+  agents
 }
 
 // A class may use hours above the minimum, so the manager should see what that costs.

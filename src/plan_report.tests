@@ -96,3 +96,19 @@ test "a course that's longer than the plan counts as wanting dates" {
   hub.week_count = 1
   expect lines_from("AT THE END", hub)[3].starts_with("    Training would help, but no dates fit")
 }
+
+test "a long class that starts first isn't counted after a short one that ends first" {
+  var hub = small_hub()
+  hub.courses[1].teachers = [anouk]
+  long = fixtures.class_of(hub.courses[1], 0, anouk, [fixtures.carla])
+  short = fixtures.class_of(hub.courses[0], 1, fixtures.carla, [fixtures.dirk])
+  expect describe_progress(hub, Calendar(hub, [long, short])).lines() == [
+    "ABSENCES AFTER EACH COURSE",
+    "  From 2027-02-01, after #1 Billing",
+    "    Absorbed: Bram, Carla, Dirk",
+    "    Below the minimum: Anouk (20 h under)",
+    "  From 2027-02-08, after #2 Dutch",
+    "    Newly absorbed: Anouk",
+    "    Absorbed: Anouk, Bram, Carla, Dirk",
+  ]
+}
