@@ -146,6 +146,45 @@ pub fn ordinary_gap(hub: Hub, classes: [Class], away: Size?) -> (Int, Int) {
   )
 }
 
+// A group of calls that's short in an ordinary week, and everyone who could help with it.
+pub data Shortfall { calls: List<Size>, takers: List<Size>, away: Size?, hours: Int }
+
+fn takers_of(hub: Hub, classes: [Class], calls: [Size]) -> List<Size> {
+  List.filled_by(hub.people.size, person => Size(person)).filter(person => {
+    hub.people[person].is_agent and hub.people[person].hours > 0 and calls.any(at => {
+      knows(hub, classes, person, hub.calls[at].language, hub.week_count)
+        and knows(hub, classes, person, hub.calls[at].product, hub.week_count)
+    })
+  })
+}
+
+fn shortfall_of(hub: Hub, classes: [Class], calls: [Size], away: Size?) -> Shortfall {
+  takers = takers_of(hub, classes, calls)
+  demand = calls.sum(at => Int(hub.calls[at].usual.full))
+  supply = takers.filter(person => away != person).sum(person => Int(hub.people[person].hours))
+  Shortfall { calls: calls.sorted(), takers, away, hours: demand - supply }
+}
+
+// The smallest set of calls with the worst shortfall, in parts that share nobody who's at work.
+// An absence is blamed for the parts that the agent could have helped with.
+pub fn shortfalls(hub: Hub, classes: [Class], away: Size?) -> List<Shortfall> {
+  all_calls = List.filled_by(hub.calls.size, call => Size(call))
+  sets = List.filled_by(1 << hub.calls.size, set => all_calls.filter(at => (set >> at) & 1 == 1))
+  worst = sets.min_by(calls => (-shortfall_of(hub, classes, calls, away).hours, calls.size))
+    else panic("there's always the empty set")
+  var parts = List<List<Size>>()
+  for call in worst {
+    at_work = takers_of(hub, classes, [call]).filter(person => away != person)
+    rivals = parts.filter(part => takers_of(hub, classes, part).any(person => at_work.has(person)))
+    parts.retain(part => not rivals.has(part))
+    parts.push(rivals.flat_map(part => copy part) + [call])
+  }
+
+  parts
+    .map(part => shortfall_of(hub, classes, part, away))
+    .filter(short => away is none or short.takers.any(person => away == person))
+}
+
 fn hours_left(hub: Hub, classes: [Class], number: Size, week: Int) -> Int {
   person = hub.people[number]
   days_off = [0, 1, 2, 3, 4].count(weekday => {

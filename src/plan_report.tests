@@ -1,5 +1,6 @@
 import ./fixtures { anouk, call, leave_in, peak_in, small_hub }
 import ./model
+import ./printed
 
 fn lines_from(heading: Str, hub: Hub) -> List<Text> {
   lines = report(hub, planner.plan(hub)).lines().map(line => "{line}")
@@ -111,4 +112,11 @@ test "a long class that starts first isn't counted after a short one that ends f
     "    Newly absorbed: Anouk",
     "    Absorbed: Anouk, Bram, Carla, Dirk",
   ]
+}
+
+test "the groups that a plan says it leaves fragile are the model's" (seed: u64) {
+  hub = model.random_hub(seed)
+  plan = planner.plan(hub)
+  findings = printed.findings_in(printed.section(report(hub, plan), "AT THE END"))
+  expect findings.sorted() == printed.model_findings(hub, plan.classes).sorted()
 }
