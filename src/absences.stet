@@ -64,8 +64,10 @@ pub type Shortage {
   bottleneck_of: List<Size?>,  // by call
   spare_hours: List<Int>,      // by person: the most that they could give to a bottleneck
 }
+  claim bottlenecks.leave_none_out(@bottlenecks, @rota)
 
 fn Shortage.new(away: Size?, level: Level, take rota: Rota) -> Shortage {
+  proved require rota.is_best()
   claim result.away == away and result.level == level and result.rota == rota
 
   found = bottlenecks.find(rota)
@@ -87,7 +89,8 @@ fn Shortage.new(away: Size?, level: Level, take rota: Rota) -> Shortage {
 // Every way in which the hub can fall short, once some classes are over.
 pub type Outlook { pub readonly shortages: List<Shortage> }
 
-spec fn Outlook.noted(self, away: Size?, level: Level) -> Int {
+// The hours that the outlook says go unanswered.
+pub spec fn Outlook.noted(self, away: Size?, level: Level) -> Int {
   @shortages.sum(shortage => {
     if shortage.away == away and shortage.level == level { shortage.rota.unanswered() } else { 0 }
   })
@@ -146,6 +149,7 @@ proof fn best_is_least(rota: Rota, hub: Hub, classes: [Class], level: Level, awa
 }
 
 fn Outlook.note(edit self, away: Size?, level: Level, take rota: Rota) {
+  proved require rota.is_best()
   claim every whose: Size? {
     every which: Level {
       added = if whose == away and which == level { rota.unanswered() } else { 0 }

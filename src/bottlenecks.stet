@@ -6,10 +6,33 @@ import ./rota { Rota }
 // Calls that together need more hours than all who can take any of them have.
 pub data Bottleneck { calls: List<Size>, shortfall: Int }
 
+// Each call before `end` that the rota leaves short is one of these.
+spec fn has_short_calls(calls: [Size], rota: Rota, end: Int) -> Bool {
+  every call: Size {
+    if call < end and call < rota.needs.size and rota.covered[call] < rota.needs[call] {
+      calls.has(call)
+    }
+  }
+}
+
+// Every call that the rota leaves short is in one of these.
+pub spec fn leave_none_out(found: [Bottleneck], rota: Rota) -> Bool {
+  every call: Size {
+    if call < rota.needs.size and rota.covered[call] < rota.needs[call] {
+      any bottleneck in found { bottleneck.calls.has(call) }
+    }
+  }
+}
+
 // The rota has to be filled. Every such rota for the same week gives the same answer.
 pub fn find(rota: Rota) -> List<Bottleneck> {
+  proved require rota.is_best()
+  claim leave_none_out(result, rota)
+
   var reached = List<Size>(), is_reached = List.filled(rota.needs.size, false)
   for call in 0..rota.needs.size {
+    invariant has_short_calls(reached, rota, call)
+
     if rota.missing(call) > 0 {
       is_reached[call] = true
       reached.push(call)
@@ -21,9 +44,13 @@ pub fn find(rota: Rota) -> List<Bottleneck> {
   var rivals = graph.UnionFind.new(), next = 0
   var first_call = List<Size?>.filled(rota.offers.size, none)
   while next < reached.size {
+    invariant has_short_calls(reached, rota, rota.needs.size)
+
     call = reached[next]
     next += 1
     for person, offer in rota.offers {
+      invariant has_short_calls(reached, rota, rota.needs.size)
+
       if offer.hours == 0 or not offer.can_take[call] { continue }
       if first_call[person] is some(rival) {
         _ = rivals.union(rival, call)
@@ -32,6 +59,8 @@ pub fn find(rota: Rota) -> List<Bottleneck> {
 
       first_call[person] = call
       for other, hours in rota.given[person] {
+        invariant has_short_calls(reached, rota, rota.needs.size)
+
         if hours > 0 and not is_reached[other] {
           is_reached[other] = true
           reached.push(other)
@@ -41,10 +70,19 @@ pub fn find(rota: Rota) -> List<Bottleneck> {
   }
 
   var found = Map<Size, Bottleneck>()
-  for call in reached.sorted() {
+  reached.sort()
+  for at, call in reached {
+    invariant every earlier in 0..at {
+      any _, group in found { group.calls.has(reached[earlier]) }
+    }
+
     edit bottleneck = found.get_or_insert(rivals.find(call), Bottleneck { calls: [], shortfall: 0 })
     bottleneck.calls.push(call)
     bottleneck.shortfall += rota.missing(call)
+  }
+
+  prove every call in reached {
+    any bottleneck in found.values() { bottleneck.calls.has(call) }
   }
 
   found.values()

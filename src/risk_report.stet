@@ -1,5 +1,6 @@
 // Describes which demand depends on too few people, and which absences the hub can absorb.
-import ./absences { Gap, Outlook }
+import ./absences { Gap, Outlook, Shortage }
+import ./bottlenecks { Bottleneck }
 import ./hub { Hub }
 import ./layout
 
@@ -10,17 +11,69 @@ pub data Group {
   shortfalls: List<(Size?, Int)>,
 }
 
+// The bottleneck is there with everyone in, or the absence adds to the gap and is of someone who
+// could take one of its calls.
+spec fn is_fragile(outlook: Outlook, shortage: Shortage, bottleneck: Bottleneck) -> Bool {
+  away = shortage.away else return shortage.level is :full
+  shortage.level is :full
+    and outlook.noted(away, :full) > outlook.noted(none, :full)
+    and can_help(shortage, away, bottleneck)
+}
+
+spec fn can_help(shortage: Shortage, person: Size, bottleneck: Bottleneck) -> Bool {
+  offer = shortage.rota.offers.get(person) else return false
+  any call in bottleneck.calls { call < offer.can_take.size and offer.can_take[call] }
+}
+
+spec fn Group.lists(self, shortage: Shortage, bottleneck: Bottleneck) -> Bool {
+  @calls == bottleneck.calls and @shortfalls.has((shortage.away, bottleneck.shortfall))
+}
+
+spec fn is_listed(
+  groups: [Group],
+  outlook: Outlook,
+  shortage: Shortage,
+  bottleneck: Bottleneck,
+) -> Bool {
+  not is_fragile(outlook, shortage, bottleneck)
+    or any group in groups { group.lists(shortage, bottleneck) }
+}
+
+spec fn is_kept(
+  groups: Map<List<Size>, Group>,
+  outlook: Outlook,
+  shortage: Shortage,
+  bottleneck: Bottleneck,
+) -> Bool {
+  not is_fragile(outlook, shortage, bottleneck)
+    or (groups.get(bottleneck.calls) is some(group) and group.lists(shortage, bottleneck))
+}
+
 // Returns the groups of demand that depend on too few people, the worst first.
 pub fn fragile_groups(outlook: Outlook) -> List<Group> {
+  claim every shortage in outlook.shortages {
+    every bottleneck in shortage.bottlenecks { is_listed(result, outlook, shortage, bottleneck) }
+  }
+
   var groups = Map<List<Size>, Group>()
-  for shortage in outlook.shortages {
+  for done, shortage in outlook.shortages {
+    invariant every calls, group in groups { group.calls == calls }
+    invariant every earlier in outlook.shortages[..done] {
+      every bottleneck in earlier.bottlenecks { is_kept(groups, outlook, earlier, bottleneck) }
+    }
+
     if shortage.level is :minimum { continue }
-    for bottleneck in shortage.bottlenecks {
-      var agents = List<Size>()
-      for person, offer in shortage.rota.offers {
-        is_staff = offer.hours > 0 or shortage.away == person
-        if is_staff and bottleneck.calls.any(call => offer.can_take[call]) { agents.push(person) }
+    for at, bottleneck in shortage.bottlenecks {
+      invariant every calls, group in groups { group.calls == calls }
+      invariant every earlier in outlook.shortages[..done] {
+        every other in earlier.bottlenecks { is_kept(groups, outlook, earlier, other) }
       }
+
+      invariant every other in shortage.bottlenecks[..at] {
+        is_kept(groups, outlook, shortage, other)
+      }
+
+      agents = agents_for(shortage, bottleneck)
 
       // A group that's short anyway turns up under everyone's absence.
       if shortage.away is some(away) and not is_to_blame(outlook, away, agents) { continue }
@@ -31,6 +84,24 @@ pub fn fragile_groups(outlook: Outlook) -> List<Group> {
   }
 
   groups.values().sorted_by(group => -group.worst_shortfall())
+}
+
+fn agents_for(shortage: Shortage, bottleneck: Bottleneck) -> List<Size> {
+  claim if shortage.away is some(away) and can_help(shortage, away, bottleneck) { result.has(away) }
+
+  var agents = List<Size>()
+  for person, offer in shortage.rota.offers {
+    invariant if shortage.away is some(away)
+        and away < person
+        and can_help(shortage, away, bottleneck) {
+      agents.has(away)
+    }
+
+    is_staff = offer.hours > 0 or shortage.away == person
+    if is_staff and bottleneck.calls.any(call => offer.can_take[call]) { agents.push(person) }
+  }
+
+  agents
 }
 
 fn is_to_blame(outlook: Outlook, away: Size, agents: [Size]) -> Bool {
