@@ -31,13 +31,24 @@ pub fn Calendar.new(hub: Hub, proposed: [Class]) -> Calendar {
 
 pub spec fn keeps_rules(hub: Hub, classes: [Class]) -> Bool {
   every class in classes {
-    class.course.teachers.has(class.teacher)
-      and class.trainees.size <= class.course.seats
+    hub.courses.has(class.course)
+      and class.course.teachers.has(class.teacher)
+      and has_its_trainees(hub, class)
       and class.first_week + class.course.weeks <= hub.week_count
       and has_its_skills(hub, classes, class)
       and every week in class.first_week..class.first_week + class.course.weeks {
         has_minimum_cover(hub, classes, week)
       }
+  }
+}
+
+// Each has one seat and is an agent, and none of them is the teacher.
+spec fn has_its_trainees(hub: Hub, class: Class) -> Bool {
+  1 <= class.trainees.size <= class.course.seats and every trainee in class.trainees {
+    trainee < hub.people.size
+      and hub.people[trainee].is_agent
+      and trainee != class.teacher
+      and class.trainees.count_of(trainee) == 1
   }
 }
 
@@ -71,6 +82,18 @@ pub proof fn someone_can_answer(hub: Hub, classes: [Class], week: Int, at: Size)
       and staffing.class_hours(classes, number, week) < hours_after_leave(person, week)
       and has_skill(hub, classes, number, hub.calls[at].language, week)
       and has_skill(hub, classes, number, hub.calls[at].product, week)
+  }
+}
+
+// Nor is anyone ever due in class for more hours than they're at work.
+pub proof fn nobody_is_overbooked(hub: Hub, classes: [Class], person: Size, week: Int) {
+  require keeps_rules(hub, classes) and person < hub.people.size
+  claim staffing.class_hours(classes, person, week) <= hours_after_leave(hub.people[person], week)
+
+  if any class in classes {
+    class.first_week <= week < class.first_week + class.course.weeks
+  } {
+    prove has_minimum_cover(hub, classes, week)
   }
 }
 

@@ -77,3 +77,9 @@ test "a calendar is accepted exactly when the model allows it" (seed: u64) {
     if is_accepted { classes = proposed }
   }
 }
+
+test "a trainer can't be a trainee" {
+  var hub = small_hub()
+  hub.people[dirk].is_agent = false
+  expect Calendar(hub, [class_of(hub.courses[0], 0, anouk, [dirk])]) fails :not_offered
+}

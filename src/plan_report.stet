@@ -1,7 +1,7 @@
 // Describes a plan: its calendar, what each class achieves, and what it leaves undone.
 import ./absences { Gap, Outlook }
 import ./bottlenecks
-import ./calendar { Calendar }
+import ./calendar { Calendar, keeps_rules }
 import ./hub { Hub }
 import ./layout
 import ./planner { Candidate }
@@ -9,6 +9,9 @@ import ./risk_report { Group, names }
 import ./staffing { Class, has_final_skill, has_skill }
 
 pub fn report(hub: Hub, calendar: Calendar) -> Text {
+  // The calendar was checked against this hub, and not some other.
+  proved require keeps_rules(hub, calendar.classes)
+
   classes = calendar.classes
   sections = [
     risk_report.report(hub, Outlook(hub, [])),
