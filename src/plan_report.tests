@@ -120,3 +120,62 @@ test "the groups that a plan says it leaves fragile are the model's" (seed: u64)
   findings = printed.findings_in(printed.section(report(hub, plan), "AT THE END"))
   expect findings.sorted() == printed.model_findings(hub, plan.classes).sorted()
 }
+
+test "the calendar that's printed is the plan's, and keeps the rules" (seed: u64) {
+  hub = model.random_hub(seed)
+  plan = planner.plan(hub)
+  classes = printed.classes_in(hub, report(hub, plan))
+  expect classes == plan.classes.map(class => Class { ..class, trainees: class.trainees.sorted() })
+  expect model.is_allowed(hub, classes)
+}
+
+test "every line on absences is the model's, and counts only classes that are over" (seed: u64) {
+  hub = model.random_hub(seed)
+  text = report(hub, planner.plan(hub))
+  classes = printed.classes_in(hub, text)
+  expect printed.section(text, "ABSENCES TODAY").map(line => "{line.trim()}")
+    == printed.model_absences(hub, [])
+  var lines = printed.section(text, "ABSENCES AFTER").map(line => "{line.trim()}")
+  for at, class in classes {
+    heading = lines.remove(0)
+    expect heading.ends_with(", after #{at + 1} {class.course.name}")
+    day = printed.day_of(hub, heading.trim_prefix("From "))
+    expect day == 7 * (class.first_week + class.course.weeks)
+    counted = classes[..at + 1]
+    expect counted.all(other => 7 * (other.first_week + other.course.weeks) <= day)
+    before = printed.model_absorbed(hub, classes[..at])
+    newly = printed.model_absorbed(hub, counted).filter(name => not before.has(name))
+    if not newly.is_empty() {
+      expect lines.remove(0) == "Newly absorbed: {newly.join(", ")}"
+    }
+
+    for line in printed.model_absences(hub, counted) { expect lines.remove(0) == line }
+  }
+
+  expect lines.is_empty()
+}
+
+test "a week is listed as short exactly when the model says so, and by as much" (seed: u64) {
+  hub = model.random_hub(seed)
+  plan = planner.plan(hub)
+  var notes = List<Text>.filled(hub.week_count, "")
+  for line in printed.section(report(hub, plan), "WEEKS") {
+    (from, to) = (printed.day_of(hub, line[2..]), printed.day_of(hub, line[16..]))
+    for week in from / 7..=to / 7 { notes[week] += line[28..] }
+  }
+
+  for week, note in notes {
+    gap = model.week_gap(hub, plan.classes, week)
+    over = plan.classes.filter(class => class.first_week + class.course.weeks <= week)
+    for_classes = gap.1 - model.week_gap(hub, over, week).1
+    if gap == (0, 0) {
+      expect note == ""
+    } else if gap.0 > 0 {
+      expect note.starts_with("{printed.gap_text(gap)} for ") and note.ends_with("no class can run")
+    } else if for_classes > 0 {
+      expect note == "{gap.1} h short, {for_classes} h of it for classes; the minimum holds"
+    } else {
+      expect note == "{gap.1} h short; the minimum holds"
+    }
+  }
+}
