@@ -72,8 +72,20 @@ test "a wrong name is refused" {
   expect complaint(`"leave"`, `"laeve"`).contains("laeve")
 }
 
+test "a language can't stand for a product, or a product for a language" {
+  expect complaint(`["german"], "skills": ["billing"]`, `["german"], "skills": ["Dutch"]`)
+    == `João: there's no skill called "Dutch"`
+  expect complaint(`"skill": "billing"`, `"skill": "German"`)
+    == `the demand for Dutch German: there's no skill called "German"`
+  expect complaint(`"language": "Dutch"`, `"language": "billing"`)
+    == `the demand for billing billing: there's no language called "billing"`
+}
+
 test "a wrong number or date is refused" {
   expect complaint("2027-01-11", "2027-01-12") == `line 2: "start": must be a Monday`
+  expect complaint("2027-01-25", "2027-01-26").ends_with("must be a Monday")
+  expect complaint(each(`"weeks": 2`, `"weeks": 4`), `"weeks": 0`).ends_with("must be at least 1")
+  expect complaint(`"seats": 3`, `"seats": 0`).ends_with("must be at least 1")
   expect complaint(`"weeks": 8`, `"weeks": 0`).contains("weeks")
   expect complaint(`"weeks": 8`, `"weeks": 4000000000`).contains("past the last possible date")
   expect complaint(`"hours": 40`, `"hours": 169`).contains("must be 0 to 168")
@@ -93,6 +105,10 @@ test "entries that contradict each other are refused" {
     `"special": [`,
     `"special": [{"from": "2027-02-01", "weeks": 1, "hours": 1, "minimum": 1},`,
   ) == "the demand for Dutch billing: the special weeks from 2027-01-25 overlap others"
+  course =
+    `{"name": "dutch b2", "teaches": "Dutch", "weeks": 1, "hours": 1, "seats": 1, "teachers": []}`
+  expect complaint(`"courses": [`, `"courses": [` + course + ",")
+    == `the course "Dutch B2" is listed twice`
 }
 
 test "a damaged file is read or refused, without a panic" (position: u16, new_byte: u8?) {

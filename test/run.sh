@@ -21,3 +21,10 @@ code=0
 "$PROGRAM" plan missing.json 2> err || code=$?
 [ "$code" = 2 ]
 grep -qF 'no such file' err
+
+if [ -w /dev/full ]; then
+  code=0
+  "$PROGRAM" risks "$examples/lisbon.json" > /dev/full 2> err || code=$?
+  [ "$code" = 3 ]
+  grep -qF 'output was lost' err
+fi
