@@ -28,6 +28,14 @@ test "a class waits for a peak and for leave to pass" {
   expect booked(hub, [(bram, 0)]) is none
 }
 
+test "a long class avoids a peak in any one of its weeks" {
+  var hub = small_hub()
+  (hub.week_count, hub.courses[0].weeks) = (30, 12)
+  week = each(0..12)
+  hub.calls[1].special_weeks = [peak_in(week, 115)]
+  expect book(hub, [], route_of([(bram, 0)]))?.end == week + 13
+}
+
 test "a class waits for its prerequisites" {
   var hub = small_hub()
   hub.courses[1].prerequisites = [billing]

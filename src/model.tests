@@ -146,10 +146,22 @@ pub fn ordinary_gap(hub: Hub, classes: [Class], away: Size?) -> (Int, Int) {
   )
 }
 
+// The sum of the gaps, with everyone in and with each agent away.
+pub fn risk(hub: Hub, classes: [Class]) -> (Int, Int) {
+  var total = ordinary_gap(hub, classes, none)
+  for number, person in hub.people {
+    if not person.is_agent { continue }
+    gap = ordinary_gap(hub, classes, number)
+    total = (total.0 + gap.0, total.1 + gap.1)
+  }
+
+  total
+}
+
 // A group of calls that's short in an ordinary week, and everyone who could help with it.
 pub data Shortfall { calls: List<Size>, takers: List<Size>, away: Size?, hours: Int }
 
-fn takers_of(hub: Hub, classes: [Class], calls: [Size]) -> List<Size> {
+pub fn takers_of(hub: Hub, classes: [Class], calls: [Size]) -> List<Size> {
   List.filled_by(hub.people.size, person => Size(person)).filter(person => {
     hub.people[person].is_agent and hub.people[person].hours > 0 and calls.any(at => {
       knows(hub, classes, person, hub.calls[at].language, hub.week_count)

@@ -127,6 +127,12 @@ test "the calendar that's printed is the plan's, and keeps the rules" (seed: u64
   classes = printed.classes_in(hub, report(hub, plan))
   expect classes == plan.classes.map(class => Class { ..class, trainees: class.trainees.sorted() })
   expect model.is_allowed(hub, classes)
+  var hours = 0
+  for class in classes {
+    for _ in class.trainees { hours += Int(class.course.weeks) * class.course.hours }
+  }
+
+  expect classes.is_empty() or report(hub, plan).contains("Trainees spend {hours} h in class")
 }
 
 test "every line on absences is the model's, and counts only classes that are over" (seed: u64) {
@@ -177,5 +183,71 @@ test "a week is listed as short exactly when the model says so, and by as much" 
     } else {
       expect note == "{gap.1} h short; the minimum holds"
     }
+  }
+}
+
+test "a week under the minimum names every call that's to blame" {
+  var hub = small_hub()
+  hub.people[anouk].leave = [leave_in(0)]
+  hub.calls[1].special_weeks = [peak_in(0, 121)]
+  expect describe_week(hub, [], 0)
+    == "31 h short, and 21 h under the minimum for Dutch billing + German returns, so no class can run"
+}
+
+// The hub with every skill that anyone could reach, if there were dates for any number of classes.
+fn with_all_training(hub: Hub, classes: [Class]) -> Hub {
+  var trained = copy hub
+  for class in classes {
+    for trainee in class.trainees { trained.people[trainee].skills.push(class.course.skill) }
+  }
+
+  for _ in 0..hub.people.size * hub.skills.size {
+    for course in hub.courses {
+      has_teacher = course.teachers.any(teacher => {
+        trained.people[teacher].skills.has(course.skill)
+          and hub.people[teacher].hours >= course.hours
+      })
+
+      for edit person in trained.people {
+        is_ready = course.prerequisites.all(skill => person.skills.has(skill))
+        if has_teacher and is_ready and person.is_agent and person.hours >= course.hours {
+          person.skills.push_unique(course.skill)
+        }
+      }
+    }
+  }
+
+  trained
+}
+
+// Whether some gap would shrink if the agent could take this one kind of call too.
+fn would_relieve(hub: Hub, classes: [Class], agent: Size, at: Size) -> Bool {
+  var changed = copy hub
+  new_skill = hub.skills.size
+  (changed.calls[at].language, changed.calls[at].product) = (new_skill, new_skill)
+  for taker in model.takers_of(hub, classes, [at]) + [agent] {
+    changed.people[taker].skills.push(new_skill)
+  }
+
+  model.risk(changed, classes) != model.risk(hub, classes)
+}
+
+test "dates are blamed for a group exactly when some training would help it" (seed: u64) {
+  var hub = model.random_hub(seed)
+  hub.week_count = min(hub.week_count, 1 + Int(seed % 4))
+  plan = planner.plan(hub)
+  trained = with_all_training(hub, plan.classes)
+  reasons = printed.section(report(hub, plan), "AT THE END")
+    .filter(line => line.starts_with("    ") and line.ends_with("."))
+  groups = risk_report.fragile_groups(Outlook(hub, plan.classes))
+  expect reasons.size == groups.size
+  for at, group in groups {
+    would_help = group.calls.any(kind => {
+      model.takers_of(trained, [], [kind]).any(agent => {
+        not group.agents.has(agent) and would_relieve(hub, plan.classes, agent, kind)
+      })
+    })
+
+    expect reasons[at].contains("Training would help") == would_help
   }
 }

@@ -57,26 +57,15 @@ test "the minimum cover gets the first dates" {
   expect planned(hub) == ["Billing for Bram in week 0", "Returns for Bram in week 3"]
 }
 
-fn model_risk(hub: Hub, classes: [Class]) -> (Int, Int) {
-  var risk = model.ordinary_gap(hub, classes, none)
-  for number, person in hub.people {
-    if not person.is_agent { continue }
-    gap = model.ordinary_gap(hub, classes, number)
-    risk = (risk.0 + gap.0, risk.1 + gap.1)
-  }
-
-  risk
-}
-
 test "a plan keeps the rules, and no one more class could lower its risk" (seed: u64) {
   hub = model.random_hub(seed)
   classes = plan(hub).classes
   expect model.is_allowed(hub, classes)
-  risk = model_risk(hub, classes)
+  risk = model.risk(hub, classes)
   for taught in hub.courses {
     for trainee in 0..hub.people.size {
       class = fixtures.class_of(taught, 0, 0, [trainee])
-      if taught.weeks > hub.week_count or model_risk(hub, classes + [class]) == risk { continue }
+      if taught.weeks > hub.week_count or model.risk(hub, classes + [class]) == risk { continue }
       for first_week in 0..=hub.week_count - taught.weeks {
         for teacher in taught.teachers {
           expect not model.is_allowed(hub, classes + [Class { ..class, first_week, teacher }])
@@ -105,7 +94,7 @@ test "without any one of its seats, a plan would have more risk or break a rule"
       var fewer = copy classes
       fewer[at].trainees.retain(other => other != trainee)
       fewer.retain(other => not other.trainees.is_empty())
-      expect model_risk(hub, fewer) > model_risk(hub, classes) or not model.is_allowed(hub, fewer)
+      expect model.risk(hub, fewer) > model.risk(hub, classes) or not model.is_allowed(hub, fewer)
     }
   }
 }

@@ -27,6 +27,14 @@ test "prerequisites come first, once each, by their shortest course" {
   expect described(hub, dirk) == ["Dirk: Quick, Dirk: Dutch, Dirk: Billing"]
 }
 
+test "a route has every prerequisite of a course" {
+  var hub = small_hub()
+  hub.people[dirk].skills = [billing]
+  hub.courses[1].prerequisites = [german, returns]
+  hub.courses.append([course("German", german, 1, [carla]), course("Returns", returns, 1, [carla])])
+  expect described(hub, dirk) == ["Dirk: German, Dirk: Returns, Dirk: Dutch"]
+}
+
 test "a teacher who lacks the skill is trained first" {
   var hub = small_hub()
   hub.courses = [
