@@ -233,6 +233,15 @@ fn would_relieve(hub: Hub, classes: [Class], agent: Size, at: Size) -> Bool {
 }
 
 test "dates are blamed for a group exactly when some training would help it" (seed: u64) {
+  expect_true_reasons(seed)
+}
+
+// Few generated hubs have these cases. If model.random_hub changes, look for other seeds.
+test "training is no help if it's for one of the group's own agents, or frees no hours" {
+  expect_true_reasons(each(12131223838385647445, 33))
+}
+
+fn expect_true_reasons(seed: u64) {
   var hub = model.random_hub(seed)
   hub.week_count = min(hub.week_count, 1 + Int(seed % 4))
   plan = planner.plan(hub)

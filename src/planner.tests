@@ -58,7 +58,15 @@ test "the minimum cover gets the first dates" {
 }
 
 test "a plan keeps the rules, and no one more class could lower its risk" (seed: u64) {
-  hub = model.random_hub(seed)
+  expect_no_class_would_help(model.random_hub(seed))
+}
+
+// Few generated hubs need this. If model.random_hub changes, look for another seed.
+test "a route that was passed over gets a fresh look before the planner stops" {
+  expect_no_class_would_help(model.random_hub(11690711486862513975))
+}
+
+fn expect_no_class_would_help(hub: Hub) {
   classes = plan(hub).classes
   expect model.is_allowed(hub, classes)
   risk = model.risk(hub, classes)
@@ -87,7 +95,15 @@ test "a quick, partial fix is dropped once a full one is booked" {
 }
 
 test "without any one of its seats, a plan would have more risk or break a rule" (seed: u64) {
-  hub = model.random_hub(seed)
+  expect_every_seat_is_needed(model.random_hub(seed))
+}
+
+// Few generated hubs need this. If model.random_hub changes, look for another seed.
+test "a seat is dropped even if it's only needless once another has gone" {
+  expect_every_seat_is_needed(model.random_hub(34359738381))
+}
+
+fn expect_every_seat_is_needed(hub: Hub) {
   classes = plan(hub).classes
   for at, class in classes {
     for trainee in class.trainees {
