@@ -111,7 +111,7 @@ pub fn Outlook.new(hub: Hub, classes: [Class]) -> Outlook {
 
     spec before = outlook
     everyone = staffing.ordinary_rota(hub, classes, level)
-    proof best_is_least(everyone, hub, classes, level, none)
+    proof best_is_least(everyone, hub, classes, level, none)  // as for each absence below
     outlook.note(none, level, everyone)
     for number, person in hub.people {
       invariant has_level(outlook, hub, classes, level, number)

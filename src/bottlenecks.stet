@@ -49,8 +49,6 @@ pub fn find(rota: Rota) -> List<Bottleneck> {
     call = reached[next]
     next += 1
     for person, offer in rota.offers {
-      invariant has_short_calls(reached, rota, rota.needs.size)
-
       if offer.hours == 0 or not offer.can_take[call] { continue }
       if first_call[person] is some(rival) {
         _ = rivals.union(rival, call)
@@ -59,8 +57,6 @@ pub fn find(rota: Rota) -> List<Bottleneck> {
 
       first_call[person] = call
       for other, hours in rota.given[person] {
-        invariant has_short_calls(reached, rota, rota.needs.size)
-
         if hours > 0 and not is_reached[other] {
           is_reached[other] = true
           reached.push(other)

@@ -92,9 +92,6 @@ fn find_moves(rota: Rota, short: Size, edit is_stuck: [Bool]) -> List<Move>? {
 
     for person, offer in rota.offers {
       invariant is_search(rota, short, is_stuck, reached, left_by) and next <= reached.size
-      invariant every asked in 0..rota.offers.size {
-        if is_asked[asked] { is_tied_up(rota, asked, short, is_stuck, left_by) }
-      }
 
       invariant every earlier in 0..person {
         is_asked[earlier] or not rota.offers[earlier].can_take[call]

@@ -225,6 +225,7 @@ fn hub_of(file: HubEntry) -> Hub {
     courses: file.courses.map(entry => scope.course(entry)),
   }
 
+  // The teachers' names were numbered in the order of the hub's people.
   prove parsed.people.map(person => person.name) == scope.people.declared
   refuse_repeated_calls(parsed)
   parsed

@@ -57,11 +57,6 @@ pub fn fragile_groups(outlook: Outlook) -> List<Group> {
 
   var groups = Map<List<Size>, Group>()
   for done, shortage in outlook.shortages {
-    invariant every calls, group in groups { group.calls == calls }
-    invariant every earlier in outlook.shortages[..done] {
-      every bottleneck in earlier.bottlenecks { is_kept(groups, outlook, earlier, bottleneck) }
-    }
-
     if shortage.level is :minimum { continue }
     for at, bottleneck in shortage.bottlenecks {
       invariant every calls, group in groups { group.calls == calls }
