@@ -10,6 +10,8 @@
 - **How many people are away, and when?** An absence is one agent away for a whole ordinary week:
   usual demand, and nobody else on leave or in class. Leave and special weeks decide when classes
   can run, but nobody is trained just for them.
+- **What if two classes end in the same week?** Each gets its own list of absences, from the same
+  Monday, and the first leaves the second out. So only the last list for a date is the whole picture.
 
 ## Rules that must always hold
 1. An agent's hours are never counted toward two kinds of call at once, or toward calls and a class.
@@ -19,6 +21,8 @@
    in the plan's weeks and in everyone's working hours.
 5. I'm told that the hub can absorb an absence exactly when it can.
 6. Nobody is sent on a course that the plan could do without.
+7. Every group of demand that's short with everyone in, or that an absence leaves short, is listed.
+8. Nothing that the hub's file says is left out: no prerequisite, spell of leave or special week.
 
 ## Other rules that a user would notice
 - An absence is absorbed if it leaves no more hours unanswered than there are with everyone in. A gap

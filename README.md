@@ -41,20 +41,40 @@ No class runs in a week that misses any minimum, so give a minimum of 0 to a kin
 can take yet.
 
 ## What you can rely on
-**Proved,** for every input: wherever the program shares out a week's hours, each of an agent's hours
-goes to at most one kind of call, and a call's cover is just the hours that it was given.
+**Proved,** for every run that prints a report. Nothing proves that a run ends, or never panics.
+- The hub that's planned for is the one in the file: every person's hours, skills and leave, every
+  call's demand and special weeks, and every course with all of its prerequisites and teachers. The
+  proof starts from the decoded JSON.
+- A week's hours are what all of a person's leave leaves them, and its demand is that of the special
+  weeks that it's in, or else the usual one.
+- Wherever the program shares out a week's hours, each of an agent's hours goes to at most one kind of
+  call, and a call's cover is just the hours that it was given. No other way to share them out
+  would leave fewer hours unanswered.
+- An absence is judged absorbed exactly when the others could leave no more hours unanswered than
+  with everyone in, both of the minimum and of the full demand. The hours that it costs are exact.
+- The absences after a course count that course, every one that ended in an earlier week, and none
+  that ends in a later one.
+- Every call that an ordinary week leaves short is put in a group. No group is dropped if it's short
+  with everyone in, or if the absent agent could take one of its calls and adds to the gap. Which
+  calls make up a group, its hours, and that no other group is listed are only tested.
+
+These proofs stop at the values that a report is made from. Handing them to the right section, and
+wording them, are only tested.
 
 **Checked on every run,** by a check that's proved to accept only such calendars. If it failed, the
 program would stop and print no plan.
 - Every teacher has the skill, and every trainee the prerequisites, before their class starts.
 - In every week with a class, each call's minimum can be met from the hours that classes leave, using
   no skill whose course hasn't ended.
-- Every class has one of its course's teachers, no more trainees than seats, and ends within the plan.
-  Nobody has more hours of class than of work.
+- Every class is of one of the hub's courses, has one of its teachers, and ends within the plan. Its
+  trainees are agents other than the teacher, with a seat each. Nobody has more hours of class than
+  of work.
 
-**Only tested,** mostly against a slow model on generated hubs: reading the file, each week's hours
-after leave and its special demand, finding the fragile groups, which absences are absorbed, that no
-seat in the plan is needless, that no single further class would help, and the printed text.
+**Only tested,** mostly against a slow model on generated hubs of up to nine people and five kinds of
+call: that a good file is accepted and a bad one refused, that the check accepts every calendar which
+keeps the rules, that classes get the earliest dates, that no seat in the plan is needless, that no
+single further class would help, the weeks that fall short, why a group is left fragile, and the
+printed text, which the tests read back.
 
 The planner takes the most useful training first. Its plan isn't always the cheapest, and it can miss
 one that only helps if two agents both retrain. A year for 200 agents and 160 kinds of call takes 2
