@@ -42,14 +42,14 @@ can take yet.
 
 ## What you can rely on
 **Proved,** for every run that prints a report. Nothing proves that a run ends, or never panics.
-- The hub that's planned for is the one in the file: every person's hours, skills and leave, every
-  call's demand and special weeks, and every course with all of its prerequisites and teachers. The
-  proof starts from the decoded JSON.
+- Reading the file loses and adds nothing: every person's hours, skills and leave, every call's
+  demand and special weeks, and every course with all of its prerequisites and teachers. The proof
+  starts from the decoded JSON.
 - A week's hours are what all of a person's leave leaves them, and its demand is that of the special
   weeks that it's in, or else the usual one.
 - Wherever the program shares out a week's hours, each of an agent's hours goes to at most one kind of
-  call, and a call's cover is just the hours that it was given. No other way to share them out
-  would leave fewer hours unanswered.
+  call, and a call's cover is just the hours that it was given. In each week that a report
+  describes, no other way to share out those hours would leave fewer calls unanswered.
 - An absence is judged absorbed exactly when the others could leave no more hours unanswered than
   with everyone in, both of the minimum and of the full demand. The hours that it costs are exact.
 - The absences after a course count that course, every one that ended in an earlier week, and none
@@ -58,8 +58,8 @@ can take yet.
   with everyone in, or if the absent agent could take one of its calls and adds to the gap. Which
   calls make up a group, its hours, and that no other group is listed are only tested.
 
-These proofs stop at the values that a report is made from. Handing them to the right section, and
-wording them, are only tested.
+These proofs stop at the values that a report is made from. Handing the hub on from the file, and
+each value to the right section, is only tested, and so is the wording.
 
 **Checked on every run,** by a check that's proved to accept only such calendars. If it failed, the
 program would stop and print no plan.

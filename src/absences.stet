@@ -98,6 +98,9 @@ pub spec fn Outlook.noted(self, away: Size?, level: Level) -> Int {
 
 pub fn Outlook.new(hub: Hub, classes: [Class]) -> Outlook {
   claim is_outlook(result, hub, classes)
+  claim every shortage in result.shortages {
+    is_ordinary(shortage.rota, hub, classes, shortage.level, shortage.away)
+  }
 
   var outlook = Outlook { shortages: [] }
   for done, level in Level.all {
