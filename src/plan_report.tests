@@ -260,3 +260,14 @@ fn expect_true_reasons(seed: u64) {
     expect reasons[at].contains("Training would help") == would_help
   }
 }
+
+test "classes that end in the same week get one list of absences, which counts them all" {
+  hub = small_hub()
+  long = fixtures.class_of(hub.courses[1], 0, fixtures.bram, [fixtures.dirk])
+  short = fixtures.class_of(hub.courses[0], 2, anouk, [fixtures.bram])
+  expect describe_progress(hub, Calendar(hub, [long, short])).lines()[1..] == [
+    "  From 2027-02-08, after #1 Dutch, #2 Billing",
+    "    Newly absorbed: Anouk",
+    "    Absorbed: Anouk, Bram, Carla, Dirk",
+  ]
+}
