@@ -52,14 +52,11 @@ fn milestone(hub: Hub, calendar: Calendar, at: Size) -> Milestone {
   claim result.week == counted[at].first_week + counted[at].course.weeks
   claim absences.is_outlook(result.outlook, hub, counted)
 
-  // It counts no skill whose course is unfinished that week, and all that were there a week before.
+  // It counts just the skills that people have that week.
   claim every person: Size {
     every skill: Size {
-      if has_final_skill(hub, counted, person, skill) {
-        has_skill(hub, calendar.classes, person, skill, result.week)
-      } else {
-        not has_skill(hub, calendar.classes, person, skill, result.week - 1)
-      }
+      has_final_skill(hub, counted, person, skill)
+        == has_skill(hub, calendar.classes, person, skill, result.week)
     }
   }
 

@@ -7,6 +7,15 @@ fn lines_from(heading: Str, hub: Hub) -> List<Text> {
   copy lines[lines.find_where(line => line.starts_with(heading)) else panic("no {heading}")..]
 }
 
+// Each week that comes straight after a class, in order.
+fn end_weeks(classes: [Class]) -> List<Int> {
+  Set.of(classes.map(class => class.first_week + class.course.weeks)).keys().sorted()
+}
+
+fn over_by(classes: [Class], week: Int) -> List<Class> {
+  classes.filter(class => class.first_week + class.course.weeks <= week)
+}
+
 test "the calendar, the absences after each course and the short weeks" {
   var hub = small_hub()
   hub.people[anouk].leave = [leave_in(0)]
@@ -81,9 +90,10 @@ test "after each course, the absences called absorbed are those that the model c
     .lines()
     .map(line => "{line.trim()}")
     .filter(line => line.starts_with("Absorbed:"))
-  expect lines.size == plan.classes.size + 1
-  for finished, line in lines {
-    classes = plan.classes[..finished]
+  weeks = [0] + end_weeks(plan.classes)
+  expect lines.size == weeks.size
+  for at, line in lines {
+    classes = over_by(plan.classes, weeks[at])
     for number, person in hub.people {
       adds_nothing =
         model.ordinary_gap(hub, classes, number) == model.ordinary_gap(hub, classes, none)
@@ -135,21 +145,20 @@ test "the calendar that's printed is the plan's, and keeps the rules" (seed: u64
   expect classes.is_empty() or report(hub, plan).contains("Trainees spend {hours} h in class")
 }
 
-test "every line on absences is the model's, and counts only classes that are over" (seed: u64) {
+test "every line on absences is the model's, and counts the classes that are over" (seed: u64) {
   hub = model.random_hub(seed)
   text = report(hub, planner.plan(hub))
   classes = printed.classes_in(hub, text)
   expect printed.section(text, "ABSENCES TODAY").map(line => "{line.trim()}")
     == printed.model_absences(hub, [])
   var lines = printed.section(text, "ABSENCES AFTER").map(line => "{line.trim()}")
-  for at, class in classes {
+  for week in end_weeks(classes) {
+    (earlier, counted) = (over_by(classes, week - 1), over_by(classes, week))
+    titles = List.filled_by(counted.size, at => "#{at + 1} {classes[at].course.name}")
     heading = lines.remove(0)
-    expect heading.ends_with(", after #{at + 1} {class.course.name}")
-    day = printed.day_of(hub, heading.trim_prefix("From "))
-    expect day == 7 * (class.first_week + class.course.weeks)
-    counted = classes[..at + 1]
-    expect counted.all(other => 7 * (other.first_week + other.course.weeks) <= day)
-    before = printed.model_absorbed(hub, classes[..at])
+    expect heading.ends_with(", after {titles[earlier.size..].join(", ")}")
+    expect printed.day_of(hub, heading.trim_prefix("From ")) == 7 * week
+    before = printed.model_absorbed(hub, earlier)
     newly = printed.model_absorbed(hub, counted).filter(name => not before.has(name))
     if not newly.is_empty() {
       expect lines.remove(0) == "Newly absorbed: {newly.join(", ")}"
@@ -172,8 +181,7 @@ test "a week is listed as short exactly when the model says so, and by as much" 
 
   for week, note in notes {
     gap = model.week_gap(hub, plan.classes, week)
-    over = plan.classes.filter(class => class.first_week + class.course.weeks <= week)
-    for_classes = gap.1 - model.week_gap(hub, over, week).1
+    for_classes = gap.1 - model.week_gap(hub, over_by(plan.classes, week), week).1
     if gap == (0, 0) {
       expect note == ""
     } else if gap.0 > 0 {
