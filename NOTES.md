@@ -10,8 +10,6 @@
 - **How many people are away, and when?** An absence is one agent away for a whole ordinary week:
   usual demand, and nobody else on leave or in class. Leave and special weeks decide when classes
   can run, but nobody is trained just for them.
-- **What if two classes end in the same week?** Each gets its own list of absences, from the same
-  Monday, and the first leaves the second out. So only the last list for a date is the whole picture.
 
 ## Rules that must always hold
 1. An agent's hours are never counted toward two kinds of call at once, or toward calls and a class.
@@ -32,6 +30,7 @@
 - A class gets the earliest dates that keep the rules, even if that leaves calls above the minimum
   unanswered. The plan lists those weeks.
 - A class runs in consecutive weeks, and its skill counts from the Monday after it ends.
+- Classes that end in the same week share one list of absences.
 - Someone may be in several classes in a week, if their hours allow.
 - A trainee takes a free seat before a new class opens on the same dates. A new class goes to the
   teacher whose time costs the fewest calls in its first week.

@@ -52,8 +52,7 @@ can take yet.
   describes, no other way to share out those hours would leave fewer calls unanswered.
 - An absence is judged absorbed exactly when the others could leave no more hours unanswered than
   with everyone in, both of the minimum and of the full demand. The hours that it costs are exact.
-- The absences after a course count that course, every one that ended in an earlier week, and none
-  that ends in a later one.
+- The absences from a given Monday count every course that's over by then, and no other.
 - Every call that an ordinary week leaves short is put in a group. No group is dropped if it's short
   with everyone in, or if the absent agent could take one of its calls and adds to the gap. Which
   calls make up a group, its hours, and that no other group is listed are only tested.

@@ -29,11 +29,7 @@ ABSENCES AFTER EACH COURSE
     Absorbed: Mia, Hugo, Inês, João, Marta, Rui, Sofia
     Minimum cover only: Chloé (10 h short)
     Below the minimum: Anouk (16 h under), Bram (12 h under), Jonas (18 h under), Lena (12 h under)
-  From 2027-02-08, after #2 Technical support
-    Absorbed: Mia, Hugo, Inês, João, Marta, Rui, Sofia
-    Minimum cover only: Lena (10 h short), Chloé (10 h short)
-    Below the minimum: Anouk (16 h under), Bram (12 h under), Jonas (18 h under)
-  From 2027-02-08, after #3 Billing
+  From 2027-02-08, after #2 Technical support, #3 Billing
     Newly absorbed: Jonas, Lena
     Absorbed: Jonas, Lena, Mia, Hugo, Inês, João, Marta, Rui, Sofia
     Minimum cover only: Anouk (8 h short), Chloé (10 h short)

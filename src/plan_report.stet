@@ -44,32 +44,34 @@ fn describe_calendar(hub: Hub, classes: [Class]) -> Text {
   heading + layout.columns(rows, [:right, :left, :left, :left, :right]) + total
 }
 
-// Where the hub stands from the first week after one of the calendar's classes.
-data Milestone { week: Int, outlook: Outlook }
-
-fn milestone(hub: Hub, calendar: Calendar, at: Size) -> Milestone {
-  spec counted = calendar.classes[..at + 1]
-  claim result.week == counted[at].first_week + counted[at].course.weeks
-  claim absences.is_outlook(result.outlook, hub, counted)
+// Where the hub stands from the start of a week.
+fn outlook_from(hub: Hub, classes: [Class], week: Int) -> Outlook {
+  spec counted = classes.filter(class => class.end() <= week)
+  claim absences.is_outlook(result, hub, counted)
 
   // It counts just the skills that people have that week.
   claim every person: Size {
     every skill: Size {
-      has_final_skill(hub, counted, person, skill)
-        == has_skill(hub, calendar.classes, person, skill, result.week)
+      has_final_skill(hub, counted, person, skill) == has_skill(hub, classes, person, skill, week)
     }
   }
 
-  Milestone { week: calendar.classes[at].end(), outlook: Outlook(hub, calendar.classes[..at + 1]) }
+  Outlook(hub, classes.filter(class => class.end() <= week))
 }
 
 fn describe_progress(hub: Hub, calendar: Calendar) -> Text {
-  if calendar.classes.is_empty() { return "" }
+  classes = calendar.classes
+  if classes.is_empty() { return "" }
   var text = "ABSENCES AFTER EACH COURSE\n", before = absorbed_agents(hub, Outlook(hub, []))
-  for at, class in calendar.classes {
-    Milestone { week, outlook } = milestone(hub, calendar, at)
+  var first = 0
+  for ending in classes.chunks_by(class => class.end()) {
+    week = ending[0].end()
+    titles = List.filled_by(ending.size, at => "#{first + at + 1} {ending[at].course.name}")
+    text.add(layout.list(2, "From {hub.monday(week)}, after", titles))
+    first += ending.size
+
+    outlook = outlook_from(hub, classes, week)
     after = absorbed_agents(hub, outlook)
-    text.add("  From {hub.monday(week)}, after #{at + 1} {class.course.name}\n")
     newly_absorbed = after.filter(agent => not before.has(agent))
     if not newly_absorbed.is_empty() {
       text.add(layout.list(4, "Newly absorbed:", names(hub, newly_absorbed)))
