@@ -121,3 +121,20 @@ test "the generated hubs often need training, and often several classes" {
   expect sizes.count(size => size >= 1) >= 120
   expect sizes.count(size => size >= 3) >= 40
 }
+
+test "a class that waited for one that's dropped takes its dates" {
+  var hub = small_hub()
+  hub.people[bram] = fixtures.agent("Bram", [dutch])
+  hub.people[bram].hours = 19
+  hub.calls = [call(dutch, billing, 30, 0)]
+  expect planned(hub) == ["Dutch for Carla in week 0"]
+}
+
+test "two classes on the same dates become one when a dropped seat makes room" {
+  var hub = small_hub()
+  hub.people[bram].hours = 15
+  hub.people.push(fixtures.agent("Eva", [dutch]))
+  hub.calls = [call(dutch, billing, 20, 0), call(german, billing, 20, 0)]
+  hub.courses = [course("Billing", billing, 2, [anouk])]
+  expect plan(hub).classes.map(class => class.trainees.sorted()) == [[dirk, 4]]
+}
