@@ -138,3 +138,24 @@ test "two classes on the same dates become one when a dropped seat makes room" {
   hub.courses = [course("Billing", billing, 2, [anouk])]
   expect plan(hub).classes.map(class => class.trainees.sorted()) == [[dirk, 4]]
 }
+
+test "no class in a plan could start sooner, or be held with another on its dates" (seed: u64) {
+  hub = model.random_hub(seed)
+  classes = plan(hub).classes
+  for at, class in classes {
+    var others = copy classes
+    _ = others.remove(at)
+    for first_week in 0..class.first_week {
+      for teacher in class.course.teachers {
+        expect not model.is_allowed(hub, others + [Class { ..class, first_week, teacher }])
+      }
+    }
+
+    for host, other in others {
+      if other.course != class.course or other.first_week > class.first_week { continue }
+      var merged = copy others
+      merged[host].trainees.extend(class.trainees)
+      expect not model.is_allowed(hub, merged)
+    }
+  }
+}
