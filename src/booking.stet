@@ -13,20 +13,38 @@ pub data Booking { classes: List<Class>, end: Int }
 pub fn book(hub: Hub, classes: [Class], route: Route) -> Booking? {
   var booking = Booking { classes: copy classes, end: 0 }
   for step in route.steps {
-    end = try enroll(hub, edit booking.classes, step.trainee, hub.courses[step.course])
+    end = try enroll(hub, edit booking.classes, [step.trainee], hub.courses[step.course])
     booking.end = max(booking.end, end)
   }
 
   booking
 }
 
-// Puts a trainee in a class, and returns its end. A free seat is preferred to a new class on the
-// same dates, since it takes no more of a teacher's time.
-fn enroll(hub: Hub, edit classes: List<Class>, trainee: Size, course: Course) -> Int? {
+// Books each class again, if that makes it sooner or lets it join another. Its trainees have their
+// skill no later, so the other classes still keep the rules. Returns whether any class moved.
+pub fn bring_forward(hub: Hub, edit classes: List<Class>) -> Bool {
+  var has_moved = false
+  for at in reverse 0..classes.size {
+    var rebooked = copy classes
+    class = rebooked.remove(at)
+    end = enroll(hub, edit rebooked, class.trainees, class.course)
+      else panic("a class can keep the dates that it has")
+    if (end, rebooked.size) < (class.end(), classes.size) {
+      classes = rebooked
+      has_moved = true
+    }
+  }
+
+  has_moved
+}
+
+// Puts trainees in one class, and returns its end. Free seats are preferred to a new class on the
+// same dates, since they take no more of a teacher's time.
+fn enroll(hub: Hub, edit classes: List<Class>, trainees: [Size], course: Course) -> Int? {
   var free_from = List.filled(course.teachers.size, 0)
   for week in 0..=hub.week_count - course.weeks {
-    if join_class(hub, edit classes, trainee, course, week)
-        or open_class(hub, edit classes, trainee, course, week, edit free_from) {
+    if join_class(hub, edit classes, trainees, course, week)
+        or open_class(hub, edit classes, trainees, course, week, edit free_from) {
       return week + course.weeks
     }
   }
@@ -37,20 +55,21 @@ fn enroll(hub: Hub, edit classes: List<Class>, trainee: Size, course: Course) ->
 fn join_class(
   hub: Hub,
   edit classes: List<Class>,
-  trainee: Size,
+  trainees: [Size],
   course: Course,
   week: Size,
 ) -> Bool {
   for at in 0..classes.size {
     if classes[at].first_week != week or classes[at].course != course { continue }
-    if classes[at].trainees.size >= course.seats { continue }
-    classes[at].trainees.push(trainee)
+    seats_taken = classes[at].trainees.size
+    if seats_taken + trainees.size > course.seats { continue }
+    classes[at].trainees.extend(trainees)
     if calendar.is_qualified(hub, classes, classes[at])
         and last_bad_week(hub, classes, classes[at]) is none {
       return true
     }
 
-    _ = classes[at].trainees.pop()
+    classes[at].trainees.truncate(seats_taken)
   }
 
   false
@@ -61,15 +80,15 @@ fn join_class(
 fn open_class(
   hub: Hub,
   edit classes: List<Class>,
-  trainee: Size,
+  trainees: [Size],
   course: Course,
   week: Size,
   edit free_from: [Int],
 ) -> Bool {
   var possible = List<(Class, Int)>()
   for at, teacher in course.teachers {
-    if teacher == trainee or week < free_from[at] { continue }
-    class = Class { course, first_week: week, teacher, trainees: [trainee] }
+    if trainees.has(teacher) or week < free_from[at] { continue }
+    class = Class { course, first_week: week, teacher, trainees: copy trainees }
     if not calendar.is_qualified(hub, classes, class) { continue }
     classes.push(copy class)
     match last_bad_week(hub, classes, class) {

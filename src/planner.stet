@@ -27,11 +27,13 @@ pub fn plan(hub: Hub) -> Calendar {
 
   var classes = List<Class>()
 
-  // Dropping a seat frees hours, which may make room for more. This ends, since each booking
-  // lowers the risk and no dropped seat raises it.
+  // Dropping a seat or moving a class frees hours, which may make room for more. This ends, since
+  // each booking lowers the risk, no dropped seat raises it, and a class only moves forward.
   loop {
     add_classes(hub, edit classes)
-    if not drop_needless_seats(hub, edit classes) { break }
+    has_dropped = drop_needless_seats(hub, edit classes)
+    has_moved = booking.bring_forward(hub, edit classes)
+    if not has_dropped and not has_moved { break }
   }
 
   Calendar(hub, classes) catch fault { panic("the planner broke a rule: {fault.message}") }
