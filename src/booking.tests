@@ -1,4 +1,5 @@
 import ./fixtures { anouk, billing, bram, carla, class_of, dirk, leave_in, peak_in, small_hub }
+import ./hub { Leave }
 import ./model
 import ./routes { Routes, Step }
 
@@ -76,4 +77,12 @@ test "the teacher is the one whom the phones miss least" {
   var hub = small_hub()
   hub.calls[0].usual.full = 35
   expect booked(hub, [(bram, 0)]) == some([(0, carla, [bram])])
+}
+
+test "a class waits for a week in which its teacher and trainee are at work together" {
+  var hub = small_hub()
+  hub.courses[0].teachers = [carla]
+  hub.people[carla].leave = [Leave { first_day: 0, last_day: 2 }]
+  hub.people[bram].leave = [Leave { first_day: 3, last_day: 4 }]
+  expect booked(hub, [(bram, 0)]) == some([(1, carla, [bram])])
 }
