@@ -1,6 +1,6 @@
 // The rules that every training calendar has to keep. The planner only proposes classes, and
 // nothing is printed about them until they've become a Calendar here.
-import ./hub { Hub, hours_after_leave }
+import ./hub { Hub, hours_after_leave, is_on_leave }
 import ./rota { Rota }
 import ./staffing { Class, has_skill }
 
@@ -37,8 +37,22 @@ pub spec fn keeps_rules(hub: Hub, classes: [Class]) -> Bool {
       and class.first_week + class.course.weeks <= hub.week_count
       and has_its_skills(hub, classes, class)
       and every week in class.first_week..class.first_week + class.course.weeks {
-        has_minimum_cover(hub, classes, week)
+        has_minimum_cover(hub, classes, week) and has_time_together(hub, class, week)
       }
+  }
+}
+
+// The class's hours fit in the weekdays on which none of its people is on leave.
+spec fn has_time_together(hub: Hub, class: Class, week: Int) -> Bool {
+  people = class.trainees + [class.teacher]
+  days = range_list(0, 5).count(weekday => {
+    every person in people {
+      person < hub.people.size and not is_on_leave(hub.people[person], 7 * week + weekday)
+    }
+  })
+
+  every person in people {
+    person < hub.people.size and 5 * class.course.hours <= days * hub.people[person].hours
   }
 }
 

@@ -64,7 +64,7 @@ pub fn Hub.call_name(self, call: Size) -> Text {
   "{@skills[@calls[call].language]} {@skills[@calls[call].product]}"
 }
 
-spec fn is_on_leave(person: Person, day: Int) -> Bool {
+pub spec fn is_on_leave(person: Person, day: Int) -> Bool {
   any leave in person.leave { leave.first_day <= day <= leave.last_day }
 }
 

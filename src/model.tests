@@ -228,6 +228,18 @@ pub fn week_gap(hub: Hub, classes: [Class], week: Int) -> (Int, Int) {
   (uncovered(hub, classes, week, minimum, hours), uncovered(hub, classes, week, full, hours))
 }
 
+// Each weekday holds a fifth of a person's hours, and is no use to a class if any of its people is
+// on leave.
+fn can_meet(hub: Hub, class: Class, week: Int) -> Bool {
+  people = (class.trainees + [class.teacher]).map(number => copy hub.people[number])
+  spells = people.flat_map(person => copy person.leave)
+  days_lost = [0, 1, 2, 3, 4].count(weekday => {
+    spells.any(leave => leave.first_day <= 7 * week + weekday <= leave.last_day)
+  })
+
+  people.all(person => person.hours * (5 - days_lost) / 5 >= class.course.hours)
+}
+
 // Rules 1 to 4 of NOTES.md.
 pub fn is_allowed(hub: Hub, classes: [Class]) -> Bool {
   for class in classes {
@@ -247,6 +259,7 @@ pub fn is_allowed(hub: Hub, classes: [Class]) -> Bool {
 
   for week in 0..hub.week_count {
     if running_in(classes, week).is_empty() { continue }
+    if not running_in(classes, week).all(class => can_meet(hub, class, week)) { return false }
     hours = List.filled_by(hub.people.size, person => hours_left(hub, classes, person, week))
     if hours.any(left => left < 0) { return false }
     needs = hub.calls.map(call => Int(demand_in(call, week).minimum))
