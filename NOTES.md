@@ -16,7 +16,7 @@
 2. Nobody takes calls with a skill, teaches it or builds on it before finishing its course.
 3. A class runs only in weeks whose minimum cover holds with its teacher and trainees off the phones.
 4. A class is taught by one of the course's teachers, has no more trainees than seats, and fits
-   in the plan's weeks and in everyone's working hours.
+   in the plan's weeks, in everyone's working hours and in the days that they're all at work.
 5. I'm told that the hub can absorb an absence exactly when it can.
 6. Nobody is sent on a course that the plan could do without.
 7. Every group of demand that's short with everyone in, or that an absence leaves short, is listed.
@@ -35,6 +35,7 @@
 - A trainee takes a free seat before a new class opens on the same dates. A new class goes to the
   teacher whose time costs the fewest calls in its first week.
 - Each weekday of leave takes a fifth of that week's hours, and what's left is rounded down. Leave on
-  a Saturday or a Sunday takes none.
+  a Saturday or a Sunday takes none. A class has to fit in each of its people's fifths for the days
+  on which none of them is on leave.
 - Names match whatever their case. A name that's unknown or declared twice, an unknown field, and
   special weeks that overlap are refused.

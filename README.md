@@ -67,7 +67,7 @@ program would stop and print no plan.
   no skill whose course hasn't ended.
 - Every class is of one of the hub's courses, has one of its teachers, and ends within the plan. Its
   trainees are agents other than the teacher, with a seat each. Nobody has more hours of class than
-  of work.
+  of work, and each class fits in the days on which none of its people is on leave.
 
 **Only tested,** mostly against a slow model on generated hubs of up to nine people and five kinds of
 call: that a good file is accepted and a bad one refused, that the check accepts every calendar which

@@ -1,6 +1,6 @@
 // The rules that every training calendar has to keep. The planner only proposes classes, and
 // nothing is printed about them until they've become a Calendar here.
-import ./hub { Hub, hours_after_leave, is_on_leave }
+import ./hub { Hub, hours_after_leave, is_on_leave, working_days }
 import ./rota { Rota }
 import ./staffing { Class, has_skill }
 
@@ -8,6 +8,7 @@ pub table Fault | message: Str {
   not_offered   | "a class isn't one that the hub can offer"
   unqualified   | "someone teaches or builds on a skill that they don't have yet"
   overbooked    | "someone has more hours of class than of work"
+  apart         | "a class's people aren't at work together for long enough"
   below_minimum | "a class runs in a week without its minimum cover"
 }
 
@@ -147,15 +148,33 @@ pub fn is_qualified(hub: Hub, classes: [Class], class: Class) -> Bool {
 // Says why the classes that run in a week can't all run then, or returns none if they can.
 pub fn week_fault(hub: Hub, classes: [Class], week: Int) -> Fault? {
   claim if result is none { has_minimum_cover(hub, classes, week) }
+  claim if result is none {
+    every class in classes {
+      not class.runs_in(week) or has_time_together(hub, class, week)
+    }
+  }
 
   for person in 0..hub.people.size {
     if staffing.free_hours(hub, classes, person, week) < 0 { return :overbooked }
   }
 
+  if classes.any(class => class.runs_in(week) and not can_meet(hub, class, week)) { return :apart }
   rota = staffing.week_rota(hub, classes, week, :minimum)
   if not rota.is_complete() { return :below_minimum }
 
   // This rota is the one that has_minimum_cover says exists.
   prove meets_minimum(rota, hub, classes, week)
   none
+}
+
+fn can_meet(hub: Hub, class: Class, week: Int) -> Bool {
+  claim result == has_time_together(hub, class, week)
+
+  people = class.trainees + [class.teacher]
+  var days = 0
+  for weekday in 0..working_days {
+    if people.all(person => hub.people[person].is_in_on(week * 7 + weekday)) { days += 1 }
+  }
+
+  people.all(person => working_days * class.course.hours <= days * hub.people[person].hours)
 }

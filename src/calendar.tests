@@ -1,5 +1,6 @@
 import random
 import ./fixtures { anouk, bram, carla, class_of, dirk, leave_in, peak_in, small_hub }
+import ./hub { Leave }
 import ./model
 
 test "a skill can be taught from the week after its course ends" {
@@ -82,4 +83,16 @@ test "a trainer can't be a trainee" {
   var hub = small_hub()
   hub.people[dirk].is_agent = false
   expect Calendar(hub, [class_of(hub.courses[0], 0, anouk, [dirk])]) fails :not_offered
+}
+
+test "a class's hours have to fit in the days that its teacher and every trainee share" {
+  var hub = small_hub()
+  class = class_of(hub.courses[0], 0, anouk, [bram, dirk])
+  hub.calls = []
+  hub.people[bram].leave = [Leave { first_day: 7, last_day: 8 }]
+  hub.people[each(anouk, dirk)].leave = [Leave { first_day: 11, last_day: 11 }]
+  hub.people[dirk].hours = 25
+  expect Calendar(hub, [class]).classes == [class]
+  hub.people[dirk].hours = 24
+  expect Calendar(hub, [class]) fails :apart
 }

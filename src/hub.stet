@@ -68,6 +68,10 @@ pub spec fn is_on_leave(person: Person, day: Int) -> Bool {
   any leave in person.leave { leave.first_day <= day <= leave.last_day }
 }
 
+pub fn Person.is_in_on(self, day: Int) -> Bool {
+  not @leave.any(leave => leave.first_day <= day <= leave.last_day)
+}
+
 // Each weekday of leave takes a fifth of the week. Rounding down never counts time that isn't
 // there.
 pub spec fn hours_after_leave(person: Person, week: Int) -> Int {
@@ -84,8 +88,7 @@ pub fn Person.hours_in(self, week: Int) -> Hours {
 
   var days_at_work = 0
   for weekday in 0..working_days {
-    day = week * 7 + weekday
-    if not @leave.any(leave => leave.first_day <= day <= leave.last_day) { days_at_work += 1 }
+    if @is_in_on(week * 7 + weekday) { days_at_work += 1 }
   }
 
   @hours * days_at_work / working_days
