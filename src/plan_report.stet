@@ -44,19 +44,24 @@ fn describe_calendar(hub: Hub, classes: [Class]) -> Text {
   heading + layout.columns(rows, [:right, :left, :left, :left, :right]) + total
 }
 
-// Where the hub stands from the start of a week.
-fn outlook_from(hub: Hub, classes: [Class], week: Int) -> Outlook {
-  spec counted = classes.filter(class => class.end() <= week)
-  claim absences.is_outlook(result, hub, counted)
-
-  // It counts just the skills that people have that week.
-  claim every person: Size {
-    every skill: Size {
-      has_final_skill(hub, counted, person, skill) == has_skill(hub, classes, person, skill, week)
+// The classes that have given people just the skills that they have in a week.
+fn finished_by(classes: [Class], week: Int) -> List<Class> {
+  claim every hub: Hub {
+    every person: Size {
+      every skill: Size {
+        has_final_skill(hub, result, person, skill) == has_skill(hub, classes, person, skill, week)
+      }
     }
   }
 
-  Outlook(hub, classes.filter(class => class.end() <= week))
+  classes.filter(class => class.end() <= week)
+}
+
+// Where the hub stands from the start of a week.
+fn outlook_from(hub: Hub, classes: [Class], week: Int) -> Outlook {
+  claim absences.is_outlook(result, hub, finished_by(classes, week))
+
+  Outlook(hub, finished_by(classes, week))
 }
 
 fn describe_progress(hub: Hub, calendar: Calendar) -> Text {
@@ -117,7 +122,7 @@ fn describe_week(hub: Hub, classes: [Class], week: Int) -> Text {
   if full == 0 { return "" }
   at_minimum = staffing.week_rota(hub, classes, week, :minimum)
   minimum = at_minimum.shortfall()
-  finished = classes.filter(class => class.end() <= week)
+  finished = finished_by(classes, week)
   for_classes = full - staffing.week_rota(hub, finished, week, :full).shortfall()
   remark = if minimum > 0 {
     calls = bottlenecks.find(at_minimum).flat_map(bottleneck => copy bottleneck.calls)
