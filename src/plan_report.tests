@@ -279,3 +279,20 @@ test "classes that end in the same week get one list of absences, which counts t
     "    Absorbed: Anouk, Bram, Carla, Dirk",
   ]
 }
+
+test "training isn't said to help a group if it would only help another with the same call" {
+  var hub = small_hub()
+  hub.week_count = 1
+  hub.people[anouk].skills.push(fixtures.returns)
+  hub.people[fixtures.carla].is_agent = false
+  hub.calls = [
+    call(fixtures.dutch, fixtures.billing, 20, 0),
+    call(fixtures.dutch, fixtures.returns, 30, 0),
+    call(fixtures.german, fixtures.returns, 40, 0),
+  ]
+
+  // Dirk could learn the Dutch calls, but German returns takes all his hours when Bram is away.
+  lines = lines_from("AT THE END", hub)
+  at = lines.find("    10 h short without Bram") else panic("Bram's absence is short")
+  expect lines[at + 1] == "    No course on offer would bring in an agent who has hours to spare."
+}
