@@ -228,8 +228,8 @@ fn with_all_training(hub: Hub, classes: [Class]) -> Hub {
   trained
 }
 
-// Whether some gap would shrink if the agent could take this one kind of call too.
-fn would_relieve(hub: Hub, classes: [Class], agent: Size, at: Size) -> Bool {
+// Whether a gap that's listed under the group would shrink if the agent could take this call too.
+fn would_relieve(hub: Hub, classes: [Class], group: Group, agent: Size, at: Size) -> Bool {
   var changed = copy hub
   new_skill = hub.skills.size
   (changed.calls[at].language, changed.calls[at].product) = (new_skill, new_skill)
@@ -237,7 +237,9 @@ fn would_relieve(hub: Hub, classes: [Class], agent: Size, at: Size) -> Bool {
     changed.people[taker].skills.push(new_skill)
   }
 
-  model.risk(changed, classes) != model.risk(hub, classes)
+  group.shortfalls.any(((away, _)) => {
+    model.ordinary_gap(changed, classes, away).1 < model.ordinary_gap(hub, classes, away).1
+  })
 }
 
 test "dates are blamed for a group exactly when some training would help it" (seed: u64) {
@@ -260,9 +262,8 @@ fn expect_true_reasons(seed: u64) {
   expect reasons.size == groups.size
   for at, group in groups {
     would_help = group.calls.any(kind => {
-      model.takers_of(trained, [], [kind]).any(agent => {
-        not group.agents.has(agent) and would_relieve(hub, plan.classes, agent, kind)
-      })
+      model.takers_of(trained, [], [kind])
+        .any(agent => { would_relieve(hub, plan.classes, group, agent, kind) })
     })
 
     expect reasons[at].contains("Training would help") == would_help
