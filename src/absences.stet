@@ -210,14 +210,18 @@ pub fn Outlook.risk(self) -> Gap {
 pub fn Outlook.relief(self, agent: Size, new_calls: [Size]) -> Gap {
   var relief = Gap {}
   for shortage in @shortages {
-    if shortage.most_relief(agent, new_calls) == 0 { continue }
-    var rota = copy shortage.rota
-    for call in new_calls { rota.allow(agent, call) }
-    cover.fill(edit rota)
-    relief.add(shortage.level, shortage.rota.shortfall() - rota.shortfall())
+    relief.add(shortage.level, shortage.relief(agent, new_calls))
   }
 
   relief
+}
+
+pub fn Shortage.relief(self, agent: Size, new_calls: [Size]) -> Int {
+  if @most_relief(agent, new_calls) == 0 { return 0 }
+  var rota = copy @rota
+  for call in new_calls { rota.allow(agent, call) }
+  cover.fill(edit rota)
+  @rota.shortfall() - rota.shortfall()
 }
 
 // An upper bound on `relief`, which is much quicker to find.

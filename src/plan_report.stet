@@ -156,9 +156,13 @@ fn describe_remaining(hub: Hub, classes: [Class]) -> Text {
 
 // Says why the plan leaves a group as it is.
 fn obstacle(outlook: Outlook, group: Group, candidates: [Candidate]) -> Str {
+  shortages = outlook.shortages.filter(shortage => {
+    shortage.level is :full and group.shortfalls.any(((away, _)) => away == shortage.away)
+  })
+
   would_help = candidates.any(candidate => {
     new_calls = candidate.new_calls.filter(call => group.calls.has(call))
-    not group.agents.has(candidate.agent) and outlook.relief(candidate.agent, new_calls) != Gap {}
+    shortages.any(shortage => shortage.relief(candidate.agent, new_calls) > 0)
   })
 
   if would_help {
