@@ -1,7 +1,7 @@
 import ./fixtures {
   anouk, billing, bram, call, carla, course, dirk, dutch, german, returns, small_hub,
 }
-import ./hub { Leave }
+import ./hub { Course, Leave }
 import ./model
 
 fn planned(hub: Hub) -> List<Text> {
@@ -158,4 +158,41 @@ test "no class in a plan could start sooner, or be held with another on its date
       expect not model.is_allowed(hub, merged)
     }
   }
+}
+
+// Dirk is the only one who could learn Dutch billing. Bram and Carla just teach.
+fn hub_for_dirk() -> Hub {
+  var hub = small_hub()
+  for trainer in [bram, carla] { hub.people[trainer].is_agent = false }
+  hub.calls = [call(dutch, billing, 30, 0)]
+  hub
+}
+
+test "a prerequisite is taken by a longer course if the shortest has no dates" {
+  var hub = hub_for_dirk()
+  hub.people[dirk].skills = [dutch]
+  hub.people[bram].leave = [Leave { first_day: 0, last_day: 99 }]
+  hub.courses[0].prerequisites = [returns]
+  hub.courses.append([course("Quick", returns, 1, [bram]), course("Slow", returns, 3, [carla])])
+  expect planned(hub) == ["Slow for Dirk in week 0", "Billing for Dirk in week 3"]
+}
+
+test "a stand-in is trained to teach if the qualified teacher has no dates" {
+  var hub = hub_for_dirk()
+  hub.people[dirk].skills = [dutch]
+  hub.people[bram] = fixtures.agent("Bram", [german])
+  hub.people[carla].leave = [Leave { first_day: 0, last_day: 99 }]
+  hub.courses = [
+    course("Billing", billing, 2, [carla, bram]),
+    Course { ..course("Billing in German", billing, 1, [anouk]), prerequisites: [german] },
+  ]
+  expect planned(hub) == ["Billing in German for Bram in week 0", "Billing for Dirk in week 1"]
+}
+
+test "the product is learned before the language if only that order has dates" {
+  var hub = hub_for_dirk()
+  hub.people[dirk].hours = 15
+  hub.people[carla].leave = [Leave { first_day: 14, last_day: 99 }]
+  hub.courses[0].teachers = [carla]
+  expect planned(hub) == ["Billing for Dirk in week 0", "Dutch for Dirk in week 2"]
 }
