@@ -1,8 +1,10 @@
+import random
 import ./fixtures {
   anouk, billing, bram, call, carla, course, dirk, dutch, german, returns, small_hub,
 }
 import ./hub { Course, Leave }
 import ./model
+import ./routes { Step }
 
 fn planned(hub: Hub) -> List<Text> {
   plan(hub).classes.map(class => {
@@ -195,4 +197,82 @@ test "the product is learned before the language if only that order has dates" {
   hub.people[carla].leave = [Leave { first_day: 14, last_day: 99 }]
   hub.courses[0].teachers = [carla]
   expect planned(hub) == ["Billing for Dirk in week 0", "Dutch for Dirk in week 2"]
+}
+
+// Every class for a step, from this week on, that could be added to the calendar.
+fn openings(hub: Hub, classes: [Class], step: Step, from: Int) -> List<Class> {
+  var found = List<Class>()
+  taught = hub.courses[step.course]
+  for first_week in from..=hub.week_count - taught.weeks {
+    for teacher in taught.teachers {
+      class = fixtures.class_of(taught, first_week, teacher, [step.trainee])
+      if model.is_allowed(hub, classes + [class]) { found.push(class) }
+    }
+  }
+
+  found
+}
+
+// The first step trains the second's teacher, or gives its trainee a prerequisite or half a call.
+fn paves_the_way(hub: Hub, first: Step, second: Step) -> Bool {
+  (skill, next) = (hub.courses[first.course].skill, hub.courses[second.course])
+  if first.trainee != second.trainee {
+    return skill == next.skill and next.teachers.has(first.trainee)
+  }
+
+  next.prerequisites.has(skill)
+    or hub.calls.any(kind => [kind.language, kind.product].sorted() == [skill, next.skill].sorted())
+}
+
+fn expect_no_pair_would_help(hub: Hub) {
+  classes = plan(hub).classes
+  risk = model.risk(hub, classes)
+  var steps = List<Step>()
+  for trainee in 0..hub.people.size {
+    for number, taught in hub.courses {
+      is_new = not model.knows(hub, classes, trainee, taught.skill, hub.week_count)
+      if is_new and hub.people[trainee].is_agent { steps.push(Step { trainee, course: number }) }
+    }
+  }
+
+  for second in steps {
+    for first in steps.filter(step => paves_the_way(hub, step, second)) {
+      var trained = copy hub
+      for step in [first, second].filter(step => step.trainee == second.trainee) {
+        trained.people[step.trainee].skills.push(hub.courses[step.course].skill)
+      }
+
+      if model.risk(trained, classes) == risk { continue }
+      for class in openings(hub, classes, first, 0) {
+        expect openings(hub, classes + [class], second, class.end()) == []
+      }
+    }
+  }
+}
+
+// Two part-timers can be trained. All the others are trainers, who leave early in the plan.
+fn hard_to_book(seed: u64) -> Hub {
+  var hub = model.random_hub(seed), rng = random.new(seed +% 1)
+  hub.week_count = 4 + rng.below(3)
+  for edit kind in hub.calls { kind.usual.minimum = 0 }
+  for at in 0..hub.people.size {
+    edit person = hub.people[at]
+    (person.is_agent, person.hours) = (at < 2, 20)
+    if person.is_agent {
+      person.skills.truncate(rng.below(2))
+    } else {
+      person.skills.extend(hub.courses.map(taught => taught.skill))
+      person.leave = [Leave { first_day: 7 * rng.below(4), last_day: 99 }]
+    }
+  }
+
+  for edit taught in hub.courses {
+    taught.teachers = [Size(rng.below(2)), Size(2 + rng.below(hub.people.size - 2))]
+  }
+
+  hub
+}
+
+test "no class that paves the way for a second could lower a plan's risk" (seed: u64) {
+  expect_no_pair_would_help(hard_to_book(seed))
 }
