@@ -4,7 +4,7 @@ import ./absences { Gap, Outlook }
 import ./booking { Booking }
 import ./calendar { Calendar }
 import ./hub { Hub }
-import ./routes { Route, Routes }
+import ./routes { Route, Routes, Step }
 import ./staffing { Class }
 
 // Relief for each hour in class: of the minimum cover first, and then of the full demand.
@@ -63,14 +63,18 @@ fn is_allowed(hub: Hub, classes: [Class]) -> Bool {
   true
 }
 
-// Books routes until none is left that lowers the risk and finds dates.
+// Books routes until none is left that lowers the risk and finds dates. Detours are a last resort,
+// as there can be many.
 fn add_classes(hub: Hub, edit classes: List<Class>) {
   var last_worth = Map<Route, Worth>()
   loop {
     is_fresh_look = last_worth.is_empty()
     match best_booking(hub, classes, edit last_worth) {
       some(booked) => classes = booked.classes
-      none if is_fresh_look => return
+      none if is_fresh_look => {
+        booked = best_booking(hub, classes, edit last_worth, by_detours: true) else return
+        classes = booked.classes
+      }
       none => last_worth.clear()
     }
   }
@@ -81,9 +85,14 @@ fn add_classes(hub: Hub, edit classes: List<Class>) {
 // Measuring a route is slow, and a route seldom gains worth from the booking of another. So one
 // isn't measured again while its `last_worth` is below the best. The exceptions get their turn in
 // a fresh look.
-fn best_booking(hub: Hub, classes: [Class], edit last_worth: Map<Route, Worth>) -> Booking? {
+fn best_booking(
+  hub: Hub,
+  classes: [Class],
+  edit last_worth: Map<Route, Worth>,
+  by_detours: Bool = false,
+) -> Booking? {
   outlook = Outlook(hub, classes)
-  var queue = candidates(hub, classes, outlook)
+  var queue = candidates(hub, classes, outlook, by_detours)
   for edit candidate in queue {
     if last_worth.get(candidate.route) is some(last) and last < candidate.most_worth {
       candidate.most_worth = last
@@ -93,10 +102,19 @@ fn best_booking(hub: Hub, classes: [Class], edit last_worth: Map<Route, Worth>) 
   queue.retain(candidate => candidate.most_worth > worthless)
   queue.sort_by(candidate => (-candidate.most_worth.0, -candidate.most_worth.1))
   var best: Booking? = none, best_worth = worthless, ties = 0
+
+  // Many routes begin with the same step. Once one has found no dates, this says if that step has.
+  var has_dates = Map<Step, Bool>()
   for candidate in queue {
     is_worth_a_look =
       candidate.most_worth > best_worth or (candidate.most_worth == best_worth and ties < max_ties)
     if not is_worth_a_look { break }
+    first_step = candidate.route.steps[0]
+    if has_dates.get(first_step) == some(false) {
+      last_worth[candidate.route] = worthless
+      continue
+    }
+
     relief = outlook.relief(candidate.agent, candidate.new_calls)
     its_worth = worth(relief, candidate.route.hours(hub))
     last_worth[candidate.route] = its_worth
@@ -105,6 +123,11 @@ fn best_booking(hub: Hub, classes: [Class], edit last_worth: Map<Route, Worth>) 
     if its_worth == best_worth and ties > max_ties { continue }
     booked = booking.book(hub, classes, candidate.route) else {
       last_worth[candidate.route] = worthless
+      if not has_dates.has(first_step) {
+        has_dates[first_step] =
+          booking.book(hub, classes, Route { steps: [first_step] }) is not none
+      }
+
       continue
     }
 
@@ -122,8 +145,13 @@ fn is_sooner(one: Booking, other: Booking) -> Bool {
   (one.end, one.classes.size) < (other.end, other.classes.size)
 }
 
-// Every route that might relieve a bottleneck.
-pub fn candidates(hub: Hub, classes: [Class], outlook: Outlook) -> List<Candidate> {
+// Every route, or every detour, that might relieve a bottleneck.
+pub fn candidates(
+  hub: Hub,
+  classes: [Class],
+  outlook: Outlook,
+  by_detours: Bool = false,
+) -> List<Candidate> {
   var short_calls = Set<Size>()
   for shortage in outlook.shortages {
     for bottleneck in shortage.bottlenecks { short_calls.extend(bottleneck.calls) }
@@ -135,7 +163,13 @@ pub fn candidates(hub: Hub, classes: [Class], outlook: Outlook) -> List<Candidat
     skills = staffing.final_skills(hub, classes, agent)
     var seen = Set<Route>()
     for call in short_calls {
-      for route in routes.to_call(hub, agent, hub.calls[call]) {
+      ways = if by_detours {
+        routes.detours_to_call(hub, agent, hub.calls[call])
+      } else {
+        routes.to_call(hub, agent, hub.calls[call])
+      }
+
+      for route in ways {
         if not seen.add(route) { continue }
         new_calls = calls_opened(hub, skills, route.skills_for(hub, agent))
         most = outlook.most_relief(agent, new_calls)

@@ -4,7 +4,6 @@ import ./fixtures {
 }
 import ./hub { Course, Leave }
 import ./model
-import ./routes { Step }
 
 fn planned(hub: Hub) -> List<Text> {
   plan(hub).classes.map(class => {

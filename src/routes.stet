@@ -17,11 +17,14 @@ pub fn Route.skills_for(self, hub: Hub, person: Size) -> List<Size> {
   @steps.filter(step => step.trainee == person).map(step => hub.courses[step.course].skill)
 }
 
+fn Route.teaches(self, hub: Hub, person: Size, skill: Size) -> Bool {
+  @steps.any(step => step.trainee == person and hub.courses[step.course].skill == skill)
+}
+
 // Adds the steps that teach something new.
 fn Route.extend(edit self, hub: Hub, steps: [Step]) {
   for step in steps {
-    is_taught = @skills_for(hub, step.trainee).has(hub.courses[step.course].skill)
-    if not is_taught { @steps.push(step) }
+    if not @teaches(hub, step.trainee, hub.courses[step.course].skill) { @steps.push(step) }
   }
 }
 
@@ -73,17 +76,27 @@ fn has_time_for(hub: Hub, person: Size, course: Course) -> Bool {
   course.hours <= hub.people[person].hours and course.weeks <= hub.week_count
 }
 
-// The route that ends with a trainee taking this course.
-fn Routes.through(self, hub: Hub, trainee: Size, number: Size) -> Route? {
+fn teachers_for(hub: Hub, trainee: Size, course: Course) -> List<Size> {
+  course.teachers.filter(teacher => teacher != trainee and has_time_for(hub, teacher, course))
+}
+
+// The route that ends with a trainee taking this course. It begins with `start`, and takes the
+// shortest way to whatever else the course needs.
+fn Routes.through(self, hub: Hub, trainee: Size, number: Size, start: Route = Route {}) -> Route? {
   course = hub.courses[number]
   if not hub.people[trainee].is_agent or not has_time_for(hub, trainee, course) { return none }
-  var route = Route {}
-  for skill in course.prerequisites { route.extend(hub, (try @shortest[trainee][skill]).steps) }
+  var route = copy start
+  for skill in course.prerequisites {
+    if start.teaches(hub, trainee, skill) { continue }
+    route.extend(hub, (try @shortest[trainee][skill]).steps)
+  }
 
-  teachers =
-    course.teachers.filter(teacher => teacher != trainee and has_time_for(hub, teacher, course))
-  to_teach = teachers.filter_map(teacher => @shortest[teacher][course.skill])
-  route.extend(hub, (try to_teach.min_by(other => other.hours(hub))).steps)
+  teachers = teachers_for(hub, trainee, course)
+  if not teachers.any(teacher => start.teaches(hub, teacher, course.skill)) {
+    to_teach = teachers.filter_map(teacher => @shortest[teacher][course.skill])
+    route.extend(hub, (try to_teach.min_by(other => other.hours(hub))).steps)
+  }
+
   route.extend(hub, [Step { trainee, course: number }])
   route
 }
@@ -99,13 +112,43 @@ fn Routes.to_skill(self, hub: Hub, agent: Size, skill: Size) -> List<Route> {
   routes
 }
 
+// For each course that teaches the skill, one route for each way to get a prerequisite or to train
+// a teacher.
+fn Routes.detours_to_skill(self, hub: Hub, agent: Size, skill: Size) -> List<Route> {
+  if @holds(agent, skill) { return [] }
+  var routes = List<Route>()
+  for number, course in hub.courses {
+    if course.skill != skill { continue }
+    starts = course.prerequisites.flat_map(needed => @to_skill(hub, agent, needed))
+      + teachers_for(hub, agent, course).flat_map(teacher => @to_skill(hub, teacher, skill))
+    for start in starts {
+      if @through(hub, agent, number, start) is some(route) { routes.push_unique(route) }
+    }
+  }
+
+  routes
+}
+
 // Returns no routes for an agent who can take the call already.
 pub fn Routes.to_call(self, hub: Hub, agent: Size, call: Call) -> List<Route> {
+  joined(hub, @to_skill(hub, agent, call.language), @to_skill(hub, agent, call.product))
+}
+
+// More routes, for when those of `to_call` find no dates. Either half of the call may come first,
+// and may take a detour.
+pub fn Routes.detours_to_call(self, hub: Hub, agent: Size, call: Call) -> List<Route> {
+  [(call.language, call.product), (call.product, call.language)].flat_map(((first, second)) => {
+    joined(hub, @detours_to_skill(hub, agent, first), @to_skill(hub, agent, second))
+  })
+}
+
+// Each of the first routes, followed by each of the second.
+fn joined(hub: Hub, firsts: [Route], seconds: [Route]) -> List<Route> {
   var routes = List<Route>()
-  for to_language in @to_skill(hub, agent, call.language) {
-    for to_product in @to_skill(hub, agent, call.product) {
-      var route = copy to_language
-      route.extend(hub, to_product.steps)
+  for first in firsts {
+    for second in seconds {
+      var route = copy first
+      route.extend(hub, second.steps)
       if not route.steps.is_empty() { routes.push(route) }
     }
   }
