@@ -166,7 +166,7 @@ fn obstacle(outlook: Outlook, group: Group, candidates: [Candidate]) -> Str {
   })
 
   if would_help {
-    "Training would help, but no dates fit the plan's weeks, people's hours and the minimum cover."
+    "Training would help, but the planner found no dates with enough weeks, hours and minimum cover."
   } else {
     "No course on offer would bring in an agent who has hours to spare."
   }

@@ -59,7 +59,7 @@ test "a group that's left fragile for want of dates says so" {
     "AT THE END OF THE PLAN",
     "  Dutch billing: 30 h a week, and only Anouk can take it (40 h)",
     "    30 h short without Anouk",
-    "    Training would help, but no dates fit the plan's weeks, people's hours and the minimum cover.",
+    "    Training would help, but the planner found no dates with enough weeks, hours and minimum cover.",
   ]
 }
 
@@ -105,7 +105,7 @@ test "after each course, the absences called absorbed are those that the model c
 test "a course that's longer than the plan counts as wanting dates" {
   var hub = small_hub()
   hub.week_count = 1
-  expect lines_from("AT THE END", hub)[3].starts_with("    Training would help, but no dates fit")
+  expect lines_from("AT THE END", hub)[3].starts_with("    Training would help, but the planner")
 }
 
 test "a long class that starts first isn't counted after a short one that ends first" {
