@@ -65,6 +65,13 @@ spec fn is_honest_offer(offer: Offer, hub: Hub, classes: [Class], person: Size, 
     }
 }
 
+// An agent offers every hour that leave and classes leave them, so no gap is made up.
+spec fn offers_all(offer: Offer, hub: Hub, classes: [Class], person: Size, week: Int) -> Bool {
+  if person < hub.people.size and hub.people[person].is_agent {
+    offer.hours == hours_after_leave(hub.people[person], week) - class_hours(classes, person, week)
+  }
+}
+
 // A rota is for an ordinary week after these classes if it has the usual demand, the full hours of
 // every agent but one who's away, and just the skills that people began with or were taught.
 pub spec fn is_ordinary(rota: Rota, hub: Hub, classes: [Class], level: Level, away: Size?) -> Bool {
@@ -124,6 +131,7 @@ pub fn calls_taken_with(calls: [Call], skills: [Size]) -> List<Bool> {
 pub fn week_rota(hub: Hub, classes: [Class], week: Int, level: Level) -> Rota {
   claim is_honest(result, hub, classes, week) and result.is_best()
   claim every at, call in hub.calls { result.needs[at] == call.demand_in(week).at(level) }
+  claim every person, offer in result.offers { offers_all(offer, hub, classes, person, week) }
 
   needs = hub.calls.map(call => Size(call.demand_in(week).at(level)))
   offers = List.filled_by(hub.people.size, person => offer_in(hub, classes, person, week))
@@ -132,6 +140,7 @@ pub fn week_rota(hub: Hub, classes: [Class], week: Int, level: Level) -> Rota {
 
 fn offer_in(hub: Hub, classes: [Class], person: Size, week: Int) -> Offer {
   claim is_honest_offer(result, hub, classes, person, week)
+  claim offers_all(result, hub, classes, person, week)
 
   hours = u8(free_hours(hub, classes, person, week))
   Offer {
