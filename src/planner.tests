@@ -64,7 +64,7 @@ test "a plan keeps the rules, and no one more class could lower its risk" (seed:
 
 // Few generated hubs need this. If model.random_hub changes, look for another seed.
 test "a route that was passed over gets a fresh look before the planner stops" {
-  expect_no_class_would_help(model.random_hub(11690711486862513975))
+  expect_no_class_would_help(model.random_hub(each(11690711486862513975, 12137442482701973227)))
 }
 
 fn expect_no_class_would_help(hub: Hub) {
@@ -141,7 +141,15 @@ test "two classes on the same dates become one when a dropped seat makes room" {
 }
 
 test "no class in a plan could start sooner, or be held with another on its dates" (seed: u64) {
-  hub = model.random_hub(seed)
+  expect_earliest_dates(model.random_hub(seed))
+}
+
+// Few generated hubs need this. If model.random_hub changes, look for another seed.
+test "a class is brought forward even if it only can be once another has moved" {
+  expect_earliest_dates(model.random_hub(63))
+}
+
+fn expect_earliest_dates(hub: Hub) {
   classes = plan(hub).classes
   for at, class in classes {
     var others = copy classes

@@ -4,7 +4,11 @@ import ./fixtures {
 
 // Each route to Dutch billing, as text.
 fn described(hub: Hub, agent: Size, classes: [Class] = []) -> List<Text> {
-  Routes(hub, classes).to_call(hub, agent, hub.calls[0]).map(route => {
+  as_text(hub, Routes(hub, classes).to_call(hub, agent, hub.calls[0]))
+}
+
+fn as_text(hub: Hub, routes: [Route]) -> List<Text> {
+  routes.map(route => {
     route.steps
       .map(step => "{hub.people[step.trainee].name}: {hub.courses[step.course].name}")
       .join(", ")
@@ -65,4 +69,33 @@ test "a course needs a qualified teacher, an agent, and time for both" {
   }
 
   expect described(hub, carla) == []
+}
+
+test "a detour leaves out what only the shortest way to a prerequisite needs" {
+  var hub = small_hub()
+  hub.people[dirk].skills = [dutch]
+  hub.courses = [
+    Course { ..course("Billing", billing, 1, [anouk]), prerequisites: [returns] },
+    Course { ..course("Quick", returns, 1, [carla]), prerequisites: [german] },
+    course("German", german, 1, [carla]),
+    course("Slow", returns, 3, [carla]),
+  ]
+  expect described(hub, dirk) == ["Dirk: German, Dirk: Quick, Dirk: Billing"]
+  detours = Routes(hub, []).detours_to_call(hub, dirk, hub.calls[0])
+  expect as_text(hub, detours).has("Dirk: Slow, Dirk: Billing")
+}
+
+test "a detour trains one teacher, even if another would be quicker to train" {
+  var hub = small_hub()
+  hub.people[dirk].skills = [dutch]
+  hub.people[carla].skills = [returns]
+  hub.people[bram].skills = [german]
+  hub.courses = [
+    course("Basic", billing, 1, [bram, carla]),
+    Course { ..course("Quick", billing, 1, [anouk]), prerequisites: [german] },
+    Course { ..course("Slow", billing, 3, [anouk]), prerequisites: [returns] },
+  ]
+  expect described(hub, dirk) == ["Bram: Quick, Dirk: Basic"]
+  detours = Routes(hub, []).detours_to_call(hub, dirk, hub.calls[0])
+  expect as_text(hub, detours).has("Carla: Slow, Dirk: Basic")
 }
