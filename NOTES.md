@@ -10,6 +10,10 @@
 - **How many people are away, and when?** An absence is one agent away for a whole ordinary week:
   usual demand, and nobody else on leave or in class. Leave and special weeks decide when classes
   can run, but nobody is trained just for them.
+- **Should the absences after a course allow for classes that are still running?** They don't, as
+  their heading says. So Anouk can be "absorbed" from the day that Bram has learned billing, though
+  his German class takes 20 of his 40 hours for 11 more weeks, and her 30 hours of calls fit only if
+  he skips it. The alternative is to list absences week by week, with each week's classes and leave.
 
 ## Rules that must always hold
 1. An agent's hours are never counted toward two kinds of call at once, or toward calls and a class.

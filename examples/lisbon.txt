@@ -24,7 +24,7 @@ TRAINING CALENDAR (2027-01-11 to 2027-08-06)
   5  2027-01-11  2027-04-16  French from Portuguese       6  Hugo             Inês
   Trainees spend 288 h in class in all.
 
-ABSENCES AFTER EACH COURSE
+ABSENCES AFTER EACH COURSE (in an ordinary week, with nobody in class or on leave)
   From 2027-01-18, after #1 Account basics
     Absorbed: Mia, Hugo, Inês, João, Marta, Rui, Sofia
     Minimum cover only: Chloé (10 h short)

@@ -67,8 +67,8 @@ fn outlook_from(hub: Hub, classes: [Class], week: Int) -> Outlook {
 fn describe_progress(hub: Hub, calendar: Calendar) -> Text {
   classes = calendar.classes
   if classes.is_empty() { return "" }
-  var text = "ABSENCES AFTER EACH COURSE\n", before = absorbed_agents(hub, Outlook(hub, []))
-  var first = 0
+  var text = "ABSENCES AFTER EACH COURSE (in an ordinary week, with nobody in class or on leave)\n"
+  var before = absorbed_agents(hub, Outlook(hub, [])), first = 0
   for ending in classes.chunks_by(class => class.end()) {
     week = ending[0].end()
     titles = List.filled_by(ending.size, at => "#{first + at + 1} {ending[at].course.name}")

@@ -28,7 +28,7 @@ test "the calendar, the absences after each course and the short weeks" {
     "  1  2027-01-18  2027-01-29  Billing      10  Anouk    Bram",
     "  Trainees spend 20 h in class in all.",
     "",
-    "ABSENCES AFTER EACH COURSE",
+    "ABSENCES AFTER EACH COURSE (in an ordinary week, with nobody in class or on leave)",
     "  From 2027-02-01, after #1 Billing",
     "    Newly absorbed: Anouk",
     "    Absorbed: Anouk, Bram, Carla, Dirk",
@@ -114,7 +114,7 @@ test "a long class that starts first isn't counted after a short one that ends f
   long = fixtures.class_of(hub.courses[1], 0, anouk, [fixtures.carla])
   short = fixtures.class_of(hub.courses[0], 1, fixtures.carla, [fixtures.dirk])
   expect describe_progress(hub, Calendar(hub, [long, short])).lines() == [
-    "ABSENCES AFTER EACH COURSE",
+    "ABSENCES AFTER EACH COURSE (in an ordinary week, with nobody in class or on leave)",
     "  From 2027-02-01, after #1 Billing",
     "    Absorbed: Bram, Carla, Dirk",
     "    Below the minimum: Anouk (20 h under)",
