@@ -7,6 +7,9 @@
   the hub's worst weeks. A kind of call that nobody can take yet therefore needs a minimum of 0.
 - **Does a course take people off the phones for the whole week?** Here it takes only the course's
   weekly hours. Hours are counted by the week, so the time of day is left to the manager.
+- **Can part-timers move their hours to suit a class?** Here everyone's hours are spread evenly over
+  the week, so a 10-hour class for someone on 20 hours needs three days on which none of its people
+  is on leave. If they can, fewer days would do, and some classes could run sooner.
 - **How many people are away, and when?** An absence is one agent away for a whole ordinary week:
   usual demand, and nobody else on leave or in class. Leave and special weeks decide when classes
   can run, but nobody is trained just for them.
@@ -31,6 +34,8 @@
   that's there anyway is printed beside the absences.
 - Training for the minimum cover is chosen before training for the full demand. Within each, the most
   hours of cover for each trainee's hour in class comes first.
+- A longer course for a prerequisite, or a teacher who isn't the quickest to get, is only tried once
+  no shorter training has dates.
 - A class gets the earliest dates that keep the rules, even if that leaves calls above the minimum
   unanswered. The plan lists those weeks.
 - A class runs in consecutive weeks, and its skill counts from the Monday after it ends.

@@ -23,6 +23,7 @@ Here is part of the plan. [examples/lisbon.txt](examples/lisbon.txt) has all of 
 
 It exits with 0 once it has printed a report, even one with gaps left, with 1 for a mistake in the
 hub's file, with 2 for a wrong command or a file that it can't read, and with 3 if output was lost.
+A closed pipe, as with `| head`, ends it with 141.
 
 ## The hub's file
 It's JSON, like [examples/lisbon.json](examples/lisbon.json). Hours are whole hours a week, and dates
@@ -35,7 +36,7 @@ look like `2027-01-11`. A field with a `?` can be left out.
 | `agents` | Each one's `name`, `hours`, `languages?`, `skills?` and `leave?`, a list of `from` and `to` dates. |
 | `trainers?` | The same, for those who teach but take no calls, such as a language school. |
 | `demand` | Each kind of call's `language` and `skill` (an agent needs both), its usual `hours`, and the `minimum` that classes must leave. `special?` lists peaks and lulls, each with `from` (a Monday), `weeks`, `hours` and `minimum`. |
-| `courses?` | Each one's `name`, the language or skill that it `teaches`, its `prerequisites?`, `weeks`, `hours`, `seats` and `teachers`. A teacher who lacks the skill can teach once they've learned it. |
+| `courses?` | Each one's `name`, the language or skill that it `teaches`, its `prerequisites?`, `weeks`, `hours`, `seats` and `teachers`. An agent who's listed but lacks the skill can teach once they've learned it. Trainers take no courses. |
 
 No class runs in a week that misses any minimum, so give a minimum of 0 to a kind of call that nobody
 can take yet.
@@ -49,10 +50,12 @@ can take yet.
   weeks that it's in, or else the usual one.
 - Wherever the program shares out a week's hours, each of an agent's hours goes to at most one kind of
   call, and a call's cover is just the hours that it was given. In each week that a report
-  describes, no other way to share out those hours would leave fewer calls unanswered.
+  describes, agents offer just the hours that leave and classes leave them, and no other way to
+  share those out would leave fewer calls unanswered.
 - An absence is judged absorbed exactly when the others could leave no more hours unanswered than
   with everyone in, both of the minimum and of the full demand. The hours that it costs are exact.
-- The absences from a given Monday count every course that's over by then, and no other.
+  That's for an ordinary week, with nobody in class or on leave.
+- The absences from a given Monday count just the skills that people have by then.
 - Every call that an ordinary week leaves short is put in a group. No group is dropped if it's short
   with everyone in, or if the absent agent could take one of its calls and adds to the gap. Which
   calls make up a group, its hours, and that no other group is listed are only tested.
@@ -71,10 +74,12 @@ program would stop and print no plan.
 
 **Only tested,** mostly against a slow model on generated hubs of up to nine people and five kinds of
 call: that a good file is accepted and a bad one refused, that the check accepts every calendar which
-keeps the rules, that classes get the earliest dates, that no seat in the plan is needless, that no
-single further class would help, the weeks that fall short, why a group is left fragile, and the
-printed text, which the tests read back.
+keeps the rules, that no class could start sooner or join another, that no seat in the plan is
+needless, that no further class would help, alone or after one that paves the way for it, the weeks
+that fall short, why a group is left fragile, and the printed text, which the tests read back.
 
-The planner takes the most useful training first. Its plan isn't always the cheapest, and it can miss
-one that only helps if two agents both retrain. A year for 200 agents and 160 kinds of call takes 2
-to 12 seconds, and one for 500 agents and 300 kinds took 3 minutes.
+The planner takes the most useful training first, and its plan isn't always the cheapest. It can miss
+training that only helps if two agents both retrain, that only fits if another class is put off or
+first frees its teacher, or that needs a longer course deep in a chain of prerequisites, or at two
+places in it. A year for 200 agents and 160 kinds of call takes 1 to 12 seconds, or half a minute if
+no week meets its minimum. One for 500 agents and 300 kinds took 3 minutes.
