@@ -1,5 +1,5 @@
 // Describes a plan: its calendar, what each class achieves, and what it leaves undone.
-import ./absences { Gap, Outlook }
+import ./absences { Outlook }
 import ./bottlenecks
 import ./calendar { Calendar, keeps_rules }
 import ./hub { Hub }
@@ -124,16 +124,11 @@ fn describe_week(hub: Hub, classes: [Class], week: Int) -> Text {
   minimum = at_minimum.shortfall()
   finished = finished_by(classes, week)
   for_classes = full - staffing.week_rota(hub, finished, week, :full).shortfall()
-  remark = if minimum > 0 {
-    calls = bottlenecks.find(at_minimum).flat_map(bottleneck => copy bottleneck.calls)
-    " for {calls.map(call => hub.call_name(call)).join(" + ")}, so no class can run"
-  } else if for_classes > 0 {
-    ", {for_classes} h of it for classes; the minimum holds"
-  } else {
-    "; the minimum holds"
-  }
-
-  "{risk_report.describe_gap(Gap { minimum, full })}{remark}"
+  cause = if for_classes > 0 { ", {for_classes} h of it for classes" } else { "" }
+  if minimum == 0 { return "{full} h short{cause}; the minimum holds" }
+  calls = bottlenecks.find(at_minimum).flat_map(bottleneck => copy bottleneck.calls)
+  title = calls.map(call => hub.call_name(call)).join(" + ")
+  "{full} h short{cause}, and {minimum} h under the minimum for {title}"
 }
 
 fn describe_remaining(hub: Hub, classes: [Class]) -> Text {

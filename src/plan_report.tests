@@ -34,7 +34,7 @@ test "the calendar, the absences after each course and the short weeks" {
     "    Absorbed: Anouk, Bram, Carla, Dirk",
     "",
     "WEEKS THAT FALL SHORT (with their leave, peaks and classes)",
-    "  2027-01-11 to 2027-01-15: 30 h short, and 20 h under the minimum for Dutch billing, so no class can run",
+    "  2027-01-11 to 2027-01-15: 30 h short, and 20 h under the minimum for Dutch billing",
     "  2027-02-15 to 2027-02-19: 10 h short; the minimum holds",
     "",
     "AT THE END OF THE PLAN",
@@ -185,7 +185,12 @@ test "a week is listed as short exactly when the model says so, and by as much" 
     if gap == (0, 0) {
       expect note == ""
     } else if gap.0 > 0 {
-      expect note.starts_with("{printed.gap_text(gap)} for ") and note.ends_with("no class can run")
+      (hours, some(calls)) =
+        note.cut_text(", and {gap.0} h under the minimum for ") else panic("no minimum in {note}")
+      cause = if for_classes > 0 { ", {for_classes} h of it for classes" } else { "" }
+      expect hours == "{gap.1} h short{cause}"
+      titles = List.filled_by(hub.calls.size, at => hub.call_name(at))
+      expect calls.split_text(" + ").all(title => titles.has(title))
     } else if for_classes > 0 {
       expect note == "{gap.1} h short, {for_classes} h of it for classes; the minimum holds"
     } else {
@@ -199,7 +204,16 @@ test "a week under the minimum names every call that's to blame" {
   hub.people[anouk].leave = [leave_in(0)]
   hub.calls[1].special_weeks = [peak_in(0, 121)]
   expect describe_week(hub, [], 0)
-    == "31 h short, and 21 h under the minimum for Dutch billing + German returns, so no class can run"
+    == "31 h short, and 21 h under the minimum for Dutch billing + German returns"
+}
+
+test "a week under the minimum says what its classes cost above the minimum" {
+  var hub = small_hub()
+  hub.people[anouk].leave = [leave_in(0)]
+  hub.calls[1].usual.full = 102
+  class = fixtures.class_of(hub.courses[0], 0, fixtures.carla, [fixtures.bram])
+  expect describe_week(hub, [class], 0)
+    == "32 h short, 2 h of it for classes, and 20 h under the minimum for Dutch billing"
 }
 
 // The hub with every skill that anyone could reach, if there were dates for any number of classes.

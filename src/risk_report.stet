@@ -170,7 +170,7 @@ pub fn describe_absences(hub: Hub, outlook: Outlook, indent: Size) -> Text {
   text
 }
 
-pub fn describe_gap(gap: Gap) -> Text {
+fn describe_gap(gap: Gap) -> Text {
   under = if gap.minimum > 0 { ", and {gap.minimum} h under the minimum" } else { "" }
   "{gap.full} h short{under}"
 }

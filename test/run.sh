@@ -15,7 +15,7 @@ sed 's/"weeks": 30/"weeks": 20000/; s/"hours": 24, "minimum": 16/"hours": 429496
   "$examples/lisbon.json" > endless.json
 "$PROGRAM" plan endless.json > out
 grep -qF 'No classes.' out
-grep -qF 'so no class can run' out
+grep -qF 'h under the minimum for Dutch billing' out
 
 code=0
 "$PROGRAM" plan missing.json 2> err || code=$?
