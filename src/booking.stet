@@ -1,6 +1,6 @@
 // Finds teachers and dates for a route's steps, around the classes that are booked already.
-// A new class only takes hours in its own weeks, and only adds skills after them, so those weeks
-// are the only ones that need to be checked.
+// A new class takes hours in its own weeks, and adds skills after them. Those skills matter too:
+// they can make a trainee needed in a later short week, when another class has them.
 import ./calendar
 import ./hub { Course, Hub }
 import ./routes { Route }
@@ -21,7 +21,7 @@ pub fn book(hub: Hub, classes: [Class], route: Route) -> Booking? {
 }
 
 // Books each class again, if that makes it sooner or lets it join another. Its trainees have their
-// skill no later, so the other classes still keep the rules. Returns whether any class moved.
+// skill no later, so the other classes are still qualified. Returns whether any class moved.
 pub fn bring_forward(hub: Hub, edit classes: List<Class>) -> Bool {
   var has_moved = false
   for at in reverse 0..classes.size {
@@ -65,7 +65,8 @@ fn join_class(
     if seats_taken + trainees.size > course.seats { continue }
     classes[at].trainees.extend(trainees)
     if calendar.is_qualified(hub, classes, classes[at])
-        and last_bad_week(hub, classes, classes[at]) is none {
+        and last_bad_week(hub, classes, classes[at]) is none
+        and last_spoiled_week(hub, classes, classes[at]) is none {
       return true
     }
 
@@ -76,7 +77,7 @@ fn join_class(
 }
 
 // Of the teachers who could start that week, this picks the one whom the phones miss least.
-// `free_from` remembers, for each teacher, the week after the last one that was found not to work.
+// `free_from` remembers, for each teacher, the first start that hasn't been found not to work.
 fn open_class(
   hub: Hub,
   edit classes: List<Class>,
@@ -100,13 +101,29 @@ fn open_class(
   }
 
   (best, _) = possible.min_by(((_, shortfall)) => shortfall) else return false
-  classes.push(best)
-  true
+  classes.push(copy best)
+  spoiled_week = last_spoiled_week(hub, classes, best) else return true
+
+  // Whoever teaches it, the class can't be over before that week.
+  for edit start in free_from { start = max(start, spoiled_week + 1 - course.weeks) }
+  _ = classes.pop()
+  false
 }
 
 fn last_bad_week(hub: Hub, classes: [Class], class: Class) -> Int? {
   for week in reverse class.first_week..class.end() {
     if calendar.week_fault(hub, classes, week) is not none { return week }
+  }
+
+  none
+}
+
+// The last week after a class in which the other classes take hours that its skill could have
+// given to the minimum.
+fn last_spoiled_week(hub: Hub, classes: [Class], class: Class) -> Int? {
+  end = classes.map(other => other.end()).max() else panic("the class is one of them")
+  for week in reverse class.end()..end {
+    if not calendar.spares_minimum(hub, classes, week) { return week }
   }
 
   none

@@ -86,3 +86,26 @@ test "a class waits for a week in which its teacher and trainee are at work toge
   hub.people[bram].leave = [Leave { first_day: 3, last_day: 4 }]
   expect booked(hub, [(bram, 0)]) == some([(1, carla, [bram])])
 }
+
+// Bram teaches Dirk, who's back in week 4. If Bram knew billing by then, that week's minimum would
+// need 31 of his hours.
+fn hub_where_bram_teaches() -> (Hub, Class) {
+  var hub = small_hub()
+  hub.people[anouk].leave = [leave_in(4)]
+  hub.people[dirk].leave = [leave_in(3)]
+  hub.calls[0].special_weeks = [peak_in(4, 31)]
+  (hub, class_of(hub.courses[1], 4, bram, [dirk]))
+}
+
+test "a class doesn't end before a short week in which another class has its trainee" {
+  (hub, teaches) = hub_where_bram_teaches()
+  var classes = [teaches, class_of(hub.courses[0], 3, carla, [bram])].map(class => copy class)
+  expect book(hub, [teaches], route_of([(bram, 0)]))?.classes == some(classes)
+  expect not bring_forward(hub, edit classes)
+}
+
+test "nor does that trainee take a free seat in one that does" {
+  (hub, teaches) = hub_where_bram_teaches()
+  with_free_seat = class_of(hub.courses[0], 0, anouk, [dirk])
+  expect book(hub, [teaches, with_free_seat], route_of([(bram, 0)]))?.end == 5
+}

@@ -2,14 +2,14 @@
 // nothing is printed about them until they've become a Calendar here.
 import ./hub { Hub, hours_after_leave, is_on_leave, working_days }
 import ./rota { Rota }
-import ./staffing { Class, has_skill }
+import ./staffing { Class, has_skill, is_planned }
 
 pub table Fault | message: Str {
   not_offered   | "a class isn't one that the hub can offer"
   unqualified   | "someone teaches or builds on a skill that they don't have yet"
   overbooked    | "someone has more hours of class than of work"
   apart         | "a class's people aren't at work together for long enough"
-  below_minimum | "a class runs in a week without its minimum cover"
+  below_minimum | "classes add to the hours that a week is under its minimum"
 }
 
 pub type Calendar { pub readonly classes: List<Class> }
@@ -38,7 +38,7 @@ pub spec fn keeps_rules(hub: Hub, classes: [Class]) -> Bool {
       and class.first_week + class.course.weeks <= hub.week_count
       and has_its_skills(hub, classes, class)
       and every week in class.first_week..class.first_week + class.course.weeks {
-        has_minimum_cover(hub, classes, week) and has_time_together(hub, class, week)
+        leaves_minimum_intact(hub, classes, week) and has_time_together(hub, class, week)
       }
   }
 }
@@ -76,22 +76,39 @@ spec fn has_its_skills(hub: Hub, classes: [Class], class: Class) -> Bool {
     }
 }
 
-// There's a way to share out the hours that the classes leave which gives every call its minimum.
-spec fn has_minimum_cover(hub: Hub, classes: [Class], week: Int) -> Bool {
-  any rota: Rota { meets_minimum(rota, hub, classes, week) }
+// There's a way to share out the hours that the classes leave which is no further under the
+// minimum than any way to share out the week with nobody in class.
+spec fn leaves_minimum_intact(hub: Hub, classes: [Class], week: Int) -> Bool {
+  any rota: Rota { is_no_worse(rota, hub, classes, week) }
 }
 
-spec fn meets_minimum(rota: Rota, hub: Hub, classes: [Class], week: Int) -> Bool {
-  staffing.is_honest(rota, hub, classes, week) and every at, call in hub.calls {
-    rota.given.sum(row => Int(row[at])) >= call.demand_in(week).minimum
+spec fn is_no_worse(rota: Rota, hub: Hub, classes: [Class], week: Int) -> Bool {
+  is_planned(rota, hub, classes, week, :minimum) and every other: Rota {
+    if is_class_free(other, rota, hub, week) { rota.unanswered() <= other.unanswered() }
   }
 }
 
-// The harm that the minimum is there to prevent: a week in which everyone who could answer a call
-// is in class, on leave or not yet trained.
-pub proof fn someone_can_answer(hub: Hub, classes: [Class], week: Int, at: Size) {
-  require has_minimum_cover(hub, classes, week)
+// The rota has the same demand and skills as `planned`, and every hour that leave leaves an agent.
+spec fn is_class_free(rota: Rota, planned: Rota, hub: Hub, week: Int) -> Bool {
+  rota.needs == planned.needs
+    and rota.offers.size == hub.people.size
+    and planned.offers.size == hub.people.size
+    and every at, person in hub.people {
+      rota.offers[at].can_take == planned.offers[at].can_take
+        and rota.offers[at].hours
+          == (if person.is_agent { hours_after_leave(person, week) } else { 0 })
+    }
+}
+
+// The harm that the minimum is there to prevent: a week in which everyone who's at work and could
+// answer a call is in class.
+pub proof fn someone_can_answer(hub: Hub, classes: [Class], week: Int, at: Size, agent: Size) {
+  require leaves_minimum_intact(hub, classes, week)
   require at < hub.calls.size and hub.calls[at].demand_in(week).minimum > 0
+  require agent < hub.people.size and hub.people[agent].is_agent
+  require hours_after_leave(hub.people[agent], week) > 0
+  require has_skill(hub, classes, agent, hub.calls[at].language, week)
+  require has_skill(hub, classes, agent, hub.calls[at].product, week)
   claim any number, person in hub.people {
     person.is_agent
       and staffing.class_hours(classes, number, week) < hours_after_leave(person, week)
@@ -108,7 +125,7 @@ pub proof fn nobody_is_overbooked(hub: Hub, classes: [Class], person: Size, week
   if any class in classes {
     class.first_week <= week < class.first_week + class.course.weeks
   } {
-    prove has_minimum_cover(hub, classes, week)
+    prove leaves_minimum_intact(hub, classes, week)
   }
 }
 
@@ -147,7 +164,7 @@ pub fn is_qualified(hub: Hub, classes: [Class], class: Class) -> Bool {
 
 // Says why the classes that run in a week can't all run then, or returns none if they can.
 pub fn week_fault(hub: Hub, classes: [Class], week: Int) -> Fault? {
-  claim if result is none { has_minimum_cover(hub, classes, week) }
+  claim if result is none { leaves_minimum_intact(hub, classes, week) }
   claim if result is none {
     every class in classes {
       not class.runs_in(week) or has_time_together(hub, class, week)
@@ -159,12 +176,34 @@ pub fn week_fault(hub: Hub, classes: [Class], week: Int) -> Fault? {
   }
 
   if classes.any(class => class.runs_in(week) and not can_meet(hub, class, week)) { return :apart }
-  rota = staffing.week_rota(hub, classes, week, :minimum)
-  if not rota.is_complete() { return :below_minimum }
-
-  // This rota is the one that has_minimum_cover says exists.
-  prove meets_minimum(rota, hub, classes, week)
+  if not spares_minimum(hub, classes, week) { return :below_minimum }
   none
+}
+
+// Whether the week is no further under its minimum than it would be with no class running.
+pub fn spares_minimum(hub: Hub, classes: [Class], week: Int) -> Bool {
+  claim if result { leaves_minimum_intact(hub, classes, week) }
+
+  rota = staffing.week_rota(hub, classes, week, :minimum)
+  if rota.is_complete() { return true }
+
+  // This settles most refusals without a second rota.
+  if is_anyone_missed(rota, hub, classes, week) { return false }
+  without = staffing.week_rota(hub, staffing.finished_by(classes, week), week, :minimum)
+  rota.shortfall() <= without.shortfall()
+}
+
+// Whether the rota leaves a call short that an agent who's in class could take.
+fn is_anyone_missed(rota: Rota, hub: Hub, classes: [Class], week: Int) -> Bool {
+  for number, person in hub.people {
+    is_in_class = classes.any(class => class.runs_in(week) and class.involves(number))
+    if not person.is_agent or not is_in_class { continue }
+    for call, can_take in rota.offers[number].can_take {
+      if can_take and rota.missing(call) > 0 { return true }
+    }
+  }
+
+  false
 }
 
 fn can_meet(hub: Hub, class: Class, week: Int) -> Bool {

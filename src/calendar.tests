@@ -37,10 +37,24 @@ test "classes that fit one at a time may not fit together" {
   expect Calendar(hub, classes) fails :below_minimum
 }
 
-test "no class runs in a week that misses its minimum anyway" {
+test "a class runs in a week that misses its minimum anyway, unless it adds an hour to that" {
   var hub = small_hub()
+  class = class_of(hub.courses[0], 0, carla, [bram])
   hub.people[anouk].leave = [leave_in(0)]
-  expect Calendar(hub, [class_of(hub.courses[0], 0, carla, [bram])]) fails :below_minimum
+  hub.calls[1].special_weeks = [peak_in(0, 100)]
+  expect Calendar(hub, [class]).classes == [class]
+  hub.calls[1].special_weeks = [peak_in(0, 101)]
+  expect Calendar(hub, [class]) fails :below_minimum
+}
+
+test "a short week is judged with the skills that the plan has taught by then" {
+  var hub = small_hub()
+  hub.people[anouk].leave = [leave_in(2)]
+  hub.calls[0].special_weeks = [peak_in(2, 31)]
+  teaches = class_of(hub.courses[1], 2, bram, [dirk])
+  learns = class_of(hub.courses[0], 1, carla, [bram])
+  expect Calendar(hub, [learns, teaches]).classes.size == 2
+  expect Calendar(hub, [Class { ..learns, first_week: 0 }, teaches]) fails :below_minimum
 }
 
 test "nobody is in class while on leave" {

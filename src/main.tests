@@ -3,6 +3,9 @@ import server/scenarios { CommandResult, run_command }
 
 const lisbon: [u8] = embed "../examples/lisbon.json"
 
+// Each hub, NAME.json, has the plan that its owner expects in NAME.txt.
+const golden = embed "../golden/"
+
 fn with_tool(scene: fn()) {
   scenarios.run(
     main,
@@ -36,5 +39,14 @@ test "plan ends with cover for every kind of call in Lisbon" with scenarios {
     expect result.exit_code == 0
     expect result.stdout.starts_with(run_command("risks hub.json").stdout)
     expect result.stdout.ends_with("Every kind of call has cover when any one agent is away.\n")
+  })
+}
+
+test "plan prints just what's expected for each golden hub" with scenarios {
+  plans = golden.filter(((name, _)) => name.ends_with(".txt"))
+  (name, expected) = plans[each(0..plans.size)]
+  scenarios.run(main, autostart: false, files: golden, () => {
+    expect run_command("plan {name.replace(".txt", ".json")}")
+      == CommandResult { exit_code: 0, stdout: expected.utf8_lossy() }
   })
 }

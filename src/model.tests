@@ -20,7 +20,7 @@ pub fn random_hub(seed: u64) -> Hub {
     }
   }
 
-  // A minimum that nobody can meet stops all training, so only a few hubs keep one.
+  // Only a few of these hubs keep a minimum that nobody can meet.
   for edit call in calls {
     takers = people.filter(
       person => person.is_agent
@@ -263,7 +263,9 @@ pub fn is_allowed(hub: Hub, classes: [Class]) -> Bool {
     hours = List.filled_by(hub.people.size, person => hours_left(hub, classes, person, week))
     if hours.any(left => left < 0) { return false }
     needs = hub.calls.map(call => Int(demand_in(call, week).minimum))
-    if uncovered(hub, classes, week, needs, hours) > 0 { return false }
+    at_work = List.filled_by(hub.people.size, person => hours_left(hub, [], person, week))
+    anyway = uncovered(hub, classes, week, needs, at_work)
+    if uncovered(hub, classes, week, needs, hours) > anyway { return false }
   }
 
   true

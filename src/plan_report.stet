@@ -6,7 +6,7 @@ import ./hub { Hub }
 import ./layout
 import ./planner { Candidate }
 import ./risk_report { Group, names }
-import ./staffing { Class, has_final_skill, has_skill }
+import ./staffing { Class, finished_by }
 
 pub fn report(hub: Hub, calendar: Calendar) -> Text {
   // The calendar was checked against this hub, and not some other.
@@ -42,19 +42,6 @@ fn describe_calendar(hub: Hub, classes: [Class]) -> Text {
   hours = classes.sum(class => Int(class.course.weeks) * class.course.hours * class.trainees.size)
   total = "  Trainees spend {hours.with_commas()} h in class in all.\n"
   heading + layout.columns(rows, [:right, :left, :left, :left, :right]) + total
-}
-
-// The classes that have given people just the skills that they have in a week.
-fn finished_by(classes: [Class], week: Int) -> List<Class> {
-  claim every hub: Hub {
-    every person: Size {
-      every skill: Size {
-        has_final_skill(hub, result, person, skill) == has_skill(hub, classes, person, skill, week)
-      }
-    }
-  }
-
-  classes.filter(class => class.end() <= week)
 }
 
 // Where the hub stands from the start of a week.

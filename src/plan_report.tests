@@ -25,11 +25,11 @@ test "the calendar, the absences after each course and the short weeks" {
   expect lines_from("TRAINING", hub) == [
     "TRAINING CALENDAR (2027-01-11 to 2027-03-19)",
     "  #  From        To          Course   h/week  Teacher  Trainees",
-    "  1  2027-01-18  2027-01-29  Billing      10  Anouk    Bram",
+    "  1  2027-01-11  2027-01-22  Billing      10  Carla    Bram",
     "  Trainees spend 20 h in class in all.",
     "",
     "ABSENCES AFTER EACH COURSE (in an ordinary week, with nobody in class or on leave)",
-    "  From 2027-02-01, after #1 Billing",
+    "  From 2027-01-25, after #1 Billing",
     "    Newly absorbed: Anouk",
     "    Absorbed: Anouk, Bram, Carla, Dirk",
     "",
@@ -54,6 +54,7 @@ test "a group that's left fragile for want of dates says so" {
   var hub = small_hub()
   hub.week_count = 3
   hub.calls[0].special_weeks = [peak_in(1, 41)]
+  hub.courses[0].teachers = [anouk]
   expect lines_from("TRAINING", hub)[1] == "  No classes."
   expect lines_from("AT THE END", hub) == [
     "AT THE END OF THE PLAN",

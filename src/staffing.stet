@@ -44,7 +44,7 @@ pub spec fn class_hours(classes: [Class], person: Size, week: Int) -> Int {
 
 // A rota is honest about a week if it counts no hour that's spent in class, on leave or by a
 // trainer, and no skill before its course is over.
-pub spec fn is_honest(rota: Rota, hub: Hub, classes: [Class], week: Int) -> Bool {
+spec fn is_honest(rota: Rota, hub: Hub, classes: [Class], week: Int) -> Bool {
   rota.offers.size == hub.people.size
     and rota.needs.size == hub.calls.size
     and every person in 0..hub.people.size {
@@ -70,6 +70,13 @@ spec fn offers_all(offer: Offer, hub: Hub, classes: [Class], person: Size, week:
   if person < hub.people.size and hub.people[person].is_agent {
     offer.hours == hours_after_leave(hub.people[person], week) - class_hours(classes, person, week)
   }
+}
+
+// A rota is for a week as it's planned, with that week's leave, demand and classes.
+pub spec fn is_planned(rota: Rota, hub: Hub, classes: [Class], week: Int, level: Level) -> Bool {
+  is_honest(rota, hub, classes, week)
+    and every at, call in hub.calls { rota.needs[at] == call.demand_in(week).at(level) }
+    and every person, offer in rota.offers { offers_all(offer, hub, classes, person, week) }
 }
 
 // A rota is for an ordinary week after these classes if it has the usual demand, the full hours of
@@ -111,6 +118,19 @@ pub fn final_skills(hub: Hub, classes: [Class], person: Size) -> List<Size> {
   skills_in(hub, classes, person, Int.max_value())
 }
 
+// The classes that have given people just the skills that they have in a week.
+pub fn finished_by(classes: [Class], week: Int) -> List<Class> {
+  claim every hub: Hub {
+    every person: Size {
+      every skill: Size {
+        has_final_skill(hub, result, person, skill) == has_skill(hub, classes, person, skill, week)
+      }
+    }
+  }
+
+  classes.filter(class => class.end() <= week)
+}
+
 // What's left of a person's week after leave and classes. It's negative if they're overbooked.
 pub fn free_hours(hub: Hub, classes: [Class], person: Size, week: Int) -> Int {
   claim result == hours_after_leave(hub.people[person], week) - class_hours(classes, person, week)
@@ -129,9 +149,7 @@ pub fn calls_taken_with(calls: [Call], skills: [Size]) -> List<Bool> {
 
 // The best rota for one of the plan's weeks. Nobody may be overbooked in it.
 pub fn week_rota(hub: Hub, classes: [Class], week: Int, level: Level) -> Rota {
-  claim is_honest(result, hub, classes, week) and result.is_best()
-  claim every at, call in hub.calls { result.needs[at] == call.demand_in(week).at(level) }
-  claim every person, offer in result.offers { offers_all(offer, hub, classes, person, week) }
+  claim is_planned(result, hub, classes, week, level) and result.is_best()
 
   needs = hub.calls.map(call => Size(call.demand_in(week).at(level)))
   offers = List.filled_by(hub.people.size, person => offer_in(hub, classes, person, week))
