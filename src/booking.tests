@@ -51,7 +51,7 @@ test "a new teacher starts once their own course is over" {
 }
 
 test "a route is booked within the rules, on the earliest dates" (seed: u64) {
-  hub = model.random_hub(seed)
+  hub = model.each_hub(seed)
   var classes = List<Class>()
   for agent in 0..hub.people.size {
     call = hub.calls.get(agent % 3) else continue

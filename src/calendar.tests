@@ -47,6 +47,16 @@ test "a class runs in a week that misses its minimum anyway, unless it adds an h
   expect Calendar(hub, [class]) fails :below_minimum
 }
 
+test "a class can't take someone whose calls would fall to a colleague who's needed elsewhere" {
+  var hub = small_hub()
+  class = class_of(hub.courses[0], 0, anouk, [dirk])
+  hub.calls.push(fixtures.call(fixtures.german, fixtures.billing, 50, 50))
+  hub.calls[1].special_weeks = [peak_in(0, 70)]
+  expect Calendar(hub, [class]).classes == [class]
+  hub.calls[1].special_weeks = [peak_in(0, 71)]
+  expect Calendar(hub, [class]) fails :below_minimum
+}
+
 test "a short week is judged with the skills that the plan has taught by then" {
   var hub = small_hub()
   hub.people[anouk].leave = [leave_in(2)]
@@ -80,7 +90,7 @@ test "a class keeps to its course's teachers and seats, and to the plan's weeks"
 
 // Keeping the classes that pass builds up calendars in which classes depend on each other.
 test "a calendar is accepted exactly when the model allows it" (seed: u64) {
-  hub = model.random_hub(seed)
+  hub = model.each_hub(seed)
   var rng = random.new(seed), classes = List<Class>()
   for _ in 0..30 {
     course = rng.choice(hub.courses) else break

@@ -43,6 +43,26 @@ pub fn random_hub(seed: u64) -> Hub {
   }
 }
 
+// Returns a hub whose weeks often miss their minimum: it has a peak for every call, in which
+// whoever can take that call may be needed for all of their hours.
+pub fn short_hub(seed: u64) -> Hub {
+  var hub = random_hub(seed), rng = random.new(seed +% 1)
+  hub.week_count = 5 + rng.below(4)
+  for edit call in hub.calls {
+    call.usual.minimum = max(call.usual.minimum, call.usual.full / 3)
+    (first, peak) = (1 + rng.below(5), u32(20 + rng.below(60)))
+    demand = Demand { full: peak + u32(rng.below(20)), minimum: peak }
+    call.special_weeks = [SpecialWeeks { first, last: first + rng.below(2), demand }]
+  }
+
+  hub
+}
+
+// Runs the test on a hub of each kind.
+pub fn each_hub(seed: u64) -> Hub {
+  if each(false, true) { short_hub(seed) } else { random_hub(seed) }
+}
+
 fn some_of(edit rng: random.Rng, count: Size, percent: Int) -> List<Size> {
   var chosen = List<Size>()
   for at in 0..count {

@@ -172,7 +172,7 @@ test "every line on absences is the model's, and counts the classes that are ove
 }
 
 test "a week is listed as short exactly when the model says so, and by as much" (seed: u64) {
-  hub = model.random_hub(seed)
+  hub = model.each_hub(seed)
   plan = planner.plan(hub)
   var notes = List<Text>.filled(hub.week_count, "")
   for line in printed.section(report(hub, plan), "WEEKS") {

@@ -59,12 +59,14 @@ test "the minimum cover gets the first dates" {
 }
 
 test "a plan keeps the rules, and no one more class could lower its risk" (seed: u64) {
-  expect_no_class_would_help(model.random_hub(seed))
+  expect_no_class_would_help(model.each_hub(seed))
 }
 
 // Few generated hubs need this. If model.random_hub changes, look for another seed.
 test "a route that was passed over gets a fresh look before the planner stops" {
-  expect_no_class_would_help(model.random_hub(each(11690711486862513975, 12137442482701973227)))
+  expect_no_class_would_help(
+    model.random_hub(each(11690711486862513975, 12137442482701973227, 245))
+  )
 }
 
 fn expect_no_class_would_help(hub: Hub) {
@@ -96,7 +98,7 @@ test "a quick, partial fix is dropped once a full one is booked" {
 }
 
 test "without any one of its seats, a plan would have more risk or break a rule" (seed: u64) {
-  expect_every_seat_is_needed(model.random_hub(seed))
+  expect_every_seat_is_needed(model.each_hub(seed))
 }
 
 // Few generated hubs need this. If model.random_hub changes, look for another seed.
@@ -123,6 +125,16 @@ test "the generated hubs often need training, and often several classes" {
   expect sizes.count(size => size >= 3) >= 40
 }
 
+test "the generated short hubs often have a class in a week that's under its minimum" {
+  hubs = List.filled_by(100, seed => model.short_hub(u64(seed)))
+  trained_through = hubs.count(hub => {
+    classes = plan(hub).classes
+    classes.any(class => model.week_gap(hub, classes, class.first_week).0 > 0)
+  })
+
+  expect trained_through >= 30
+}
+
 test "a class that waited for one that's dropped takes its dates" {
   var hub = small_hub()
   hub.people[bram] = fixtures.agent("Bram", [dutch])
@@ -141,12 +153,12 @@ test "two classes on the same dates become one when a dropped seat makes room" {
 }
 
 test "no class in a plan could start sooner, or be held with another on its dates" (seed: u64) {
-  expect_earliest_dates(model.random_hub(seed))
+  expect_earliest_dates(model.each_hub(seed))
 }
 
 // Few generated hubs need this. If model.random_hub changes, look for another seed.
 test "a class is brought forward even if it only can be once another has moved" {
-  expect_earliest_dates(model.random_hub(63))
+  expect_earliest_dates(model.random_hub(each(63, 103)))
 }
 
 fn expect_earliest_dates(hub: Hub) {
