@@ -41,5 +41,12 @@ WEEKS THAT FALL SHORT (with their leave, peaks and classes)
   2027-01-11 to 2027-02-05: 8 h short, 8 h of it for classes; the minimum holds
   2027-03-22 to 2027-04-02: 24 h short, and 16 h under the minimum for Dutch billing
 
+ABSENCES THAT SOME WEEKS CAN'T ABSORB (with their leave, peaks and classes)
+  2027-01-11 to 2027-01-15: João (8 h short), Marta (8 h short), Rui (8 h short), Sofia (8 h short)
+  2027-01-18 to 2027-01-22: João (12 h short), Sofia (2 h short)
+  2027-01-25 to 2027-01-29: Hugo (2 h short), Inês (8 h short), João (24 h short),
+      Marta (10 h short), Rui (10 h short), Sofia (14 h short)
+  2027-02-01 to 2027-02-05: João (12 h short), Sofia (2 h short)
+
 AT THE END OF THE PLAN
   Every kind of call has cover when any one agent is away.

@@ -241,8 +241,9 @@ fn demand_in(call: Call, week: Int) -> Demand {
 }
 
 // The uncovered hours of one of the plan's weeks: of its minimum, and of all its demand.
-pub fn week_gap(hub: Hub, classes: [Class], week: Int) -> (Int, Int) {
-  hours = List.filled_by(hub.people.size, person => hours_left(hub, classes, person, week))
+pub fn week_gap(hub: Hub, classes: [Class], week: Int, away: Size? = none) -> (Int, Int) {
+  var hours = List.filled_by(hub.people.size, person => hours_left(hub, classes, person, week))
+  if away is some(agent) { hours[agent] = 0 }
   minimum = hub.calls.map(call => Int(demand_in(call, week).minimum))
   full = hub.calls.map(call => Int(demand_in(call, week).full))
   (uncovered(hub, classes, week, minimum, hours), uncovered(hub, classes, week, full, hours))

@@ -7,6 +7,7 @@ import ./layout
 import ./planner { Candidate }
 import ./risk_report { Group, names }
 import ./staffing { Class, finished_by }
+import ./week_absences { Absence }
 
 pub fn report(hub: Hub, calendar: Calendar) -> Text {
   // The calendar was checked against this hub, and not some other.
@@ -18,6 +19,7 @@ pub fn report(hub: Hub, calendar: Calendar) -> Text {
     describe_calendar(hub, classes),
     describe_progress(hub, calendar),
     describe_short_weeks(hub, classes),
+    describe_unabsorbed(hub, classes),
     describe_remaining(hub, classes),
   ]
   sections.filter(section => not section.is_empty()).join("\n")
@@ -88,20 +90,8 @@ fn absorbed_agents(hub: Hub, outlook: Outlook) -> List<Size> {
 // A class may use hours above the minimum, so the manager should see what that costs.
 fn describe_short_weeks(hub: Hub, classes: [Class]) -> Text {
   notes = List.filled_by(hub.week_count, week => describe_week(hub, classes, week))
-  var text = "", first = 0
-  for run in notes.chunks_by(note => note[..]) {
-    if not run[0].is_empty() {
-      text.add("  {hub.monday(first)} to {hub.friday(first + run.size - 1)}: {run[0]}\n")
-    }
-
-    first += run.size
-  }
-
-  if text.is_empty() {
-    ""
-  } else {
-    "WEEKS THAT FALL SHORT (with their leave, peaks and classes)\n{text}"
-  }
+  entries = notes.map(note => if note.is_empty() { List<Text>() } else { [copy note] })
+  weekly_section(hub, "WEEKS THAT FALL SHORT", entries)
 }
 
 fn describe_week(hub: Hub, classes: [Class], week: Int) -> Text {
@@ -116,6 +106,43 @@ fn describe_week(hub: Hub, classes: [Class], week: Int) -> Text {
   calls = bottlenecks.find(at_minimum).flat_map(bottleneck => copy bottleneck.calls)
   title = calls.map(call => hub.call_name(call)).join(" + ")
   "{full} h short{cause}, and {minimum} h under the minimum for {title}"
+}
+
+// For each week, the agents who are called absorbed by then but whom that week can't spare.
+fn unabsorbed_by_week(hub: Hub, classes: [Class]) -> List<List<Absence>> {
+  var weeks = List<List<Absence>>(), absorbed = List<Size>()
+  for week in 0..hub.week_count {
+    if week == 0 or classes.any(class => class.end() == week) {
+      absorbed = absorbed_agents(hub, outlook_from(hub, classes, week))
+    }
+
+    weeks.push(week_absences.unabsorbed(hub, classes, week, absorbed))
+  }
+
+  weeks
+}
+
+fn describe_unabsorbed(hub: Hub, classes: [Class]) -> Text {
+  entries = unabsorbed_by_week(hub, classes).map(week => {
+    week.map(absence => risk_report.describe_cost(hub.people[absence.agent].name, absence.cost))
+  })
+
+  weekly_section(hub, "ABSENCES THAT SOME WEEKS CAN'T ABSORB", entries)
+}
+
+// Consecutive weeks with the same entries share a line. With no entries, there's no section.
+fn weekly_section(hub: Hub, heading: Str, entries_by_week: [List<Text>]) -> Text {
+  var text = "", first = 0
+  for run in entries_by_week.chunks_by(entries => entries[..]) {
+    if not run[0].is_empty() {
+      dates = "{hub.monday(first)} to {hub.friday(first + run.size - 1)}:"
+      text.add(layout.list(2, dates, run[0]))
+    }
+
+    first += run.size
+  }
+
+  if text.is_empty() { "" } else { "{heading} (with their leave, peaks and classes)\n{text}" }
 }
 
 fn describe_remaining(hub: Hub, classes: [Class]) -> Text {

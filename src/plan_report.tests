@@ -37,6 +37,11 @@ test "the calendar, the absences after each course and the short weeks" {
     "  2027-01-11 to 2027-01-15: 30 h short, and 20 h under the minimum for Dutch billing",
     "  2027-02-15 to 2027-02-19: 10 h short; the minimum holds",
     "",
+    "ABSENCES THAT SOME WEEKS CAN'T ABSORB (with their leave, peaks and classes)",
+    "  2027-01-11 to 2027-01-22: Bram (10 h short), Carla (10 h short), Dirk (20 h short)",
+    "  2027-02-15 to 2027-02-19: Anouk (30 h short), Bram (40 h short), Carla (40 h short),",
+    "      Dirk (40 h short)",
+    "",
     "AT THE END OF THE PLAN",
     "  Every kind of call has cover when any one agent is away.",
   ]
@@ -197,6 +202,37 @@ test "a week is listed as short exactly when the model says so, and by as much" 
     } else {
       expect note == "{gap.1} h short; the minimum holds"
     }
+  }
+}
+
+test "an absorbed agent is listed for a week exactly when the model's week can't spare them" (
+  seed: u64,
+) {
+  hub = model.each_hub(seed)
+  plan = planner.plan(hub)
+  var listed = List<Text>.filled(hub.week_count, "")
+  for line in printed.section(report(hub, plan), "ABSENCES THAT") {
+    (from, to) = (printed.day_of(hub, line[2..]), printed.day_of(hub, line[16..]))
+    expect from % 7 == 0 and to % 7 == 4
+    expect from == 0 or listed[from / 7 - 1] != line[28..]
+    for week in from / 7..=to / 7 { listed[week] += line[28..] }
+  }
+
+  for week, line in listed {
+    absorbed = printed.model_absorbed(hub, over_by(plan.classes, week))
+    anyway = model.week_gap(hub, plan.classes, week)
+    var entries = List<Text>()
+    for number, person in hub.people {
+      if not absorbed.has(person.name) { continue }
+      gap = model.week_gap(hub, plan.classes, week, number)
+      if gap.0 > anyway.0 {
+        entries.push("{person.name} ({gap.0 - anyway.0} h under)")
+      } else if gap.1 > anyway.1 {
+        entries.push("{person.name} ({gap.1 - anyway.1} h short)")
+      }
+    }
+
+    expect line == entries.join(", ")
   }
 }
 

@@ -145,9 +145,9 @@ pub fn describe_absences(hub: Hub, outlook: Outlook, indent: Size) -> Text {
     if outlook.absorbs(number) {
       absorbed.push(person.name)
     } else if cost.minimum > 0 {
-      below_minimum.push("{person.name} ({cost.minimum} h under)")
+      below_minimum.push(describe_cost(person.name, cost))
     } else {
-      above_minimum.push("{person.name} ({cost.full} h short)")
+      above_minimum.push(describe_cost(person.name, cost))
     }
   }
 
@@ -168,6 +168,10 @@ pub fn describe_absences(hub: Hub, outlook: Outlook, indent: Size) -> Text {
   }
 
   text
+}
+
+pub fn describe_cost(name: Str, cost: Gap) -> Text {
+  if cost.minimum > 0 { "{name} ({cost.minimum} h under)" } else { "{name} ({cost.full} h short)" }
 }
 
 fn describe_gap(gap: Gap) -> Text {

@@ -1,0 +1,24 @@
+DEMAND THAT DEPENDS ON TOO FEW PEOPLE
+  Dutch billing: 24 h a week, and only Anouk can take it (36 h)
+    24 h short without Anouk
+
+ABSENCES TODAY (one agent away for an ordinary week)
+  Absorbed: Bram, Sofia
+  Below the minimum: Anouk (16 h under)
+
+TRAINING CALENDAR (2027-01-11 to 2027-01-29)
+  #  From        To          Course   h/week  Teacher  Trainees
+  1  2027-01-11  2027-01-22  Billing      10  Sofia    Bram
+  Trainees spend 20 h in class in all.
+
+ABSENCES AFTER EACH COURSE (in an ordinary week, with nobody in class or on leave)
+  From 2027-01-25, after #1 Billing
+    Newly absorbed: Anouk
+    Absorbed: Anouk, Bram, Sofia
+
+ABSENCES THAT SOME WEEKS CAN'T ABSORB (with their leave, peaks and classes)
+  2027-01-11 to 2027-01-15: Bram (4 h short), Sofia (4 h short)
+  2027-01-18 to 2027-01-22: Bram (1 h under), Sofia (1 h under)
+
+AT THE END OF THE PLAN
+  Every kind of call has cover when any one agent is away.
