@@ -77,9 +77,12 @@ spec fn has_its_skills(hub: Hub, classes: [Class], class: Class) -> Bool {
 }
 
 // There's a way to share out the hours that the classes leave which is no further under the
-// minimum than any way to share out the week with nobody in class.
+// minimum than any way to share out the week with nobody in class. Nor does it leave any one call
+// under its minimum for a class's sake.
 spec fn leaves_minimum_intact(hub: Hub, classes: [Class], week: Int) -> Bool {
-  any rota: Rota { is_no_worse(rota, hub, classes, week) }
+  any rota: Rota {
+    is_no_worse(rota, hub, classes, week) and misses_nobody(rota, hub, classes, week)
+  }
 }
 
 spec fn is_no_worse(rota: Rota, hub: Hub, classes: [Class], week: Int) -> Bool {
@@ -100,6 +103,32 @@ spec fn is_class_free(rota: Rota, planned: Rota, hub: Hub, week: Int) -> Bool {
     }
 }
 
+// Every call that an agent who's in class could take has all that it needs.
+spec fn misses_nobody(rota: Rota, hub: Hub, classes: [Class], week: Int) -> Bool {
+  rota.offers.size == hub.people.size and every number, person in hub.people {
+    if person.is_agent and staffing.class_hours(classes, number, week) > 0 {
+      every call in 0..rota.needs.size {
+        not rota.offers[number].can_take[call] or rota.covered[call] == rota.needs[call]
+      }
+    }
+  }
+}
+
+// A week that would give every call its minimum with nobody in class still does.
+pub proof fn a_met_minimum_stays_met(
+  rota: Rota,
+  without: Rota,
+  hub: Hub,
+  classes: [Class],
+  week: Int,
+) {
+  require is_no_worse(rota, hub, classes, week)
+  require is_class_free(without, rota, hub, week) and without.unanswered() == 0
+  claim every at, call in hub.calls {
+    rota.given.sum(row => Int(row[at])) >= call.demand_in(week).minimum
+  }
+}
+
 // The harm that the minimum is there to prevent: a week in which everyone who's at work and could
 // answer a call is in class.
 pub proof fn someone_can_answer(hub: Hub, classes: [Class], week: Int, at: Size, agent: Size) {
@@ -114,6 +143,20 @@ pub proof fn someone_can_answer(hub: Hub, classes: [Class], week: Int, at: Size,
       and staffing.class_hours(classes, number, week) < hours_after_leave(person, week)
       and has_skill(hub, classes, number, hub.calls[at].language, week)
       and has_skill(hub, classes, number, hub.calls[at].product, week)
+  }
+
+  prove every rota: Rota {
+    if is_no_worse(rota, hub, classes, week)
+        and misses_nobody(rota, hub, classes, week)
+        and staffing.class_hours(classes, agent, week) > 0 {
+      any number in 0..hub.people.size {
+        rota.offers[number].hours > 0 and rota.offers[number].can_take[at]
+      }
+    }
+  } by {
+    prove rota.offers[agent].can_take[at]
+    prove rota.covered[at] > 0
+    prove any number in 0..hub.people.size { rota.given[number][at] > 0 }
   }
 }
 
@@ -185,16 +228,33 @@ pub fn spares_minimum(hub: Hub, classes: [Class], week: Int) -> Bool {
   claim if result { leaves_minimum_intact(hub, classes, week) }
 
   rota = staffing.week_rota(hub, classes, week, :minimum)
-  if rota.is_complete() { return true }
+  if rota.is_complete() {
+    prove rota.unanswered() == 0
+    prove every other: Rota { other.unanswered() >= 0 }
+    prove is_no_worse(rota, hub, classes, week) and misses_nobody(rota, hub, classes, week)
+    return true
+  }
 
   // This settles most refusals without a second rota.
   if is_anyone_missed(rota, hub, classes, week) { return false }
   without = staffing.week_rota(hub, staffing.finished_by(classes, week), week, :minimum)
+  prove is_class_free(without, rota, hub, week)
+  prove every other: Rota {
+    if is_class_free(other, rota, hub, week) {
+      other.needs == without.needs and other.offers == without.offers
+    }
+  }
+
+  prove if rota.unanswered() <= without.unanswered() { is_no_worse(rota, hub, classes, week) }
   rota.shortfall() <= without.shortfall()
 }
 
 // Whether the rota leaves a call short that an agent who's in class could take.
 fn is_anyone_missed(rota: Rota, hub: Hub, classes: [Class], week: Int) -> Bool {
+  claim if not result and rota.offers.size == hub.people.size {
+    misses_nobody(rota, hub, classes, week)
+  }
+
   for number, person in hub.people {
     is_in_class = classes.any(class => class.runs_in(week) and class.involves(number))
     if not person.is_agent or not is_in_class { continue }

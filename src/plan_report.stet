@@ -7,7 +7,7 @@ import ./layout
 import ./planner { Candidate }
 import ./risk_report { Group, names }
 import ./staffing { Class, finished_by }
-import ./week_absences { Absence }
+import ./week_absences { Absence, can_absorb_in, is_listed }
 
 pub fn report(hub: Hub, calendar: Calendar) -> Text {
   // The calendar was checked against this hub, and not some other.
@@ -79,9 +79,32 @@ fn describe_progress(hub: Hub, calendar: Calendar) -> Text {
 }
 
 fn absorbed_agents(hub: Hub, outlook: Outlook) -> List<Size> {
+  claim every finished: List<Class> {
+    if absences.is_outlook(outlook, hub, finished) {
+      every agent: Size { result.has(agent) == is_absorbed(hub, finished, agent) }
+    }
+  }
+
   var agents = List<Size>()
   for number, person in hub.people {
-    if person.is_agent and outlook.absorbs(number) { agents.push(number) }
+    invariant every finished: List<Class> {
+      if absences.is_outlook(outlook, hub, finished) {
+        every agent: Size {
+          agents.has(agent) == (agent < number and is_absorbed(hub, finished, agent))
+        }
+      }
+    }
+
+    is_spared = person.is_agent and outlook.absorbs(number)
+    prove every finished: List<Class> {
+      if person.is_agent and absences.is_outlook(outlook, hub, finished) {
+        is_spared == is_absorbed(hub, finished, number)
+      }
+    } by {
+      absences.absorbs_just_what_it_can(outlook, hub, finished, number)
+    }
+
+    if is_spared { agents.push(number) }
   }
 
   agents
@@ -108,12 +131,55 @@ fn describe_week(hub: Hub, classes: [Class], week: Int) -> Text {
   "{full} h short{cause}, and {minimum} h under the minimum for {title}"
 }
 
+spec fn ended_by(classes: [Class], week: Int) -> [Class] {
+  classes.filter(class => class.first_week + class.course.weeks <= week)
+}
+
+spec fn is_absorbed(hub: Hub, finished: [Class], agent: Size) -> Bool {
+  agent < hub.people.size
+    and hub.people[agent].is_agent
+    and absences.can_absorb(hub, finished, agent)
+}
+
+// Rule 9 of NOTES.md.
+spec fn lists_just_the_unabsorbed(found: [Absence], hub: Hub, classes: [Class], week: Int) -> Bool {
+  every agent: Size {
+    is_listed(found, agent)
+      == (is_absorbed(hub, ended_by(classes, week), agent)
+        and not can_absorb_in(hub, classes, week, agent))
+  }
+}
+
+fn absorbed_from(hub: Hub, classes: [Class], week: Int) -> List<Size> {
+  claim every agent: Size {
+    result.has(agent) == is_absorbed(hub, ended_by(classes, week), agent)
+  }
+
+  finished = finished_by(classes, week)
+  prove finished == ended_by(classes, week)
+  absorbed_agents(hub, Outlook(hub, finished))
+}
+
 // For each week, the agents who are called absorbed by then but whom that week can't spare.
 fn unabsorbed_by_week(hub: Hub, classes: [Class]) -> List<List<Absence>> {
+  claim result.size == hub.week_count
+  claim every week, found in result { lists_just_the_unabsorbed(found, hub, classes, week) }
+
   var weeks = List<List<Absence>>(), absorbed = List<Size>()
   for week in 0..hub.week_count {
+    invariant weeks.size == week
+    invariant every earlier, found in weeks {
+      lists_just_the_unabsorbed(found, hub, classes, earlier)
+    }
+
+    invariant week == 0 or every agent: Size {
+      absorbed.has(agent) == is_absorbed(hub, ended_by(classes, week - 1), agent)
+    }
+
     if week == 0 or classes.any(class => class.end() == week) {
-      absorbed = absorbed_agents(hub, outlook_from(hub, classes, week))
+      absorbed = absorbed_from(hub, classes, week)
+    } else {
+      prove ended_by(classes, week) == ended_by(classes, week - 1)
     }
 
     weeks.push(week_absences.unabsorbed(hub, classes, week, absorbed))

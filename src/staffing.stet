@@ -128,6 +128,16 @@ pub fn finished_by(classes: [Class], week: Int) -> List<Class> {
     }
   }
 
+  claim every hub: Hub {
+    every person: Size {
+      every skill: Size {
+        has_skill(hub, result, person, skill, week) == has_skill(hub, classes, person, skill, week)
+      }
+    }
+  }
+
+  claim every person: Size { class_hours(result, person, week) == 0 }
+
   classes.filter(class => class.end() <= week)
 }
 
