@@ -176,6 +176,7 @@ fn unabsorbed_by_week(hub: Hub, classes: [Class]) -> List<List<Absence>> {
       absorbed.has(agent) == is_absorbed(hub, ended_by(classes, week - 1), agent)
     }
 
+    // The list only changes when a class ends.
     if week == 0 or classes.any(class => class.end() == week) {
       absorbed = absorbed_from(hub, classes, week)
     } else {

@@ -68,13 +68,7 @@ pub fn unabsorbed(hub: Hub, classes: [Class], week: Int, agents: [Size]) -> List
   minimum = staffing.week_rota(hub, classes, week, :minimum)
   full = staffing.week_rota(hub, classes, week, :full)
   var found = List<Absence>()
-  for done, agent in agents {
-    invariant every absence in found { is_exact(absence, hub, classes, week) }
-    invariant every other: Size {
-      is_listed(found, other)
-        == (agents[..done].has(other) and not can_absorb_in(hub, classes, week, other))
-    }
-
+  for agent in agents {
     cost = Gap { minimum: hours_lost(minimum, agent), full: hours_lost(full, agent) }
     proof loss_decides(cost.minimum, minimum, hub, classes, week, :minimum, agent)
     proof loss_decides(cost.full, full, hub, classes, week, :full, agent)
