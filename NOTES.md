@@ -1,7 +1,10 @@
 # Notes
 
 ## Open questions about the spec
-None.
+- **Should anyone be trained just for leave that's already booked?** Nobody is, as training is chosen
+  for an ordinary week. So Lisbon's Dutch billing is 16 h under its minimum from 2027-03-22 to
+  2027-04-02, while Anouk is away and Jonas is still learning Dutch. Bram could cover that minimum
+  after 38 h in class. The alternative is to count the plan's own short weeks when choosing training.
 
 ## Rules that must always hold
 1. An agent's hours are never counted toward two kinds of call at once, or toward calls and a class.

@@ -2,7 +2,8 @@
 
 Plans months of language and product training for a support hub, so that every kind of call has
 cover when someone is away. It finds the groups of demand that depend on too few people, picks
-trainees, teachers and dates, and says which absences the hub can absorb after each course.
+trainees, teachers and dates, and says which absences the hub can absorb after each course, and in
+which weeks it can't.
 
     stet build -o cover
     ./cover risks examples/lisbon.json   # what depends on too few people today
@@ -14,12 +15,17 @@ Here is part of the plan. [examples/lisbon.txt](examples/lisbon.txt) has all of 
       24 h short without Anouk
 
     #  From        To          Course                  h/week  Teacher          Trainees
-    1  2027-01-11  2027-01-15  Account basics               8  João             Bram
-    3  2027-01-18  2027-02-05  Billing                     10  Sofia            Bram, Mia
-    4  2027-01-11  2027-04-02  Dutch from German            8  Language school  Jonas
+    2  2027-01-18  2027-02-05  Billing                     10  Sofia            Mia
+    3  2027-01-11  2027-04-02  Dutch from German            8  Language school  Jonas
 
-    From 2027-04-05, after #4 Dutch from German
+    From 2027-04-05, after #3 Dutch from German
       Newly absorbed: Anouk, Bram
+
+    ABSENCES THAT SOME WEEKS CAN'T ABSORB (with their leave, peaks and classes)
+      2027-01-18 to 2027-01-22: João (12 h short), Sofia (2 h short)
+
+"Absorbed" is for an ordinary week, so look at that last section before you grant leave. It gives the
+hours that a week's absence would add: `under` the minimum, or else `short` of the full demand.
 
 It exits with 0 once it has printed a report, even one with gaps left, with 1 for a mistake in the
 hub's file, with 2 for a wrong command or a file that it can't read, and with 3 if output was lost.
@@ -38,8 +44,9 @@ look like `2027-01-11`. A field with a `?` can be left out.
 | `demand` | Each kind of call's `language` and `skill` (an agent needs both), its usual `hours`, and the `minimum` that classes must leave. `special?` lists peaks and lulls, each with `from` (a Monday), `weeks`, `hours` and `minimum`. |
 | `courses?` | Each one's `name`, the language or skill that it `teaches`, its `prerequisites?`, `weeks`, `hours`, `seats` and `teachers`. An agent who's listed but lacks the skill can teach once they've learned it. Trainers take no courses. |
 
-No class runs in a week that misses any minimum, so give a minimum of 0 to a kind of call that nobody
-can take yet.
+Classes may run in a week that misses its minimum, so long as they leave it no more hours under than
+it would be with none of them running. So a kind of call that nobody can take yet can have its real
+minimum.
 
 ## What you can rely on
 **Proved,** for every run that prints a report. Nothing proves that a run ends, or never panics.
@@ -56,7 +63,10 @@ can take yet.
   with everyone in, both of the minimum and of the full demand. The hours that it costs are exact.
   That's for an ordinary week, with nobody in class or on leave.
 - The absences from a given Monday count just the skills that people have by then.
-- Every call that an ordinary week leaves short is put in a group. No group is dropped if it's short
+- An agent is listed for one of the plan's weeks exactly when an ordinary week could absorb their
+  absence, with the skills that people have by then, and that week as planned can't. The hours that
+  it costs are exact.
+ week leaves short is put in a group. No group is dropped if it's short
   with everyone in, or if the absent agent could take one of its calls and adds to the gap. Which
   calls make up a group, its hours, and that no other group is listed are only tested.
 
@@ -66,8 +76,9 @@ each value to the right section, is only tested, and so is the wording.
 **Checked on every run,** by a check that's proved to accept only such calendars. If it failed, the
 program would stop and print no plan.
 - Every teacher has the skill, and every trainee the prerequisites, before their class starts.
-- In every week with a class, each call's minimum can be met from the hours that classes leave, using
-  no skill whose course hasn't ended.
+- A week's classes add no hour to what it's under its minimum, so a week that would meet its minimum
+  still does. Both counts use just the skills whose courses have ended. No call has to be under its
+  minimum while an agent who could take it is in class.
 - Every class is of one of the hub's courses, has one of its teachers, and ends within the plan. Its
   trainees are agents other than the teacher, with a seat each. Nobody has more hours of class than
   of work, and each class fits in the days on which none of its people is on leave.
@@ -81,5 +92,10 @@ that fall short, why a group is left fragile, and the printed text, which the te
 The planner takes the most useful training first, and its plan isn't always the cheapest. It can miss
 training that only helps if two agents both retrain, that only fits if another class is put off or
 first frees its teacher, or that needs a longer course deep in a chain of prerequisites, or at two
-places in it. A year for 200 agents and 160 kinds of call takes 1 to 12 seconds, or half a minute if
-no week meets its minimum. One for 500 agents and 300 kinds took 3 minutes.
+places in it. It also passes over dates on which a new skill would make its trainee needed in a later
+short week when they're in another class, even if moving that class or training someone else would
+mend that.
+
+A year for 200 agents and 160 kinds of call takes 1 to 12 seconds, or nearly a minute if every week's
+minimum needs all of everyone's hours. Ones for 500 agents and 300 kinds have taken from 4 seconds to
+3 minutes.
