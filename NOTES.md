@@ -1,10 +1,10 @@
 # Notes
 
 ## Open questions about the spec
-- **Should anyone be trained just for leave that's already booked?** Nobody is, as training is chosen
-  for an ordinary week. So Lisbon's Dutch billing is 16 h under its minimum from 2027-03-22 to
-  2027-04-02, while Anouk is away and Jonas is still learning Dutch. Bram could cover that minimum
-  after 38 h in class. The alternative is to count the plan's own short weeks when choosing training.
+- **What does a move to a quicker course cost?** It's ranked by all the hours of the new course, with
+  no credit for the seat that's given up, just as a new seat gets none for one that it displaces. An
+  earlier class of the same course costs nothing. The alternative is to count only the extra hours,
+  which would favor moving someone over training someone else.
 
 ## Rules that must always hold
 1. An agent's hours are never counted toward two kinds of call at once, or toward calls and a class.
@@ -15,24 +15,40 @@
 4. A class is taught by one of the course's teachers, has no more trainees than seats, and fits
    in the plan's weeks, in everyone's working hours and in the days that they're all at work.
 5. I'm told that the hub can absorb an absence exactly when it can.
-6. Nobody is sent on a course that the plan could do without.
+6. Nobody is sent on a course that the plan could do without. A seat stays only if taking it out
+   would leave an ordinary week less covered, add hours under the minimum, or break a rule.
 7. Every group of demand that's short with everyone in, or that an absence leaves short, is listed.
-8. Nothing that the hub's file says is left out: no prerequisite, spell of leave or special week.
+8. Nothing that the hub's file says is left out: no prerequisite, spell of leave, special week or
+   limit on study.
 9. An agent who's called absorbed is listed for a week exactly when that week, as planned, can't
    absorb their absence. The list that counts is the latest one dated on or before its Monday, or
    else today's.
+10. Nobody studies beyond their weekly or total limit. Teaching doesn't count.
+11. `plan` never leaves an ordinary week less covered at its end, or more hours under the minimum in
+    all, than `plan --ordinary` does.
 
 ## Other rules that a user would notice
 - The absences today and after each course are for an ordinary week: usual demand, and nobody else on
-  leave or in class. Training is chosen for that week, so nobody is trained just for leave or a peak.
+  leave or in class.
 - An absence from one of the plan's weeks lasts all of it. Every class still takes the hours of its
   other people, even if it's the teacher who's away.
 - An absence is absorbed if it leaves no more hours unanswered than there are with everyone in. A gap
   that's there anyway is printed beside the absences.
-- Training for the minimum cover is chosen before training for the full demand. Within each, the most
-  hours of cover for each trainee's hour in class comes first.
-- A longer course for a prerequisite, or a teacher who isn't the quickest to get, is only tried once
-  no shorter training has dates.
+- For an ordinary week, training for the minimum cover is chosen before training for the full demand.
+  Within each, the most hours of cover for each trainee's hour in class comes first. A longer course
+  for a prerequisite, or a teacher who isn't the quickest to get, is only tried once no shorter
+  training has dates.
+- Training for the plan's own weeks comes next. The most hours under the minimum saved for each
+  trainee's hour in class comes first, counting prerequisites and any teacher's training, and part of
+  a gap counts. If that makes room for more training for an ordinary week, it's booked too.
+- An agent moves to another class only if it teaches the same skill sooner, as part of training that
+  saves hours under the minimum. The seat that they give up no longer counts toward their limits.
+- A seat is listed as one that an ordinary week doesn't need if, without it and all the seats that
+  then lack a prerequisite or a qualified teacher, an ordinary week is covered just as well and the
+  plan's weeks have more hours under the minimum. No other teacher steps in, and no class moves. So
+  `plan --ordinary` can list one too, if its trainee covers the phones during a later class.
+- Limits on study play no part in whether training "would help" a group. `"study": {}` sets no limit,
+  and `null` is refused, as is any `study` on a trainer.
 - A class gets the earliest dates that keep the rules, even if that leaves calls above the minimum
   unanswered. The plan lists those weeks.
 - A new skill can make a trainee needed in a later short week, when they're booked for another class.
