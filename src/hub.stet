@@ -22,7 +22,13 @@ pub data Person {
   skills: List<Size>,
   is_agent: Bool = true,  // The others are trainers, who only teach.
   leave: List<Leave> = [],
+  study: Study = Study {},
 }
+
+// The most hours that an agent may spend as a trainee, in any week and in the whole plan.
+pub data Study { weekly: Limit? = none, total: Limit? = none }
+
+pub type Limit = Int where it >= 0, "can't be less than 0"
 
 // Days are counted from the hub's start, and both ends are included.
 pub data Leave { first_day: Int, last_day: Int }

@@ -3,7 +3,7 @@ import json { Json }
 import scan
 import time
 import unicode
-import ./hub { Call, Course, Demand, Hours, Hub, Leave, Person, SpecialWeeks }
+import ./hub { Call, Course, Demand, Hours, Hub, Leave, Limit, Person, SpecialWeeks, Study }
 
 pub data Invalid { message: Text }
 
@@ -20,6 +20,7 @@ data HubEntry is Json {
   trainers: List<PersonEntry> = [],
   demand: List<CallEntry>,
   courses: List<CourseEntry> = [],
+  study: StudyEntry = StudyEntry {},
 }
 
 data PersonEntry {
@@ -28,7 +29,14 @@ data PersonEntry {
   languages: List<Name> = [],
   skills: List<Name> = [],
   leave: List<LeaveEntry> = [],
+  study: StudyEntry? = none,
 }
+
+data StudyEntry { weekly: Limit? = none, total: Limit? = none }
+
+// A null could be taken to lift the hub's limit or to keep it, so it's refused.
+PersonEntry is Json { null_is_none = false }
+StudyEntry is Json { null_is_none = false }
 
 data LeaveEntry { from: time.Date, to: time.Date } where from <= to, "ends before it starts"
 
@@ -72,6 +80,7 @@ spec fn is_hub_of(parsed: Hub, file: HubEntry) -> Bool {
     and every at, person in parsed.people {
       is_person_of(person, people[at], file.start, parsed.skills)
         and person.is_agent == (at < file.agents.size)
+        and has_limits_of(person, people[at], file.study)
     }
     and every at, call in parsed.calls {
       is_call_of(call, file.demand[at], file.start, parsed.skills)
@@ -90,6 +99,14 @@ spec fn is_person_of(person: Person, entry: PersonEntry, start: time.Date, skill
       leave.first_day == time.days_between(start, entry.leave[at].from)
         and leave.last_day == time.days_between(start, entry.leave[at].to)
     }
+}
+
+// Each of an agent's limits is their own if they have one, and otherwise the hub's.
+spec fn has_limits_of(person: Person, entry: PersonEntry, shared: StudyEntry) -> Bool {
+  if not person.is_agent { return entry.study is none and person.study == Study {} }
+  own = entry.study else StudyEntry {}
+  person.study.weekly == (if own.weekly is none { shared.weekly } else { own.weekly })
+    and person.study.total == (if own.total is none { shared.total } else { own.total })
 }
 
 spec fn is_call_of(call: Call, entry: CallEntry, start: time.Date, skills: [Text]) -> Bool {
@@ -182,7 +199,14 @@ fn Names.distinct_numbers(self, names: [Name], owner: Str) -> List<Size> {
 }
 
 // What an entry can refer to.
-type Scope { start: Monday, languages: Names, products: Names, skills: Names, people: Names }
+type Scope {
+  start: Monday,
+  study: StudyEntry,
+  languages: Names,
+  products: Names,
+  skills: Names,
+  people: Names,
+}
   claim @languages.declared == @skills.declared and @products.declared == @skills.declared
 
 pub fn parse(text: Str) -> Hub {
@@ -206,6 +230,7 @@ fn hub_of(file: HubEntry) -> Hub {
   skills: List<Text> = (file.languages + file.skills).map(name => "{name}")
   scope = Scope {
     start: file.start,
+    study: file.study,
     languages: Names("language", skills, end: file.languages.size),
     products: Names("skill", skills, first: file.languages.size),
     skills: Names("language or skill", skills),
@@ -247,6 +272,17 @@ fn Scope.person(self, entry: PersonEntry, is_agent: Bool) -> Person {
     is_person_of(result, entry, @start, @skills.declared) and result.is_agent == is_agent
   }
 
+  claim if succeeds { has_limits_of(result, entry, @study) }
+
+  if not is_agent and entry.study is not none {
+    fail Invalid { message: "{entry.name}: a trainer takes no courses, so can't have \"study\"" }
+  }
+
+  study = Study {
+    weekly: entry.study?.weekly else @study.weekly,
+    total: entry.study?.total else @study.total,
+  }
+
   languages = @languages.distinct_numbers(entry.languages, entry.name)
   products = @products.distinct_numbers(entry.skills, entry.name)
   Person {
@@ -258,6 +294,7 @@ fn Scope.person(self, entry: PersonEntry, is_agent: Bool) -> Person {
       first_day: @day(leave.from),
       last_day: @day(leave.to),
     }),
+    study: if is_agent { study } else { Study {} },
   }
 }
 

@@ -111,6 +111,39 @@ test "entries that contradict each other are refused" {
     == `the course "Dutch B2" is listed twice`
 }
 
+// João's limits, when the hub and he have these fields.
+fn study_with(of_hub: Str, own: Str) -> Study {
+  text = sample
+    .replace(`"weeks": 8,`, `"weeks": 8,` + of_hub)
+    .replace(`"hours": 40,`, `"hours": 40,` + own)
+  people = parse(text).people
+  expect people[1].study == Study {}
+  people[0].study
+}
+
+test "each of an agent's limits on study replaces the hub's, whether it's higher or lower" {
+  both = `"study": {"weekly": 12, "total": 130},`
+  expect study_with(each("", `"study": {},`), "") == Study {}
+  expect study_with(both, each("", `"study": {},`)) == Study { weekly: 12, total: 130 }
+  expect study_with(both, `"study": {"weekly": 200},`) == Study { weekly: 200, total: 130 }
+  expect study_with(both, `"study": {"total": 0},`) == Study { weekly: 12, total: 0 }
+  expect study_with(`"study": {"total": 9},`, `"study": {"weekly": 0},`)
+    == Study { weekly: 0, total: 9 }
+}
+
+test "a limit on study has to be whole hours from 0" {
+  place = each(`"weeks": 8,`, `"hours": 40,`)
+  wrong = each("-1", "1.5", `"12"`, "null", "true", "[]")
+  study = each(wrong, `{"weekly": ` + wrong + "}", `{"total": ` + wrong + "}", `{"daily": 1}`)
+  expect complaint(place, place + `"study": ` + study + ",").contains("study")
+}
+
+test "a trainer can't have limits on study" {
+  expect complaint(`"hours": 6,`, `"hours": 6, "study": ` + each("\{}", `{"weekly": 8}`) + ",")
+    == `Tutor: a trainer takes no courses, so can't have "study"`
+  expect complaint(`"hours": 6,`, `"hours": 6, "study": null,`).contains("study")
+}
+
 test "a damaged file is read or refused, without a panic" (position: u16, new_byte: u8?) {
   var damaged = copy sample.bytes
   at = Int(position) % damaged.size
