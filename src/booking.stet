@@ -2,7 +2,7 @@
 // A new class takes hours in its own weeks, and adds skills after them. Those skills matter too:
 // they can make a trainee needed in a later short week, when another class has them.
 import ./calendar
-import ./hub { Course, Hub }
+import ./hub { Course, Hub, is_within }
 import ./routes { Route }
 import ./staffing { Class }
 
@@ -41,6 +41,11 @@ pub fn bring_forward(hub: Hub, edit classes: List<Class>) -> Bool {
 // Puts trainees in one class, and returns its end. Free seats are preferred to a new class on the
 // same dates, since they take no more of a teacher's time.
 fn enroll(hub: Hub, edit classes: List<Class>, trainees: [Size], course: Course) -> Int? {
+  for trainee in trainees {
+    hours = staffing.hours_studied(classes, trainee) + course.total_hours()
+    if not is_within(hours, hub.people[trainee].study.total) { return none }
+  }
+
   var free_from = List.filled(course.teachers.size, 0)
   for week in 0..=hub.week_count - course.weeks {
     if join_class(hub, edit classes, trainees, course, week)

@@ -109,3 +109,11 @@ test "nor does that trainee take a free seat in one that does" {
   with_free_seat = class_of(hub.courses[0], 0, anouk, [dirk])
   expect book(hub, [teaches, with_free_seat], route_of([(bram, 0)]))?.end == 5
 }
+
+test "a trainee's second course waits for their weekly limit, and has to fit in their total" {
+  var hub = small_hub()
+  hub.people[dirk].study.weekly = 19
+  expect booked(hub, [(dirk, 0), (dirk, 1)]) == some([(0, anouk, [dirk]), (2, bram, [dirk])])
+  hub.people[dirk].study.total = 59
+  expect booked(hub, [(dirk, 0), (dirk, 1)]) is none
+}

@@ -1,6 +1,6 @@
 // The rules that every training calendar has to keep. The planner only proposes classes, and
 // nothing is printed about them until they've become a Calendar here.
-import ./hub { Hub, hours_after_leave, is_on_leave, working_days }
+import ./hub { Hub, hours_after_leave, is_on_leave, is_within, working_days }
 import ./rota { Rota }
 import ./staffing { Class, has_skill, is_planned }
 
@@ -9,6 +9,7 @@ pub table Fault | message: Str {
   unqualified   | "someone teaches or builds on a skill that they don't have yet"
   overbooked    | "someone has more hours of class than of work"
   apart         | "a class's people aren't at work together for long enough"
+  over_limit    | "someone studies for more hours than their limit"
   below_minimum | "classes add to the hours that a week is under its minimum"
 }
 
@@ -175,6 +176,7 @@ fn check(hub: Hub, classes: [Class]) {
 
   if not classes.all(class => is_offered(hub, class)) { fail Fault.not_offered }
   if not classes.all(class => is_qualified(hub, classes, class)) { fail Fault.unqualified }
+  if not classes.all(class => keeps_total_limits(hub, classes, class)) { fail Fault.over_limit }
   for week in 0..hub.week_count {
     if not classes.any(class => class.runs_in(week)) { continue }
     if week_fault(hub, classes, week) is some(fault) { fail fault }
@@ -203,6 +205,18 @@ pub fn is_qualified(hub: Hub, classes: [Class], class: Class) -> Bool {
     })
 }
 
+fn keeps_total_limits(hub: Hub, classes: [Class], class: Class) -> Bool {
+  class.trainees.all(trainee => {
+    is_within(staffing.hours_studied(classes, trainee), hub.people[trainee].study.total)
+  })
+}
+
+fn keeps_weekly_limits(hub: Hub, classes: [Class], class: Class, week: Int) -> Bool {
+  class.trainees.all(trainee => {
+    is_within(staffing.hours_studied_in(classes, trainee, week), hub.people[trainee].study.weekly)
+  })
+}
+
 // Says why the classes that run in a week can't all run then, or returns none if they can.
 pub fn week_fault(hub: Hub, classes: [Class], week: Int) -> Fault? {
   claim if result is none { leaves_minimum_intact(hub, classes, week) }
@@ -217,6 +231,12 @@ pub fn week_fault(hub: Hub, classes: [Class], week: Int) -> Fault? {
   }
 
   if classes.any(class => class.runs_in(week) and not can_meet(hub, class, week)) { return :apart }
+  if classes.any(
+    class => class.runs_in(week) and not keeps_weekly_limits(hub, classes, class, week)
+  ) {
+    return :over_limit
+  }
+
   if not spares_minimum(hub, classes, week) { return :below_minimum }
   none
 }

@@ -1,6 +1,6 @@
 import random
 import ./fixtures { anouk, bram, carla, class_of, dirk, leave_in, peak_in, small_hub }
-import ./hub { Leave }
+import ./hub { Leave, Study }
 import ./model
 
 test "a skill can be taught from the week after its course ends" {
@@ -119,4 +119,14 @@ test "a class's hours have to fit in the days that its teacher and every trainee
   expect Calendar(hub, [class]).classes == [class]
   hub.people[dirk].hours = 24
   expect Calendar(hub, [class]) fails :apart
+}
+
+test "a trainee's classes count together toward their limits, to the hour, and teaching doesn't" {
+  var hub = small_hub()
+  classes = [class_of(hub.courses[0], 0, anouk, [dirk]), class_of(hub.courses[1], 1, bram, [dirk])]
+  hub.people[each(anouk, bram)].study = Study { weekly: 0, total: 0 }
+  hub.people[dirk].study = Study { weekly: 20, total: 60 }
+  expect Calendar(hub, classes).classes.size == 2
+  hub.people[dirk].study = each(Study { weekly: 19 }, Study { total: 59 })
+  expect Calendar(hub, classes) fails :over_limit
 }

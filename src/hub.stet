@@ -58,6 +58,13 @@ pub data Course {
   teachers: List<Size>,
 }
 
+pub fn Course.total_hours(self) -> Int { Int(@weeks) * @hours }
+
+pub fn is_within(hours: Int, limit: Limit?) -> Bool {
+  most = limit else return true
+  hours <= most
+}
+
 pub fn Hub.monday(self, week: Int) -> time.Date { @date(week * 7) }
 
 pub fn Hub.friday(self, week: Int) -> time.Date { @date(week * 7 + working_days - 1) }

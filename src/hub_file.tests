@@ -179,13 +179,18 @@ fn person_for(written: Hub, person: Person, language_count: Size) -> Text {
     ])
   })
 
-  object([
+  var limits = List<(Text, Text)>()
+  if person.study.weekly is some(hours) { limits.push(("weekly", "{hours}")) }
+  if person.study.total is some(hours) { limits.push(("total", "{hours}")) }
+  var fields: List<(Text, Text)> = [
     ("name", json.encode(person.name)),
     ("hours", "{person.hours}"),
     ("languages", skills_for(written, person.skills.filter(skill => skill < language_count))),
     ("skills", skills_for(written, person.skills.filter(skill => skill >= language_count))),
     ("leave", array(spells)),
-  ])
+  ]
+  if not limits.is_empty() { fields.push(("study", object(limits))) }
+  object(fields)
 }
 
 fn call_for(written: Hub, call: Call) -> Text {
@@ -238,6 +243,7 @@ test "a hub that's written out is read back whole" (seed: u64) {
   var written = model.random_hub(seed)
   agent_count = written.people.count(person => person.is_agent)
   for at in 0..written.people.size { written.people[at].is_agent = at < agent_count }
+  written = model.with_limits(written, seed)
   language_count = written.calls.map(call => call.product).min() else 2
   expect parse(file_for(written, language_count)) == written
 }

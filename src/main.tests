@@ -50,3 +50,20 @@ test "plan prints just what's expected for each golden hub" with scenarios {
       == CommandResult { exit_code: 0, stdout: expected.utf8_lossy() }
   })
 }
+
+test "risks ignores limits on study, and a trainer's are a mistake in the file" with scenarios {
+  with_tool(() => {
+    text = lisbon.utf8_lossy()
+    scenarios.write_file(
+      "limits.json",
+      text.replace(`"weeks": 30,`, `"weeks": 30, "study": {"total": 0},`),
+    )
+    expect run_command("risks limits.json") == run_command("risks hub.json")
+    scenarios.write_file(
+      "school.json",
+      text.replace(`school", "hours"`, `school", "study": {"weekly": 8}, "hours"`),
+    )
+    result = run_command("plan school.json")
+    expect result.exit_code == 1 and result.stdout == "" and result.stderr.contains("study")
+  })
+}

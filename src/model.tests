@@ -2,7 +2,7 @@
 // record types and none of its functions.
 import random
 import time
-import ./hub { Call, Course, Demand, Hub, Leave, Person, SpecialWeeks }
+import ./hub { Call, Course, Demand, Hub, Leave, Person, SpecialWeeks, Study }
 import ./staffing { Class }
 
 // Returns a hub with 2 or 3 languages and products, which is tight enough to need training.
@@ -58,9 +58,22 @@ pub fn short_hub(seed: u64) -> Hub {
   hub
 }
 
-// Runs the test on a hub of each kind.
+// Gives most agents a limit on study that a course or two would reach.
+pub fn with_limits(take hub: Hub, seed: u64) -> Hub {
+  var rng = random.new(seed +% 2)
+  for edit person in hub.people {
+    if not person.is_agent { continue }
+    if rng.below(3) > 0 { person.study.weekly = rng.below(25) }
+    if rng.below(3) > 0 { person.study.total = rng.below(70) }
+  }
+
+  hub
+}
+
+// Runs the test on a hub of each kind, with limits on study and without.
 pub fn each_hub(seed: u64) -> Hub {
-  if each(false, true) { short_hub(seed) } else { random_hub(seed) }
+  hub = if each(false, true) { short_hub(seed) } else { random_hub(seed) }
+  if each(false, true) { with_limits(hub, seed) } else { hub }
 }
 
 fn some_of(edit rng: random.Rng, count: Size, percent: Int) -> List<Size> {
@@ -261,7 +274,18 @@ fn can_meet(hub: Hub, class: Class, week: Int) -> Bool {
   people.all(person => person.hours * (5 - days_lost) / 5 >= class.course.hours)
 }
 
-// Rules 1 to 4 of NOTES.md.
+fn studies_too_much(hub: Hub, classes: [Class], person: Size) -> Bool {
+  Study { weekly, total } = hub.people[person].study
+  attended = classes.filter(class => class.trainees.has(person))
+  by_week = List.filled_by(hub.week_count, week => {
+    running_in(attended, week).sum(class => Int(class.course.hours))
+  })
+
+  (weekly is some(most) and by_week.any(hours => hours > most))
+    or (total is some(in_all) and by_week.sum() > in_all)
+}
+
+// Rules 1 to 4 and 10 of NOTES.md.
 pub fn is_allowed(hub: Hub, classes: [Class]) -> Bool {
   for class in classes {
     course = class.course
@@ -272,6 +296,7 @@ pub fn is_allowed(hub: Hub, classes: [Class]) -> Bool {
     if not knows(hub, classes, class.teacher, course.skill, class.first_week) { return false }
     for trainee in class.trainees {
       if not hub.people[trainee].is_agent { return false }
+      if studies_too_much(hub, classes, trainee) { return false }
       for skill in course.prerequisites {
         if not knows(hub, classes, trainee, skill, class.first_week) { return false }
       }

@@ -2,7 +2,7 @@
 import ./absences { Outlook }
 import ./bottlenecks
 import ./calendar { Calendar, keeps_rules }
-import ./hub { Hub }
+import ./hub { Hub, Person, Study }
 import ./layout
 import ./planner { Candidate }
 import ./risk_report { Group, names }
@@ -41,7 +41,7 @@ fn describe_calendar(hub: Hub, classes: [Class]) -> Text {
     ])
   }
 
-  hours = classes.sum(class => Int(class.course.weeks) * class.course.hours * class.trainees.size)
+  hours = classes.sum(class => class.course.total_hours() * class.trainees.size)
   total = "  Trainees spend {hours.with_commas()} h in class in all.\n"
   heading + layout.columns(rows, [:right, :left, :left, :left, :right]) + total
 }
@@ -220,18 +220,20 @@ fn describe_remaining(hub: Hub, classes: [Class]) -> Text {
     return "{text}  Every kind of call has cover when any one agent is away.\n"
   }
 
-  // With no end to the plan, these include the courses that are too long for it.
-  candidates = planner.candidates(Hub { ..hub, week_count: u32.max_value() }, classes, outlook)
+  // These include the courses that are too long for the plan, or for someone's limits.
+  people = hub.people.map(person => Person { ..person, study: Study {} })
+  unlimited = Hub { ..hub, week_count: u32.max_value(), people }
+  candidates = planner.candidates(unlimited, classes, outlook)
   for group in groups {
     text.add(risk_report.describe_group(hub, group))
-    text.add("    {obstacle(outlook, group, candidates)}\n")
+    text.add("    {obstacle(hub, outlook, group, candidates)}\n")
   }
 
   text
 }
 
 // Says why the plan leaves a group as it is.
-fn obstacle(outlook: Outlook, group: Group, candidates: [Candidate]) -> Str {
+fn obstacle(hub: Hub, outlook: Outlook, group: Group, candidates: [Candidate]) -> Str {
   shortages = outlook.shortages.filter(shortage => {
     shortage.level is :full and group.shortfalls.any(((away, _)) => away == shortage.away)
   })
@@ -241,9 +243,11 @@ fn obstacle(outlook: Outlook, group: Group, candidates: [Candidate]) -> Str {
     shortages.any(shortage => shortage.relief(candidate.agent, new_calls) > 0)
   })
 
-  if would_help {
-    "Training would help, but the planner found no dates with enough weeks, hours and minimum cover."
-  } else {
+  if not would_help {
     "No course on offer would bring in an agent who has hours to spare."
+  } else if hub.people.any(person => person.study != Study {}) {
+    "Training would help, but the planner found none that fits the dates, cover and limits on study."
+  } else {
+    "Training would help, but the planner found no dates with enough weeks, hours and minimum cover."
   }
 }

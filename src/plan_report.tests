@@ -69,6 +69,18 @@ test "a group that's left fragile for want of dates says so" {
   ]
 }
 
+test "training that limits on study rule out would still help, and any limit is mentioned" {
+  var hub = small_hub()
+  if each(false, true) {
+    for edit person in hub.people { person.study = each(Study { weekly: 0 }, Study { total: 0 }) }
+  } else {
+    (hub.week_count, hub.people[anouk].study.total) = (1, 999)
+  }
+
+  expect lines_from("AT THE END", hub)[3]
+    == "    Training would help, but the planner found none that fits the dates, cover and limits on study."
+}
+
 test "a group that no course can help says so" {
   var hub = small_hub()
   hub.courses = []
@@ -305,6 +317,7 @@ test "training is no help if it's for one of the group's own agents, or frees no
 fn expect_true_reasons(seed: u64) {
   var hub = model.random_hub(seed)
   hub.week_count = min(hub.week_count, 1 + Int(seed % 4))
+  if each(false, true) { hub = model.with_limits(hub, seed) }
   plan = planner.plan(hub)
   trained = with_all_training(hub, plan.classes)
   reasons = printed.section(report(hub, plan), "AT THE END")

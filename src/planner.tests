@@ -293,5 +293,6 @@ fn hard_to_book(seed: u64) -> Hub {
 }
 
 test "no class that paves the way for a second could lower a plan's risk" (seed: u64) {
-  expect_no_pair_would_help(hard_to_book(seed))
+  hub = hard_to_book(seed)
+  expect_no_pair_would_help(if each(false, true) { model.with_limits(hub, seed) } else { hub })
 }

@@ -1,5 +1,5 @@
 // Works out which courses would let an agent take a kind of call. Dates are left to booking.stet.
-import ./hub { Call, Course, Hub }
+import ./hub { Call, Course, Hub, is_within }
 import ./staffing { Class }
 
 pub data Step { trainee: Size, course: Size }
@@ -9,7 +9,7 @@ pub data Route { steps: List<Step> = [] }
 
 // The hours that the route's trainees spend in class.
 pub fn Route.hours(self, hub: Hub) -> Int {
-  @steps.sum(step => Int(hub.courses[step.course].weeks) * hub.courses[step.course].hours)
+  @steps.sum(step => hub.courses[step.course].total_hours())
 }
 
 // The skills that the route gives to one of its trainees.
@@ -28,9 +28,12 @@ fn Route.extend(edit self, hub: Hub, steps: [Step]) {
   }
 }
 
-// The shortest known route to each skill, by person and then by skill. It's empty for a skill
-// that's held already.
-pub type Routes { shortest: List<List<Route?>> }
+pub type Routes {
+  // The shortest known route to each skill, by person and then by skill. It's empty for a skill
+  // that's held already.
+  shortest: List<List<Route?>>,
+  hours_studied: List<Int>,  // by person, in the classes that are booked
+}
 
 // Starts from the skills that people will have after these classes. Prerequisites may form a
 // cycle, as with two languages that are each taught from the other, so this improves the table
@@ -38,6 +41,10 @@ pub type Routes { shortest: List<List<Route?>> }
 pub fn Routes.new(hub: Hub, classes: [Class]) -> Routes {
   var routes = Routes {
     shortest: List.filled(hub.people.size, List<Route?>.filled(hub.skills.size, none)),
+    hours_studied: List.filled_by(
+      hub.people.size,
+      person => staffing.hours_studied(classes, person),
+    ),
   }
 
   for person in 0..hub.people.size {
@@ -76,6 +83,13 @@ fn has_time_for(hub: Hub, person: Size, course: Course) -> Bool {
   course.hours <= hub.people[person].hours and course.weeks <= hub.week_count
 }
 
+// Booking would refuse a course that's beyond a limit, and it mustn't hide a longer one that isn't.
+fn Routes.may_study(self, hub: Hub, trainee: Size, course: Course) -> Bool {
+  study = hub.people[trainee].study
+  is_within(course.hours, study.weekly)
+    and is_within(@hours_studied[trainee] + course.total_hours(), study.total)
+}
+
 fn teachers_for(hub: Hub, trainee: Size, course: Course) -> List<Size> {
   course.teachers.filter(teacher => teacher != trainee and has_time_for(hub, teacher, course))
 }
@@ -85,6 +99,7 @@ fn teachers_for(hub: Hub, trainee: Size, course: Course) -> List<Size> {
 fn Routes.through(self, hub: Hub, trainee: Size, number: Size, start: Route = Route {}) -> Route? {
   course = hub.courses[number]
   if not hub.people[trainee].is_agent or not has_time_for(hub, trainee, course) { return none }
+  if not @may_study(hub, trainee, course) { return none }
   var route = copy start
   for skill in course.prerequisites {
     if start.teaches(hub, trainee, skill) { continue }

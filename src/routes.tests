@@ -99,3 +99,13 @@ test "a detour trains one teacher, even if another would be quicker to train" {
   detours = Routes(hub, []).detours_to_call(hub, dirk, hub.calls[0])
   expect as_text(hub, detours).has("Carla: Slow, Dirk: Basic")
 }
+
+test "a course that's beyond a limit on study doesn't hide a longer one that isn't" {
+  var hub = small_hub()
+  hub.people[dirk].skills = [dutch]
+  hub.people[dirk].study.weekly = 10
+  hub.courses[0].prerequisites = [returns]
+  hub.courses.push(Course { ..course("Quick", returns, 1, [carla]), hours: 11 })
+  hub.courses.push(course("Slow", returns, 3, [carla]))
+  expect described(hub, dirk) == ["Dirk: Slow, Dirk: Billing"]
+}

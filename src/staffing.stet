@@ -153,6 +153,17 @@ pub fn free_hours(hub: Hub, classes: [Class], person: Size, week: Int) -> Int {
   hours
 }
 
+// The hours that a person spends as a trainee in the whole plan.
+pub fn hours_studied(classes: [Class], person: Size) -> Int {
+  classes.sum(class => if class.trainees.has(person) { class.course.total_hours() } else { 0 })
+}
+
+pub fn hours_studied_in(classes: [Class], person: Size, week: Int) -> Int {
+  classes.sum(class => {
+    if class.runs_in(week) and class.trainees.has(person) { Int(class.course.hours) } else { 0 }
+  })
+}
+
 pub fn calls_taken_with(calls: [Call], skills: [Size]) -> List<Bool> {
   calls.map(call => skills.has(call.language) and skills.has(call.product))
 }
