@@ -50,3 +50,4 @@ ABSENCES THAT SOME WEEKS CAN'T ABSORB (with their leave, peaks and classes)
 
 AT THE END OF THE PLAN
   Every kind of call has cover when any one agent is away.
+  Weeks still under the minimum: 2 (32 h in all)

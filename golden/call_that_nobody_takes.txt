@@ -30,3 +30,4 @@ AT THE END OF THE PLAN
   Danish billing: 4 h a week, and only Ana can take it (20 h)
     4 h short without Ana
     No course on offer would bring in an agent who has hours to spare.
+  Weeks still under the minimum: 3 (6 h in all)

@@ -21,3 +21,4 @@ WEEKS THAT FALL SHORT (with their leave, peaks and classes)
 
 AT THE END OF THE PLAN
   Every kind of call has cover when any one agent is away.
+  Weeks still under the minimum: 1 (16 h in all)

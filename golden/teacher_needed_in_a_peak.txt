@@ -16,3 +16,4 @@ AT THE END OF THE PLAN
   Dutch billing: 24 h a week, and only Anouk can take it (36 h)
     24 h short without Anouk
     Training would help, but the planner found no dates with enough weeks, hours and minimum cover.
+  Weeks still under the minimum: 1 (4 h in all)

@@ -38,7 +38,9 @@ test "plan ends with cover for every kind of call in Lisbon" with scenarios {
     result = run_command("plan hub.json")
     expect result.exit_code == 0
     expect result.stdout.starts_with(run_command("risks hub.json").stdout)
-    expect result.stdout.ends_with("Every kind of call has cover when any one agent is away.\n")
+    expect result.stdout.ends_with(
+      "Every kind of call has cover when any one agent is away.\n  Weeks still under the minimum: 2 (32 h in all)\n"
+    )
   })
 }
 

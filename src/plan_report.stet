@@ -6,6 +6,7 @@ import ./hub { Hub, Person, Study }
 import ./layout
 import ./planner { Candidate }
 import ./risk_report { Group, names }
+import ./short_weeks
 import ./staffing { Class, finished_by }
 import ./week_absences { Absence, can_absorb_in, is_listed }
 
@@ -20,7 +21,7 @@ pub fn report(hub: Hub, calendar: Calendar) -> Text {
     describe_progress(hub, calendar),
     describe_short_weeks(hub, classes),
     describe_unabsorbed(hub, classes),
-    describe_remaining(hub, classes),
+    describe_remaining(hub, classes) + describe_hours_under(hub, classes),
   ]
   sections.filter(section => not section.is_empty()).join("\n")
 }
@@ -230,6 +231,12 @@ fn describe_remaining(hub: Hub, classes: [Class]) -> Text {
   }
 
   text
+}
+
+fn describe_hours_under(hub: Hub, classes: [Class]) -> Text {
+  short = short_weeks.hours_under(hub, classes).filter(hours => hours > 0)
+  if short.is_empty() { return "" }
+  "  Weeks still under the minimum: {short.size} ({short.sum()} h in all)\n"
 }
 
 // Says why the plan leaves a group as it is.

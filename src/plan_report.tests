@@ -44,6 +44,7 @@ test "the calendar, the absences after each course and the short weeks" {
     "",
     "AT THE END OF THE PLAN",
     "  Every kind of call has cover when any one agent is away.",
+    "  Weeks still under the minimum: 1 (20 h in all)",
   ]
 }
 
@@ -66,6 +67,7 @@ test "a group that's left fragile for want of dates says so" {
     "  Dutch billing: 30 h a week, and only Anouk can take it (40 h)",
     "    30 h short without Anouk",
     "    Training would help, but the planner found no dates with enough weeks, hours and minimum cover.",
+    "  Weeks still under the minimum: 1 (1 h in all)",
   ]
 }
 
@@ -245,6 +247,19 @@ test "an absorbed agent is listed for a week exactly when the model's week can't
     }
 
     expect line == entries.join(", ")
+  }
+}
+
+test "the last line counts the weeks that the model finds under their minimum" (seed: u64) {
+  hub = model.each_hub(seed)
+  plan = planner.plan(hub)
+  text = report(hub, plan)
+  weeks = List.filled_by(hub.week_count, week => model.week_gap(hub, plan.classes, week).0)
+  if weeks.sum() == 0 {
+    expect not text.contains("Weeks still")
+  } else {
+    count = weeks.count(hours => hours > 0)
+    expect text.ends_with("\n  Weeks still under the minimum: {count} ({weeks.sum()} h in all)\n")
   }
 }
 
