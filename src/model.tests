@@ -262,6 +262,34 @@ pub fn week_gap(hub: Hub, classes: [Class], week: Int, away: Size? = none) -> (I
   (uncovered(hub, classes, week, minimum, hours), uncovered(hub, classes, week, full, hours))
 }
 
+pub fn hours_under(hub: Hub, classes: [Class]) -> Int {
+  List.filled_by(hub.week_count, week => week_gap(hub, classes, week).0).sum()
+}
+
+// The gaps of an ordinary week with each person away, and then with nobody away.
+pub fn ordinary_gaps(hub: Hub, classes: [Class]) -> List<(Int, Int)> {
+  List.filled_by(hub.people.size, person => ordinary_gap(hub, classes, Size(person)))
+    + [ordinary_gap(hub, classes, none)]
+}
+
+// The classes without one seat, or any that then lacks a prerequisite or a qualified teacher.
+pub fn without_chain(hub: Hub, classes: [Class], at: Size, trainee: Size) -> List<Class> {
+  var left = copy classes
+  left[at].trainees.retain(other => other != trainee)
+  for _ in classes {
+    before = copy left
+    for edit class in left {
+      (course, week) = (copy class.course, class.first_week)
+      if not knows(hub, before, class.teacher, course.skill, week) { class.trainees = [] }
+      class.trainees.retain(other => {
+        course.prerequisites.all(skill => knows(hub, before, other, skill, week))
+      })
+    }
+  }
+
+  left.filter(class => not class.trainees.is_empty())
+}
+
 // Each weekday holds a fifth of a person's hours, and is no use to a class if any of its people is
 // on leave.
 fn can_meet(hub: Hub, class: Class, week: Int) -> Bool {

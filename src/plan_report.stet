@@ -6,6 +6,7 @@ import ./hub { Hub, Person, Study }
 import ./layout
 import ./planner { Candidate }
 import ./risk_report { Group, names }
+import ./seats
 import ./short_weeks
 import ./staffing { Class, finished_by }
 import ./week_absences { Absence, can_absorb_in, is_listed }
@@ -18,6 +19,7 @@ pub fn report(hub: Hub, calendar: Calendar) -> Text {
   sections = [
     risk_report.report(hub, Outlook(hub, [])),
     describe_calendar(hub, classes),
+    describe_extra_seats(hub, calendar),
     describe_progress(hub, calendar),
     describe_short_weeks(hub, classes),
     describe_unabsorbed(hub, classes),
@@ -45,6 +47,17 @@ fn describe_calendar(hub: Hub, classes: [Class]) -> Text {
   hours = classes.sum(class => class.course.total_hours() * class.trainees.size)
   total = "  Trainees spend {hours.with_commas()} h in class in all.\n"
   heading + layout.columns(rows, [:right, :left, :left, :left, :right]) + total
+}
+
+fn describe_extra_seats(hub: Hub, calendar: Calendar) -> Text {
+  var text = ""
+  for extra in seats.extras(hub, calendar) {
+    name = hub.people[extra.seat.trainee].name
+    title = "#{extra.seat.class + 1} {calendar.classes[extra.seat.class].course.name}"
+    text.add("  Without {name} in {title}: {extra.hours_saved} h more under the minimum\n")
+  }
+
+  if text.is_empty() { "" } else { "SEATS THAT AN ORDINARY WEEK DOESN'T NEED\n{text}" }
 }
 
 // Where the hub stands from the start of a week.

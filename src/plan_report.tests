@@ -376,3 +376,48 @@ test "training isn't said to help a group if it would only help another with the
   at = lines.find("    10 h short without Bram") else panic("Bram's absence is short")
   expect lines[at + 1] == "    No course on offer would bring in an agent who has hours to spare."
 }
+
+test "a seat is listed for the hours that it saves, and those of the seats that build on it" {
+  var hub = small_hub()
+  hub.people.push(fixtures.agent("Eva", [fixtures.dutch, fixtures.billing]))
+  for away in [anouk, 4] { hub.people[away].leave = [leave_in(8)] }
+  hub.people[fixtures.bram].leave = [leave_in(8)]
+  hub.calls.truncate(1)
+  hub.calls[0].special_weeks = [peak_in(3, 90)]
+  hub.courses[1].hours = 5
+  classes = [
+    fixtures.class_of(hub.courses[0], 0, anouk, [fixtures.bram]),
+    fixtures.class_of(hub.courses[0], 4, fixtures.bram, [fixtures.dirk]),
+    fixtures.class_of(hub.courses[1], 4, fixtures.bram, [fixtures.dirk]),
+  ]
+
+  // Bram saves 10 h of the peak himself, and teaches Dirk, who's alone in week 8.
+  expect describe_extra_seats(hub, Calendar(hub, classes)).lines() == [
+    "SEATS THAT AN ORDINARY WEEK DOESN'T NEED",
+    "  Without Bram in #1 Billing: 30 h more under the minimum",
+    "  Without Dirk in #2 Billing: 20 h more under the minimum",
+    "  Without Dirk in #3 Dutch: 20 h more under the minimum",
+  ]
+}
+
+test "a seat is listed exactly when the model finds that only the plan's weeks need it" (
+  seed: u64,
+) {
+  hub = model.each_hub(seed)
+  text = report(hub, planner.plan(hub))
+  classes = printed.classes_in(hub, text)
+  (gaps, under) = (model.ordinary_gaps(hub, classes), model.hours_under(hub, classes))
+  var lines = List<Text>()
+  for at, class in classes {
+    for trainee in class.trainees {
+      fewer = model.without_chain(hub, classes, at, trainee)
+      more = model.hours_under(hub, fewer) - under
+      if more <= 0 or model.ordinary_gaps(hub, fewer) != gaps { continue }
+      seat = "{hub.people[trainee].name} in #{at + 1} {class.course.name}"
+      lines.push("  Without {seat}: {more} h more under the minimum")
+    }
+  }
+
+  expect printed.section(text, "SEATS") == lines
+  expect text.contains("in class in all.\n\nSEATS") == not lines.is_empty()
+}

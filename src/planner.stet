@@ -5,6 +5,7 @@ import ./booking { Booking }
 import ./calendar { Calendar }
 import ./hub { Hub }
 import ./routes { Route, Routes, Step }
+import ./seats { Seat }
 import ./staffing { Class }
 
 // Relief for each hour in class: of the minimum cover first, and then of the full demand.
@@ -45,9 +46,7 @@ fn drop_needless_seats(hub: Hub, edit classes: List<Class>) -> Bool {
   var has_dropped = false
   for at in reverse 0..classes.size {
     for seat in reverse 0..classes[at].trainees.size {
-      var fewer = copy classes
-      _ = fewer[at].trainees.remove(seat)
-      if fewer[at].trainees.is_empty() { _ = fewer.remove(at) }
+      fewer = seats.without(classes, Seat { class: at, trainee: classes[at].trainees[seat] })
       if Outlook(hub, fewer).risk() == risk and is_allowed(hub, fewer) {
         classes = fewer
         has_dropped = true
