@@ -17,37 +17,46 @@ ABSENCES TODAY (one agent away for an ordinary week)
 
 TRAINING CALENDAR (2027-01-11 to 2027-08-06)
   #  From        To          Course                  h/week  Teacher          Trainees
-  1  2027-01-11  2027-02-05  Technical support           10  Inês             Jonas
-  2  2027-01-18  2027-02-05  Billing                     10  Sofia            Mia
-  3  2027-01-11  2027-04-02  Dutch from German            8  Language school  Jonas
-  4  2027-01-11  2027-04-16  French from Portuguese       6  Hugo             Inês
-  Trainees spend 250 h in class in all.
+  1  2027-01-11  2027-01-15  Account basics               8  João             Bram
+  2  2027-01-11  2027-02-05  Technical support           10  Inês             Jonas
+  3  2027-01-18  2027-02-05  Billing                     10  Sofia            Bram, Mia
+  4  2027-01-11  2027-04-02  Dutch from German            8  Language school  Jonas
+  5  2027-01-11  2027-04-16  French from Portuguese       6  Hugo             Inês
+  Trainees spend 288 h in class in all.
+
+SEATS THAT AN ORDINARY WEEK DOESN'T NEED
+  Without Bram in #1 Account basics: 32 h more under the minimum
+  Without Bram in #3 Billing: 32 h more under the minimum
 
 ABSENCES AFTER EACH COURSE (in an ordinary week, with nobody in class or on leave)
-  From 2027-02-08, after #1 Technical support, #2 Billing
+  From 2027-01-18, after #1 Account basics
+    Absorbed: Mia, Hugo, Inês, João, Marta, Rui, Sofia
+    Minimum cover only: Chloé (10 h short)
+    Below the minimum: Anouk (16 h under), Bram (12 h under), Jonas (18 h under), Lena (12 h under)
+  From 2027-02-08, after #2 Technical support, #3 Billing
     Newly absorbed: Jonas, Lena
     Absorbed: Jonas, Lena, Mia, Hugo, Inês, João, Marta, Rui, Sofia
-    Minimum cover only: Chloé (10 h short)
-    Below the minimum: Anouk (16 h under), Bram (12 h under)
-  From 2027-04-05, after #3 Dutch from German
+    Minimum cover only: Anouk (8 h short), Chloé (10 h short)
+    Below the minimum: Bram (12 h under)
+  From 2027-04-05, after #4 Dutch from German
     Newly absorbed: Anouk, Bram
     Absorbed: Anouk, Bram, Jonas, Lena, Mia, Hugo, Inês, João, Marta, Rui, Sofia
     Minimum cover only: Chloé (10 h short)
-  From 2027-04-19, after #4 French from Portuguese
+  From 2027-04-19, after #5 French from Portuguese
     Newly absorbed: Chloé
     Absorbed: Anouk, Bram, Jonas, Lena, Mia, Chloé, Hugo, Inês, João, Marta, Rui, Sofia
 
 WEEKS THAT FALL SHORT (with their leave, peaks and classes)
   2027-01-11 to 2027-02-05: 8 h short, 8 h of it for classes; the minimum holds
-  2027-03-22 to 2027-04-02: 24 h short, and 16 h under the minimum for Dutch billing
+  2027-03-22 to 2027-04-02: 8 h short; the minimum holds
 
 ABSENCES THAT SOME WEEKS CAN'T ABSORB (with their leave, peaks and classes)
-  2027-01-11 to 2027-01-15: João (8 h short), Marta (8 h short), Rui (8 h short), Sofia (8 h short)
-  2027-01-18 to 2027-01-22: João (12 h short), Sofia (2 h short)
-  2027-01-25 to 2027-01-29: Hugo (2 h short), Inês (8 h short), João (24 h short),
-      Marta (10 h short), Rui (10 h short), Sofia (14 h short)
-  2027-02-01 to 2027-02-05: João (12 h short), Sofia (2 h short)
+  2027-01-11 to 2027-01-15: Hugo (2 h short), Inês (8 h short), João (16 h short),
+      Marta (24 h short), Rui (24 h short), Sofia (24 h short)
+  2027-01-18 to 2027-01-22: João (12 h short), Marta (8 h short), Rui (8 h short), Sofia (2 h short)
+  2027-01-25 to 2027-01-29: Mia (4 h short), Hugo (2 h short), Inês (8 h short), João (24 h short),
+      Marta (20 h short), Rui (20 h short), Sofia (14 h short)
+  2027-02-01 to 2027-02-05: João (12 h short), Marta (8 h short), Rui (8 h short), Sofia (2 h short)
 
 AT THE END OF THE PLAN
   Every kind of call has cover when any one agent is away.
-  Weeks still under the minimum: 2 (32 h in all)

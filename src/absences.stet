@@ -66,7 +66,7 @@ pub type Shortage {
 }
   claim bottlenecks.leave_none_out(@bottlenecks, @rota)
 
-fn Shortage.new(away: Size?, level: Level, take rota: Rota) -> Shortage {
+pub fn Shortage.new(away: Size?, level: Level, take rota: Rota) -> Shortage {
   proved require rota.is_best()
   claim result.away == away and result.level == level and result.rota == rota
 
@@ -234,7 +234,7 @@ pub fn Outlook.most_relief(self, agent: Size, new_calls: [Size]) -> Gap {
   most
 }
 
-fn Shortage.most_relief(self, agent: Size, new_calls: [Size]) -> Int {
+pub fn Shortage.most_relief(self, agent: Size, new_calls: [Size]) -> Int {
   if @spare_hours[agent] == 0 { return 0 }
   var in_reach = 0
   for at, call in new_calls {

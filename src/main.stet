@@ -13,10 +13,15 @@ import ./risk_report
 data Options { command: Command }
 
 type Command =
-  | plan(hub: cli.File)   // print a training calendar, and what each course achieves
-  | risks(hub: cli.File)  // list the demand that depends on too few people
+  | plan(hub: cli.File, Plan)  // print a training calendar, and what each course achieves
+  | risks(hub: cli.File)       // list the demand that depends on too few people
+
+data Plan {
+  ordinary: Bool,  // train only for an ordinary week, and not for booked leave or peaks
+}
 
 Options is cli.Cli { command as "COMMAND" }
+Plan is cli.Cli
 
 fn read_hub(file: cli.File) -> Hub {
   hub_file.parse(io.read_text(file.path())) catch hub_file.Invalid(e) {
@@ -26,9 +31,10 @@ fn read_hub(file: cli.File) -> Hub {
 
 fn run(command: Command) -> Text {
   match command {
-    :plan(file) => {
+    :plan(file, options) => {
       hub = read_hub(file)
-      plan_report.report(hub, planner.plan(hub))
+      calendar = if options.ordinary { planner.plan_ordinary(hub) } else { planner.plan(hub) }
+      plan_report.report(hub, calendar)
     }
     :risks(file) => {
       hub = read_hub(file)

@@ -3,7 +3,8 @@ import server/scenarios { CommandResult, run_command }
 
 const lisbon: [u8] = embed "../examples/lisbon.json"
 
-// Each hub, NAME.json, has the plan that its owner expects in NAME.txt.
+// Each hub, NAME.json, has the plan that its owner expects in NAME.txt, and maybe the one for
+// --ordinary in NAME.ordinary.txt.
 const golden = embed "../golden/"
 
 fn with_tool(scene: fn()) {
@@ -38,9 +39,15 @@ test "plan ends with cover for every kind of call in Lisbon" with scenarios {
     result = run_command("plan hub.json")
     expect result.exit_code == 0
     expect result.stdout.starts_with(run_command("risks hub.json").stdout)
-    expect result.stdout.ends_with(
-      "Every kind of call has cover when any one agent is away.\n  Weeks still under the minimum: 2 (32 h in all)\n"
-    )
+    expect result.stdout.ends_with("Every kind of call has cover when any one agent is away.\n")
+  })
+}
+
+test "plan --ordinary leaves Lisbon under its minimum during Anouk's leave" with scenarios {
+  with_tool(() => {
+    result = run_command("plan --ordinary hub.json")
+    expect result.stdout.ends_with("  Weeks still under the minimum: 2 (32 h in all)\n")
+    expect run_command("risks --ordinary hub.json").exit_code == 2
   })
 }
 
@@ -48,7 +55,8 @@ test "plan prints just what's expected for each golden hub" with scenarios {
   plans = golden.filter(((name, _)) => name.ends_with(".txt"))
   (name, expected) = plans[each(0..plans.size)]
   scenarios.run(main, autostart: false, files: golden, () => {
-    expect run_command("plan {name.replace(".txt", ".json")}")
+    flag = if name.ends_with(".ordinary.txt") { " --ordinary" } else { "" }
+    expect run_command("plan{flag} {name.cut('.').0}.json")
       == CommandResult { exit_code: 0, stdout: expected.utf8_lossy() }
   })
 }

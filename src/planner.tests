@@ -1,6 +1,7 @@
 import random
 import ./fixtures {
-  anouk, billing, bram, call, carla, course, dirk, dutch, german, returns, small_hub,
+  anouk, billing, bram, call, carla, course, dirk, dutch, german, leave_in, peak_in, returns,
+  small_hub,
 }
 import ./hub { Course, Leave }
 import ./model
@@ -58,6 +59,16 @@ test "the minimum cover gets the first dates" {
   expect planned(hub) == ["Billing for Bram in week 0", "Returns for Bram in week 3"]
 }
 
+// What a plan is meant to lower: the risk and, unless it's for an ordinary week, the hours under
+// the minimum.
+fn harm(hub: Hub, classes: [Class], goal: Goal) -> ((Int, Int), Int) {
+  (model.risk(hub, classes), if goal is :all_weeks { model.hours_under(hub, classes) } else { 0 })
+}
+
+fn classes_for(hub: Hub, goal: Goal) -> List<Class> {
+  if goal is :all_weeks { plan(hub).classes } else { plan_ordinary(hub).classes }
+}
+
 test "a plan keeps the rules, and no one more class could lower its risk" (seed: u64) {
   expect_no_class_would_help(model.each_hub(seed))
 }
@@ -70,7 +81,7 @@ test "a route that was passed over gets a fresh look before the planner stops" {
 }
 
 fn expect_no_class_would_help(hub: Hub) {
-  classes = plan(hub).classes
+  classes = classes_for(hub, each(Goal.all))
   expect model.is_allowed(hub, classes)
   risk = model.risk(hub, classes)
   for taught in hub.courses {
@@ -97,7 +108,7 @@ test "a quick, partial fix is dropped once a full one is booked" {
   expect planned(hub) == ["Dutch for Carla in week 0"]
 }
 
-test "without any one of its seats, a plan would have more risk or break a rule" (seed: u64) {
+test "without any one of its seats, a plan would do more harm or break a rule" (seed: u64) {
   expect_every_seat_is_needed(model.each_hub(seed))
 }
 
@@ -107,13 +118,14 @@ test "a seat is dropped even if it's only needless once another has gone" {
 }
 
 fn expect_every_seat_is_needed(hub: Hub) {
-  classes = plan(hub).classes
+  goal = each(Goal.all)
+  classes = classes_for(hub, goal)
   for at, class in classes {
     for trainee in class.trainees {
       var fewer = copy classes
       fewer[at].trainees.retain(other => other != trainee)
       fewer.retain(other => not other.trainees.is_empty())
-      expect model.risk(hub, fewer) > model.risk(hub, classes) or not model.is_allowed(hub, fewer)
+      expect harm(hub, fewer, goal) > harm(hub, classes, goal) or not model.is_allowed(hub, fewer)
     }
   }
 }
@@ -162,7 +174,7 @@ test "a class is brought forward even if it only can be once another has moved" 
 }
 
 fn expect_earliest_dates(hub: Hub) {
-  classes = plan(hub).classes
+  classes = classes_for(hub, each(Goal.all))
   for at, class in classes {
     var others = copy classes
     _ = others.remove(at)
@@ -243,9 +255,8 @@ fn paves_the_way(hub: Hub, first: Step, second: Step) -> Bool {
     or hub.calls.any(kind => [kind.language, kind.product].sorted() == [skill, next.skill].sorted())
 }
 
-fn expect_no_pair_would_help(hub: Hub) {
-  classes = plan(hub).classes
-  risk = model.risk(hub, classes)
+// Each course that would teach an agent something new.
+fn new_steps(hub: Hub, classes: [Class]) -> List<Step> {
   var steps = List<Step>()
   for trainee in 0..hub.people.size {
     for number, taught in hub.courses {
@@ -254,6 +265,13 @@ fn expect_no_pair_would_help(hub: Hub) {
     }
   }
 
+  steps
+}
+
+fn expect_no_pair_would_help(hub: Hub) {
+  classes = classes_for(hub, each(Goal.all))
+  risk = model.risk(hub, classes)
+  steps = new_steps(hub, classes)
   for second in steps {
     for first in steps.filter(step => paves_the_way(hub, step, second)) {
       var trained = copy hub
@@ -295,4 +313,161 @@ fn hard_to_book(seed: u64) -> Hub {
 test "no class that paves the way for a second could lower a plan's risk" (seed: u64) {
   hub = hard_to_book(seed)
   expect_no_pair_would_help(if each(false, true) { model.with_limits(hub, seed) } else { hub })
+}
+
+// An ordinary week needs no training, but Anouk and Eva are both on leave in weeks 4 and 5.
+fn hub_with_leave() -> Hub {
+  var hub = small_hub()
+  hub.people.push(fixtures.agent("Eva", [dutch, billing]))
+  for away in [anouk, 4] { hub.people[away].leave = [leave_in(4), leave_in(5)] }
+  hub
+}
+
+test "someone is trained for booked leave, but only if it's under the minimum" {
+  var hub = hub_with_leave()
+  expect planned(hub) == ["Billing for Bram in week 0"]
+  expect plan_ordinary(hub).classes == []
+  hub.calls[0].usual.minimum = 0
+  expect planned(hub) == []
+}
+
+test "hours saved are counted from the dates that a class really gets" {
+  var hub = hub_with_leave()
+  hub.people[bram].leave = [Leave { first_day: 0, last_day: 20 }]
+  hub.courses[1].teachers = [anouk]
+
+  // Bram's 20 h of billing would save 20 h, and Carla's Dutch saves 40 h.
+  hub.courses[1].hours = 9
+  expect best_for_short_weeks(hub, [])?.classes
+    == some([fixtures.class_of(hub.courses[1], 0, anouk, [carla])])
+  hub.courses[1].hours = 11
+  expect best_for_short_weeks(hub, [])?.classes
+    == some([fixtures.class_of(hub.courses[0], 3, carla, [bram])])
+}
+
+test "a prerequisite is taken by a course with more hours if only that ends in time" {
+  var hub = hub_with_leave()
+  hub.people[bram].skills = [dutch]
+  hub.calls.truncate(1)
+  hub.courses = [
+    Course { ..hub.courses[0], prerequisites: [returns] },
+    Course { ..course("Slow", returns, 4, [dirk]), hours: 1 },
+    course("Quick", returns, 1, [dirk]),
+  ]
+  expect planned(hub) == ["Quick for Bram in week 0", "Billing for Bram in week 1"]
+}
+
+test "a teacher is trained so that someone else can cover a peak" {
+  var hub = hub_with_leave()
+  hub.people[carla].is_agent = false
+  hub.courses = [
+    Course { ..course("In German", billing, 1, [carla]), prerequisites: [german] },
+    course("Billing", billing, 2, [dirk]),
+  ]
+  hub.people[bram].skills = [dutch]
+  hub.people[each(anouk, 4)].leave = []
+  hub.calls = [call(dutch, billing, 30, 20)]
+  hub.calls[0].special_weeks = [peak_in(4, 50)]
+  expect planned(hub) == ["In German for Dirk in week 0", "Billing for Bram in week 1"]
+}
+
+test "a plan is never worse than the one for an ordinary week" (seed: u64) {
+  hub = model.each_hub(seed)
+  (classes, ordinary) = (plan(hub).classes, plan_ordinary(hub).classes)
+  expect model.hours_under(hub, classes) <= model.hours_under(hub, ordinary)
+  before = model.ordinary_gaps(hub, ordinary)
+  for at, gap in model.ordinary_gaps(hub, classes) {
+    expect gap.0 <= before[at].0 and gap.1 <= before[at].1
+  }
+}
+
+// The calendar with a step on its earliest dates, in a new class or a free seat.
+fn with_step(hub: Hub, classes: [Class], step: Step) -> List<Class>? {
+  taught = hub.courses[step.course]
+  for first_week in 0..=hub.week_count - taught.weeks {
+    for at, class in classes {
+      if class.course != taught or class.first_week != first_week { continue }
+      var joined = copy classes
+      joined[at].trainees.push(step.trainee)
+      if model.is_allowed(hub, joined) { return joined }
+    }
+
+    for teacher in taught.teachers {
+      opened = classes + [fixtures.class_of(taught, first_week, teacher, [step.trainee])]
+      if model.is_allowed(hub, opened) { return opened }
+    }
+  }
+
+  none
+}
+
+test "no one more seat could lower a plan's hours under the minimum" (seed: u64) {
+  hub = model.each_hub(seed)
+  classes = plan(hub).classes
+  under = model.hours_under(hub, classes)
+  for step in new_steps(hub, classes) {
+    more = with_step(hub, classes, step) else continue
+    expect model.hours_under(hub, more) == under
+  }
+}
+
+test "no two seats in a row could lower a plan's hours under the minimum" (seed: u64) {
+  var hub = hard_to_book(seed)
+  for edit kind in hub.calls { kind.special_weeks = [peak_in(hub.week_count - 1, 30)] }
+  classes = plan(hub).classes
+  under = model.hours_under(hub, classes)
+  steps = new_steps(hub, classes)
+  for first in steps {
+    paved = with_step(hub, classes, first) else continue
+    for second in steps.filter(step => paves_the_way(hub, first, step)) {
+      more = with_step(hub, paved, second) else continue
+      expect model.hours_under(hub, more) == under
+    }
+  }
+}
+
+test "no seat saves more for each hour in class than the training that's chosen" (seed: u64) {
+  expect_best_first(model.each_hub(seed))
+}
+
+// Few generated hubs need this. If model.short_hub changes, look for another seed.
+test "a route for the plan's weeks can gain worth from the booking of another" {
+  expect_best_first(model.short_hub(514826310347570116))
+}
+
+fn expect_best_first(hub: Hub) {
+  var classes = plan_ordinary(hub).classes
+  while best_for_short_weeks(hub, classes) is some(chosen) {
+    under = model.hours_under(hub, classes)
+    saved = under - model.hours_under(hub, chosen.classes)
+    hours = hours_added(classes, chosen.classes)
+    expect saved > 0
+    for step in new_steps(hub, classes) {
+      more = with_step(hub, classes, step) else continue
+      expect (under - model.hours_under(hub, more)) * hours <= saved * hours_added(classes, more)
+    }
+
+    classes = chosen.classes
+  }
+}
+
+// The hours of each course that a trainee has in the second calendar and not in the first.
+fn hours_added(before: [Class], after: [Class]) -> Int {
+  after.sum(class => {
+    added = class.trainees.count(trainee => {
+      not before.any(other => other.course == class.course and other.trainees.has(trainee))
+    })
+
+    added * class.course.weeks * class.course.hours
+  })
+}
+
+// Without this, the tests above could pass on plans that are just for an ordinary week.
+test "the generated short hubs often get training for their own weeks" {
+  hubs = List.filled_by(100, seed => model.short_hub(u64(seed)))
+  improved = hubs.count(hub => {
+    model.hours_under(hub, plan(hub).classes) < model.hours_under(hub, plan_ordinary(hub).classes)
+  })
+
+  expect improved >= 20
 }
