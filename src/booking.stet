@@ -3,21 +3,59 @@
 // they can make a trainee needed in a later short week, when another class has them.
 import ./calendar
 import ./hub { Course, Hub, is_within }
-import ./routes { Route }
+import ./routes { Route, Step }
+import ./seats { Seat }
 import ./staffing { Class }
 
 // `end` is the first week in which the whole route is finished.
 pub data Booking { classes: List<Class>, end: Int }
 
-// Gives each step the earliest dates that keep the rules. Returns none if a step has none.
+// Gives each step the earliest dates that keep the rules. Returns none if a step has none. A
+// trainee who has a seat for a step's skill gives it up, and the step has to end sooner than it
+// would have.
 pub fn book(hub: Hub, classes: [Class], route: Route) -> Booking? {
   var booking = Booking { classes: copy classes, end: 0 }
-  for step in route.steps {
-    end = try enroll(hub, edit booking.classes, [step.trainee], hub.courses[step.course])
+  deadlines = route.steps.map(step => give_up_seat(hub, edit booking.classes, step))
+  for at, step in route.steps {
+    end = try enroll(
+      hub,
+      edit booking.classes,
+      [step.trainee],
+      hub.courses[step.course],
+      deadlines[at],
+    )
     booking.end = max(booking.end, end)
   }
 
+  booking.classes.retain(class => class.course.weeks > 0)
   booking
+}
+
+// The seat that a step would replace.
+pub fn slower_seat(hub: Hub, classes: [Class], step: Step) -> Seat? {
+  class = try classes.find_where(class => {
+    class.course.skill == hub.courses[step.course].skill and class.trainees.has(step.trainee)
+  })
+
+  Seat { class, trainee: step.trainee }
+}
+
+// Frees the hours of the seat that a step replaces, if any, and returns the step's latest end.
+// Later classes may count on the skill, so a class of no weeks stands in while the route is being
+// booked.
+fn give_up_seat(hub: Hub, edit classes: List<Class>, step: Step) -> Int {
+  seat = slower_seat(hub, classes, step) else return hub.week_count
+  slower = copy classes[seat.class]
+  classes = seats.without(classes, seat)
+  course = Course { ..slower.course, weeks: 0 }
+  classes.push(Class {
+    course,
+    first_week: slower.end(),
+    teacher: slower.teacher,
+    trainees: [step.trainee],
+  })
+
+  slower.end() - 1
 }
 
 // Books each class again, if that makes it sooner or lets it join another. Its trainees have their
@@ -27,7 +65,7 @@ pub fn bring_forward(hub: Hub, edit classes: List<Class>) -> Bool {
   for at in reverse 0..classes.size {
     var rebooked = copy classes
     class = rebooked.remove(at)
-    end = enroll(hub, edit rebooked, class.trainees, class.course)
+    end = enroll(hub, edit rebooked, class.trainees, class.course, class.end())
       else panic("a class can keep the dates that it has")
     if (end, rebooked.size) < (class.end(), classes.size) {
       classes = rebooked
@@ -40,14 +78,20 @@ pub fn bring_forward(hub: Hub, edit classes: List<Class>) -> Bool {
 
 // Puts trainees in one class, and returns its end. Free seats are preferred to a new class on the
 // same dates, since they take no more of a teacher's time.
-fn enroll(hub: Hub, edit classes: List<Class>, trainees: [Size], course: Course) -> Int? {
+fn enroll(
+  hub: Hub,
+  edit classes: List<Class>,
+  trainees: [Size],
+  course: Course,
+  latest_end: Int,
+) -> Int? {
   for trainee in trainees {
     hours = staffing.hours_studied(classes, trainee) + course.total_hours()
     if not is_within(hours, hub.people[trainee].study.total) { return none }
   }
 
   var free_from = List.filled(course.teachers.size, 0)
-  for week in 0..=hub.week_count - course.weeks {
+  for week in 0..=latest_end - course.weeks {
     if join_class(hub, edit classes, trainees, course, week)
         or open_class(hub, edit classes, trainees, course, week, edit free_from) {
       return week + course.weeks

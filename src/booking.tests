@@ -117,3 +117,22 @@ test "a trainee's second course waits for their weekly limit, and has to fit in 
   hub.people[dirk].study.total = 59
   expect booked(hub, [(dirk, 0), (dirk, 1)]) is none
 }
+
+test "a route with a move is booked even if a later class counts on the skill" {
+  var hub = small_hub()
+  hub.courses.push(fixtures.course("Slow", billing, 5, [carla]))
+  hub.courses.push(fixtures.course("German", fixtures.german, 1, [carla]))
+  hub.people[bram].skills = [fixtures.dutch]
+  hub.calls = [fixtures.call(fixtures.dutch, billing, 35, 35)]
+  hub.courses[1].teachers = [anouk]
+
+  // Anouk can only teach Dutch once Bram shares her calls.
+  later = class_of(hub.courses[1], 5, anouk, [dirk])
+  classes = [class_of(hub.courses[2], 0, carla, [bram]), later]
+  expect book(hub, classes, route_of([(bram, 3), (bram, 0)]))?.classes == some([
+    later,
+    class_of(hub.courses[3], 0, carla, [bram]),
+    class_of(hub.courses[0], 0, carla, [bram]),
+  ])
+  expect book(hub, classes, route_of([(bram, 2)])) is none
+}

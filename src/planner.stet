@@ -20,7 +20,12 @@ const worthless: Worth = (0.0, 0.0)
 const max_ties = 8
 
 fn worth(relief: Gap, hours: Int) -> Worth {
-  (F64(relief.minimum) / F64(hours), F64(relief.full) / F64(hours))
+  (per_hour(relief.minimum, hours), per_hour(relief.full, hours))
+}
+
+// A move to an earlier class of the same course takes no hours, so its worth is infinite.
+fn per_hour(relief: Int, hours: Int) -> F64 {
+  if relief == 0 { 0.0 } else { F64(relief) / F64(hours) }
 }
 
 // `effect` is what the route would change, in the form that's needed to measure its worth.
@@ -156,7 +161,7 @@ fn best_for_short_weeks(hub: Hub, classes: [Class]) -> Booking? {
         none => weeks.saved_by(hub, candidate.effect)
       }
 
-      worth(Gap { minimum: saved }, candidate.route.hours(hub))
+      worth(Gap { minimum: saved }, candidate.route.new_hours(hub, classes))
     },
   )
 }
@@ -192,7 +197,11 @@ fn best_of<T>(
       candidate.most_worth > best_worth or (candidate.most_worth == best_worth and ties < max_ties)
     if not is_worth_a_look { break }
     first_step = candidate.route.steps[0]
-    if has_dates.get(first_step) == some(false) {
+
+    // A seat that a later step gives up may make room for the first.
+    is_stuck = has_dates.get(first_step) == some(false)
+      and candidate.route.steps[1..].all(step => booking.slower_seat(hub, classes, step) is none)
+    if is_stuck {
       last_worth[candidate.route] = worthless
       continue
     }
@@ -270,7 +279,7 @@ pub fn candidates(
 // that ends sooner can be worth more.
 fn week_candidates(hub: Hub, classes: [Class], weeks: ShortWeeks) -> List<Candidate<List<Gain>>> {
   short_calls = weeks.calls()
-  routes = Routes(hub, classes)
+  routes = Routes(hub, classes, has_moves: true)
   var found = List<Candidate<List<Gain>>>()
   for agent in 0..hub.people.size {
     var seen = Set<Route>()
@@ -281,7 +290,8 @@ fn week_candidates(hub: Hub, classes: [Class], weeks: ShortWeeks) -> List<Candid
         gains = weeks.soonest_gains(hub, route) else continue
         most = Gap { minimum: weeks.most_saved_by(hub, gains) }
         if most == Gap {} { continue }
-        found.push(Candidate { most_worth: worth(most, route.hours(hub)), route, effect: gains })
+        most_worth = worth(most, route.new_hours(hub, classes))
+        found.push(Candidate { route, most_worth, effect: gains })
       }
     }
   }

@@ -3,7 +3,7 @@ import ./fixtures {
   anouk, billing, bram, call, carla, course, dirk, dutch, german, leave_in, peak_in, returns,
   small_hub,
 }
-import ./hub { Course, Leave }
+import ./hub { Course, Leave, Study }
 import ./model
 
 fn planned(hub: Hub) -> List<Text> {
@@ -255,7 +255,7 @@ fn paves_the_way(hub: Hub, first: Step, second: Step) -> Bool {
     or hub.calls.any(kind => [kind.language, kind.product].sorted() == [skill, next.skill].sorted())
 }
 
-// Each course that would teach an agent something new.
+// Each course that would teach an agent something that they don't have after these classes.
 fn new_steps(hub: Hub, classes: [Class]) -> List<Step> {
   var steps = List<Step>()
   for trainee in 0..hub.people.size {
@@ -381,10 +381,18 @@ test "a plan is never worse than the one for an ordinary week" (seed: u64) {
   }
 }
 
-// The calendar with a step on its earliest dates, in a new class or a free seat.
-fn with_step(hub: Hub, classes: [Class], step: Step) -> List<Class>? {
+// The calendar with a step on its earliest dates, in a new class or a free seat. It replaces any
+// seat for the same skill, and has to end before that would.
+fn with_step(hub: Hub, booked: [Class], step: Step) -> List<Class>? {
   taught = hub.courses[step.course]
+  var classes = copy booked
+  for edit class in classes {
+    if class.course.skill == taught.skill { class.trainees.retain(other => other != step.trainee) }
+  }
+
+  classes.retain(class => not class.trainees.is_empty())
   for first_week in 0..=hub.week_count - taught.weeks {
+    if model.knows(hub, booked, step.trainee, taught.skill, first_week + taught.weeks) { break }
     for at, class in classes {
       if class.course != taught or class.first_week != first_week { continue }
       var joined = copy classes
@@ -401,11 +409,11 @@ fn with_step(hub: Hub, classes: [Class], step: Step) -> List<Class>? {
   none
 }
 
-test "no one more seat could lower a plan's hours under the minimum" (seed: u64) {
+test "no one more seat or move could lower a plan's hours under the minimum" (seed: u64) {
   hub = model.each_hub(seed)
   classes = plan(hub).classes
   under = model.hours_under(hub, classes)
-  for step in new_steps(hub, classes) {
+  for step in new_steps(hub, []) {
     more = with_step(hub, classes, step) else continue
     expect model.hours_under(hub, more) == under
   }
@@ -416,7 +424,7 @@ test "no two seats in a row could lower a plan's hours under the minimum" (seed:
   for edit kind in hub.calls { kind.special_weeks = [peak_in(hub.week_count - 1, 30)] }
   classes = plan(hub).classes
   under = model.hours_under(hub, classes)
-  steps = new_steps(hub, classes)
+  steps = new_steps(hub, [])
   for first in steps {
     paved = with_step(hub, classes, first) else continue
     for second in steps.filter(step => paves_the_way(hub, first, step)) {
@@ -442,7 +450,7 @@ fn expect_best_first(hub: Hub) {
     saved = under - model.hours_under(hub, chosen.classes)
     hours = hours_added(classes, chosen.classes)
     expect saved > 0
-    for step in new_steps(hub, classes) {
+    for step in new_steps(hub, []) {
       more = with_step(hub, classes, step) else continue
       expect (under - model.hours_under(hub, more)) * hours <= saved * hours_added(classes, more)
     }
@@ -470,4 +478,58 @@ test "the generated short hubs often get training for their own weeks" {
   })
 
   expect improved >= 20
+}
+
+// Only Bram can be trained. An ordinary week needs him to learn billing, and the slow course is the
+// cheaper, but Anouk is on leave before it's over.
+fn hub_for_a_move() -> Hub {
+  var hub = small_hub()
+  for trainer in [carla, dirk] { hub.people[trainer].is_agent = false }
+  hub.people[anouk].leave = [leave_in(4)]
+  hub.people[bram].skills = [dutch]
+  hub.calls.truncate(1)
+  hub.courses = [
+    Course { ..course("Slow", billing, 6, [carla]), hours: 3 },
+    course("Quick", billing, 2, [carla]),
+  ]
+  hub
+}
+
+test "a slower seat is given up before the prerequisite of a quicker course is booked" {
+  var hub = hub_for_a_move()
+  hub.courses[1].prerequisites = [returns]
+  hub.courses.push(course("Returns", returns, 1, [dirk]))
+  hub.people[bram].study = Study { weekly: 10, total: 30 }
+  expect plan_ordinary(hub).classes.map(class => copy class.course.name) == ["Slow"]
+  expect planned(hub) == ["Returns for Bram in week 0", "Quick for Bram in week 1"]
+}
+
+test "a move isn't made if it would save nothing, or break a limit" {
+  var hub = hub_for_a_move()
+  expect planned(hub) == ["Quick for Bram in week 0"]
+  match each(0..3) {
+    0 => hub.people[anouk].leave = [leave_in(each(1, 6))]
+    1 => hub.people[bram].study.weekly = 9
+    else => hub.people[bram].study.total = 19
+  }
+
+  expect planned(hub) == ["Slow for Bram in week 0"]
+}
+
+test "a prerequisite moves to a quicker course so that the next class can start sooner" {
+  var hub = hub_for_a_move()
+  hub.courses[0].skill = returns
+  hub.courses[1].skill = returns
+  hub.courses.push(Course { ..course("Billing", billing, 2, [carla]), prerequisites: [returns] })
+  expect planned(hub) == ["Quick for Bram in week 0", "Billing for Bram in week 2"]
+}
+
+test "a trainee moves to an earlier class of their course before anyone else is trained" {
+  var hub = hub_with_leave()
+  hub.people.push(fixtures.agent("Femke", [dutch]))
+  hub.people[dirk].leave = [Leave { first_day: 0, last_day: 41 }]
+  shared = fixtures.class_of(hub.courses[0], 6, carla, [dirk, 5])
+  expect best_for_short_weeks(hub, [shared])?.classes
+      .map(class => (class.first_week, copy class.trainees))
+    == some([(6, [dirk]), (0, [5])])
 }

@@ -12,6 +12,15 @@ pub fn Route.hours(self, hub: Hub) -> Int {
   @steps.sum(step => hub.courses[step.course].total_hours())
 }
 
+// The same, but another class of a course that the trainee is on already adds nothing.
+pub fn Route.new_hours(self, hub: Hub, classes: [Class]) -> Int {
+  @steps.sum(step => {
+    course = hub.courses[step.course]
+    is_on_it = classes.any(class => class.trainees.has(step.trainee) and class.course == course)
+    if is_on_it { 0 } else { course.total_hours() }
+  })
+}
+
 // The skills that the route gives to one of its trainees.
 pub fn Route.skills_for(self, hub: Hub, person: Size) -> List<Size> {
   @steps.filter(step => step.trainee == person).map(step => hub.courses[step.course].skill)
@@ -32,19 +41,17 @@ pub type Routes {
   // The shortest known route to each skill, by person and then by skill. It's empty for a skill
   // that's held already.
   shortest: List<List<Route?>>,
-  hours_studied: List<Int>,  // by person, in the classes that are booked
+  // Whether a step may teach a skill that its trainee has a seat for, to get it sooner.
+  has_moves: Bool,
 }
 
 // Starts from the skills that people will have after these classes. Prerequisites may form a
 // cycle, as with two languages that are each taught from the other, so this improves the table
 // until it settles and doesn't recurse.
-pub fn Routes.new(hub: Hub, classes: [Class]) -> Routes {
+pub fn Routes.new(hub: Hub, classes: [Class], has_moves: Bool = false) -> Routes {
   var routes = Routes {
     shortest: List.filled(hub.people.size, List<Route?>.filled(hub.skills.size, none)),
-    hours_studied: List.filled_by(
-      hub.people.size,
-      person => staffing.hours_studied(classes, person),
-    ),
+    has_moves,
   }
 
   for person in 0..hub.people.size {
@@ -79,15 +86,18 @@ fn Routes.holds(self, person: Size, skill: Size) -> Bool {
   @shortest[person][skill] is some(route) and route.steps.is_empty()
 }
 
+fn Routes.could_learn(self, hub: Hub, person: Size, skill: Size) -> Bool {
+  if @has_moves { not hub.people[person].skills.has(skill) } else { not @holds(person, skill) }
+}
+
 fn has_time_for(hub: Hub, person: Size, course: Course) -> Bool {
   course.hours <= hub.people[person].hours and course.weeks <= hub.week_count
 }
 
 // Booking would refuse a course that's beyond a limit, and it mustn't hide a longer one that isn't.
-fn Routes.may_study(self, hub: Hub, trainee: Size, course: Course) -> Bool {
+fn may_study(hub: Hub, trainee: Size, course: Course) -> Bool {
   study = hub.people[trainee].study
-  is_within(course.hours, study.weekly)
-    and is_within(@hours_studied[trainee] + course.total_hours(), study.total)
+  is_within(course.hours, study.weekly) and is_within(course.total_hours(), study.total)
 }
 
 fn teachers_for(hub: Hub, trainee: Size, course: Course) -> List<Size> {
@@ -99,7 +109,7 @@ fn teachers_for(hub: Hub, trainee: Size, course: Course) -> List<Size> {
 fn Routes.through(self, hub: Hub, trainee: Size, number: Size, start: Route = Route {}) -> Route? {
   course = hub.courses[number]
   if not hub.people[trainee].is_agent or not has_time_for(hub, trainee, course) { return none }
-  if not @may_study(hub, trainee, course) { return none }
+  if not may_study(hub, trainee, course) { return none }
   var route = copy start
   for skill in course.prerequisites {
     if start.teaches(hub, trainee, skill) { continue }
@@ -118,8 +128,9 @@ fn Routes.through(self, hub: Hub, trainee: Size, number: Size, start: Route = Ro
 
 // One route for each course that teaches the skill, since the shortest may not find dates.
 fn Routes.to_skill(self, hub: Hub, agent: Size, skill: Size) -> List<Route> {
-  if @holds(agent, skill) { return [Route {}] }
   var routes = List<Route>()
+  if @holds(agent, skill) { routes.push(Route {}) }
+  if not @could_learn(hub, agent, skill) { return routes }
   for number, course in hub.courses {
     if course.skill == skill and @through(hub, agent, number) is some(route) { routes.push(route) }
   }
@@ -130,7 +141,7 @@ fn Routes.to_skill(self, hub: Hub, agent: Size, skill: Size) -> List<Route> {
 // For each course that teaches the skill, one route for each way to get a prerequisite or to train
 // a teacher.
 fn Routes.detours_to_skill(self, hub: Hub, agent: Size, skill: Size) -> List<Route> {
-  if @holds(agent, skill) { return [] }
+  if not @could_learn(hub, agent, skill) { return [] }
   var routes = List<Route>()
   for number, course in hub.courses {
     if course.skill != skill { continue }
@@ -144,7 +155,7 @@ fn Routes.detours_to_skill(self, hub: Hub, agent: Size, skill: Size) -> List<Rou
   routes
 }
 
-// Returns no routes for an agent who can take the call already.
+// Returns no routes for an agent who can take the call already, unless a move is possible.
 pub fn Routes.to_call(self, hub: Hub, agent: Size, call: Call) -> List<Route> {
   joined(hub, @to_skill(hub, agent, call.language), @to_skill(hub, agent, call.product))
 }

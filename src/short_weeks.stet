@@ -63,7 +63,7 @@ fn ShortWeeks.first_week_with(self, gains: [Gain], person: Size, skill: Size) ->
 }
 
 // What a route would teach, if each step only had to wait for its prerequisites and a teacher.
-// Returns none if one would wait forever.
+// Returns none if one would wait forever, or wouldn't beat a seat that's booked.
 pub fn ShortWeeks.soonest_gains(self, hub: Hub, route: Route) -> List<Gain>? {
   var gains = List<Gain>()
   for step in route.steps {
@@ -75,7 +75,9 @@ pub fn ShortWeeks.soonest_gains(self, hub: Hub, route: Route) -> List<Gain>? {
       start = max(start, try @first_week_with(gains, step.trainee, skill))
     }
 
-    gains.push(Gain { person: step.trainee, skill: course.skill, week: start + course.weeks })
+    week = start + course.weeks
+    if @skilled_from[step.trainee][course.skill] is some(booked) and booked <= week { return none }
+    gains.push(Gain { person: step.trainee, skill: course.skill, week })
   }
 
   gains
