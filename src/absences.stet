@@ -61,8 +61,8 @@ pub type Shortage {
   pub readonly level: Level,
   pub readonly rota: Rota,
   pub readonly bottlenecks: List<Bottleneck>,
-  bottleneck_of: List<Size?>,  // by call
-  spare_hours: List<Int>,      // by person: the most that they could give to a bottleneck
+  pub readonly bottleneck_of: List<Size?>,  // by call
+  pub readonly spare_hours: List<Int>,  // by person: the most that they could give to a bottleneck
 }
   claim bottlenecks.leave_none_out(@bottlenecks, @rota)
 
@@ -234,7 +234,7 @@ pub fn Outlook.most_relief(self, agent: Size, new_calls: [Size]) -> Gap {
   most
 }
 
-pub fn Shortage.most_relief(self, agent: Size, new_calls: [Size]) -> Int {
+fn Shortage.most_relief(self, agent: Size, new_calls: [Size]) -> Int {
   if @spare_hours[agent] == 0 { return 0 }
   var in_reach = 0
   for at, call in new_calls {

@@ -7,7 +7,7 @@ import ./calendar { Calendar }
 import ./hub { Hub }
 import ./routes { Route, Routes, Step }
 import ./seats { Seat }
-import ./short_weeks { Gain, ShortWeeks }
+import ./short_weeks { Opening, ShortWeeks }
 import ./staffing { Class }
 
 // Relief for each hour in class: of the minimum cover first, and then of the full demand.
@@ -158,7 +158,7 @@ fn best_for_short_weeks(hub: Hub, classes: [Class]) -> Booking? {
     (candidate, booked) => {
       saved = match booked {
         some(with_route) => weeks.saved_with(hub, with_route.classes)
-        none => weeks.saved_by(hub, candidate.effect)
+        none => weeks.saved_by(candidate.effect)
       }
 
       worth(Gap { minimum: saved }, candidate.route.new_hours(hub, classes))
@@ -277,10 +277,14 @@ pub fn candidates(
 
 // Every route that might save hours under the minimum. Detours compete with the rest, since one
 // that ends sooner can be worth more.
-fn week_candidates(hub: Hub, classes: [Class], weeks: ShortWeeks) -> List<Candidate<List<Gain>>> {
+fn week_candidates(
+  hub: Hub,
+  classes: [Class],
+  weeks: ShortWeeks,
+) -> List<Candidate<List<Opening>>> {
   short_calls = weeks.calls()
   routes = Routes(hub, classes, has_moves: true)
-  var found = List<Candidate<List<Gain>>>()
+  var found = List<Candidate<List<Opening>>>()
   for agent in 0..hub.people.size {
     var seen = Set<Route>()
     for call in short_calls {
@@ -288,10 +292,11 @@ fn week_candidates(hub: Hub, classes: [Class], weeks: ShortWeeks) -> List<Candid
       for route in routes.to_call(hub, agent, kind) + routes.detours_to_call(hub, agent, kind) {
         if not seen.add(route) { continue }
         gains = weeks.soonest_gains(hub, route) else continue
-        most = Gap { minimum: weeks.most_saved_by(hub, gains) }
+        openings = weeks.openings(hub, gains)
+        most = Gap { minimum: weeks.most_saved_by(openings) }
         if most == Gap {} { continue }
         most_worth = worth(most, route.new_hours(hub, classes))
-        found.push(Candidate { route, most_worth, effect: gains })
+        found.push(Candidate { route, most_worth, effect: openings })
       }
     }
   }

@@ -16,6 +16,9 @@ pub fn hours_under(hub: Hub, classes: [Class]) -> List<Int> {
 // A person has a skill from this week on.
 pub data Gain { person: Size, skill: Size, week: Int }
 
+// A person can take a kind of call from this week on.
+pub data Opening { person: Size, call: Size, week: Int }
+
 // The rota has nobody in class. Classes never add to a week's hours under the minimum, so it's
 // only the skills that people have by then that can change them.
 data ShortWeek { week: Int, shortage: Shortage }
@@ -83,22 +86,29 @@ pub fn ShortWeeks.soonest_gains(self, hub: Hub, route: Route) -> List<Gain>? {
   gains
 }
 
-fn ShortWeeks.can_take(self, hub: Hub, gains: [Gain], person: Size, call: Size, week: Int) -> Bool {
-  [hub.calls[call].language, hub.calls[call].product].all(skill => {
-    @first_week_with(gains, person, skill) is some(first) and first <= week
-  })
+// The calls that these gains let people take, or take sooner.
+pub fn ShortWeeks.openings(self, hub: Hub, gains: [Gain]) -> List<Opening> {
+  var found = List<Opening>()
+  for gain in gains {
+    for call, kind in hub.calls {
+      if kind.language != gain.skill and kind.product != gain.skill { continue }
+      language = @first_week_with(gains, gain.person, kind.language) else continue
+      product = @first_week_with(gains, gain.person, kind.product) else continue
+      found.push_unique(Opening { person: gain.person, call, week: max(language, product) })
+    }
+  }
+
+  found
 }
 
-// The hours under the minimum that these gains would save.
-pub fn ShortWeeks.saved_by(self, hub: Hub, gains: [Gain]) -> Int {
+// The hours under the minimum that these openings would save.
+pub fn ShortWeeks.saved_by(self, openings: [Opening]) -> Int {
   var saved = 0
   for short in @weeks {
-    if @most_saved_in(hub, gains, short) == 0 { continue }
+    if short.most_saved_by(openings) == 0 { continue }
     var rota = copy short.shortage.rota
-    for gain in gains {
-      for call in 0..hub.calls.size {
-        if @can_take(hub, gains, gain.person, call, short.week) { rota.allow(gain.person, call) }
-      }
+    for opening in openings {
+      if opening.week <= short.week { rota.allow(opening.person, opening.call) }
     }
 
     cover.fill(edit rota)
@@ -109,27 +119,23 @@ pub fn ShortWeeks.saved_by(self, hub: Hub, gains: [Gain]) -> Int {
 }
 
 // An upper bound on `saved_by`, which is much quicker to find.
-pub fn ShortWeeks.most_saved_by(self, hub: Hub, gains: [Gain]) -> Int {
-  @weeks.sum(short => @most_saved_in(hub, gains, short))
+pub fn ShortWeeks.most_saved_by(self, openings: [Opening]) -> Int {
+  @weeks.sum(short => short.most_saved_by(openings))
 }
 
-fn ShortWeeks.most_saved_in(self, hub: Hub, gains: [Gain], short: ShortWeek) -> Int {
-  var calls = List<Size>(), in_reach = 0
-  for bottleneck in short.shortage.bottlenecks {
-    before = calls.size
-    for call in bottleneck.calls {
-      if gains.any(gain => @can_take(hub, gains, gain.person, call, short.week)) {
-        calls.push(call)
-      }
-    }
-
-    if calls.size > before { in_reach += bottleneck.shortfall }
+// The two limits are on all of the trainees together, since one of them can free another.
+fn ShortWeek.most_saved_by(self, openings: [Opening]) -> Int {
+  var in_reach = List<Size>(), helpers = List<Size>()
+  for opening in openings {
+    if opening.week > @week { continue }
+    in_reach.push_unique(@shortage.bottleneck_of[opening.call] else continue)
+    helpers.push_unique(opening.person)
   }
 
-  // With two trainees, one can free the other, so their spare hours are no bound.
-  trainee = gains[0].person
-  is_alone = gains.all(gain => gain.person == trainee)
-  if is_alone { short.shortage.most_relief(trainee, calls) } else { in_reach }
+  min(
+    in_reach.sum(bottleneck => @shortage.bottlenecks[bottleneck].shortfall),
+    helpers.sum(person => @shortage.spare_hours[person]),
+  )
 }
 
 // The hours under the minimum that are saved once more training has been booked.

@@ -22,10 +22,9 @@ fn expect_true_savings(seed: u64) {
     classes.push(Class { course: taught, first_week: week, teacher: 0, trainees: [person] })
   }
 
-  if gains.is_empty() { return }
   weeks = ShortWeeks(hub, [])
   saved = model.hours_under(hub, []) - model.hours_under(hub, classes)
-  expect weeks.saved_by(hub, gains) == saved
+  expect weeks.saved_by(weeks.openings(hub, gains)) == saved
   expect weeks.saved_with(hub, classes) == saved
-  expect saved <= weeks.most_saved_by(hub, gains)
+  expect saved <= weeks.most_saved_by(weeks.openings(hub, gains))
 }
