@@ -10,10 +10,18 @@ import ./staffing { Class }
 // `end` is the first week in which the whole route is finished.
 pub data Booking { classes: List<Class>, end: Int }
 
+// How many routes of equal worth are given dates, to see which ends first. A large hub can have
+// hundreds.
+pub const max_ties = 8
+
+pub fn Booking.is_sooner_than(self, other: Booking) -> Bool {
+  (@end, @classes.size) < (other.end, other.classes.size)
+}
+
 // Gives each step the earliest dates that keep the rules. Returns none if a step has none. A
 // trainee who has a seat for a step's skill gives it up, and the step has to end sooner than it
 // would have.
-pub fn book(hub: Hub, classes: [Class], route: Route) -> Booking? {
+pub fn book(hub: Hub, classes: [Class], route: Route, latest_ends: [Int] = []) -> Booking? {
   var booking = Booking { classes: copy classes, end: 0 }
   deadlines = route.steps.map(step => give_up_seat(hub, edit booking.classes, step))
   for at, step in route.steps {
@@ -22,7 +30,7 @@ pub fn book(hub: Hub, classes: [Class], route: Route) -> Booking? {
       edit booking.classes,
       [step.trainee],
       hub.courses[step.course],
-      deadlines[at],
+      min(deadlines[at], latest_ends.get(at) else hub.week_count),
     )
     booking.end = max(booking.end, end)
   }
@@ -32,7 +40,7 @@ pub fn book(hub: Hub, classes: [Class], route: Route) -> Booking? {
 }
 
 // The seat that a step would replace.
-pub fn slower_seat(hub: Hub, classes: [Class], step: Step) -> Seat? {
+fn slower_seat(hub: Hub, classes: [Class], step: Step) -> Seat? {
   class = try classes.find_where(class => {
     class.course.skill == hub.courses[step.course].skill and class.trainees.has(step.trainee)
   })

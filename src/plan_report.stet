@@ -4,7 +4,7 @@ import ./bottlenecks
 import ./calendar { Calendar, keeps_rules }
 import ./hub { Hub, Person, Study }
 import ./layout
-import ./planner { Candidate, NewCalls }
+import ./planner { Candidate }
 import ./risk_report { Group, names }
 import ./seats
 import ./short_weeks
@@ -253,14 +253,14 @@ fn describe_hours_under(hub: Hub, classes: [Class]) -> Text {
 }
 
 // Says why the plan leaves a group as it is.
-fn obstacle(hub: Hub, outlook: Outlook, group: Group, candidates: [Candidate<NewCalls>]) -> Str {
+fn obstacle(hub: Hub, outlook: Outlook, group: Group, candidates: [Candidate]) -> Str {
   shortages = outlook.shortages.filter(shortage => {
     shortage.level is :full and group.shortfalls.any(((away, _)) => away == shortage.away)
   })
 
   would_help = candidates.any(candidate => {
-    new_calls = candidate.effect.calls.filter(call => group.calls.has(call))
-    shortages.any(shortage => shortage.relief(candidate.effect.agent, new_calls) > 0)
+    new_calls = candidate.new_calls.filter(call => group.calls.has(call))
+    shortages.any(shortage => shortage.relief(candidate.agent, new_calls) > 0)
   })
 
   if not would_help {

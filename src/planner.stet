@@ -2,36 +2,25 @@
 // hour in class, and then the one that saves the most hours under the minimum in the plan's own
 // weeks. That gives a good plan quickly, but not always the cheapest or the most complete.
 import ./absences { Gap, Outlook }
-import ./booking { Booking }
+import ./booking { Booking, max_ties }
 import ./calendar { Calendar }
 import ./hub { Hub }
 import ./routes { Route, Routes, Step }
 import ./seats { Seat }
-import ./short_weeks { Opening, ShortWeeks }
+import ./short_weeks
 import ./staffing { Class }
+import ./week_planner
 
 // Relief for each hour in class: of the minimum cover first, and then of the full demand.
 type Worth = (F64, F64)
 
 const worthless: Worth = (0.0, 0.0)
 
-// How many routes of equal worth are given dates, to see which ends first. A large hub can have
-// hundreds.
-const max_ties = 8
-
 fn worth(relief: Gap, hours: Int) -> Worth {
-  (per_hour(relief.minimum, hours), per_hour(relief.full, hours))
+  (F64(relief.minimum) / F64(hours), F64(relief.full) / F64(hours))
 }
 
-// A move to an earlier class of the same course takes no hours, so its worth is infinite.
-fn per_hour(relief: Int, hours: Int) -> F64 {
-  if relief == 0 { 0.0 } else { F64(relief) / F64(hours) }
-}
-
-// `effect` is what the route would change, in the form that's needed to measure its worth.
-pub data Candidate<T> { route: Route, most_worth: Worth, effect: T }
-
-pub data NewCalls { agent: Size, calls: List<Size> }
+pub data Candidate { agent: Size, route: Route, new_calls: List<Size>, most_worth: Worth }
 
 // What a seat may be kept for: just an ordinary week, or the minimum in the plan's own weeks too.
 type Goal = ordinary_week | all_weeks
@@ -51,7 +40,7 @@ pub fn plan(hub: Hub) -> Calendar {
   settle(hub, edit classes, :ordinary_week)
 
   // This ends, since each round lowers the hours under the minimum.
-  while add_for_short_weeks(hub, edit classes) { settle(hub, edit classes, :all_weeks) }
+  while week_planner.add_classes(hub, edit classes) { settle(hub, edit classes, :all_weeks) }
   checked(hub, classes)
 }
 
@@ -114,6 +103,11 @@ fn add_classes(hub: Hub, edit classes: List<Class>) {
   }
 }
 
+// Of the routes that are worth most, this takes the one that ends first, with the fewest classes.
+//
+// Measuring a route is slow, and a route seldom gains worth from the booking of another. So one
+// isn't measured again while its `last_worth` is below the best. The exceptions get their turn in
+// a fresh look.
 fn best_booking(
   hub: Hub,
   classes: [Class],
@@ -121,65 +115,7 @@ fn best_booking(
   by_detours: Bool = false,
 ) -> Booking? {
   outlook = Outlook(hub, classes)
-  best_of(
-    hub,
-    classes,
-    candidates(hub, classes, outlook, by_detours),
-    edit last_worth,
-    (candidate, _) => {
-      worth(
-        outlook.relief(candidate.effect.agent, candidate.effect.calls),
-        candidate.route.hours(hub),
-      )
-    },
-  )
-}
-
-// Books routes that lower the hours under the minimum. Returns whether there were any.
-fn add_for_short_weeks(hub: Hub, edit classes: List<Class>) -> Bool {
-  var has_booked = false
-  while best_for_short_weeks(hub, classes) is some(booked) {
-    classes = booked.classes
-    has_booked = true
-  }
-
-  has_booked
-}
-
-// Every route gets a fresh look each time, as one booking often changes the dates of another.
-fn best_for_short_weeks(hub: Hub, classes: [Class]) -> Booking? {
-  var last_worth = Map<Route, Worth>()
-  weeks = ShortWeeks(hub, classes)
-  best_of(
-    hub,
-    classes,
-    week_candidates(hub, classes, weeks),
-    edit last_worth,
-    (candidate, booked) => {
-      saved = match booked {
-        some(with_route) => weeks.saved_with(hub, with_route.classes)
-        none => weeks.saved_by(candidate.effect)
-      }
-
-      worth(Gap { minimum: saved }, candidate.route.new_hours(hub, classes))
-    },
-  )
-}
-
-// Of the routes that are worth most, this takes the one that ends first, with the fewest classes.
-// `measure` gives a route's worth as it's booked or, with no booking, the most that dates could
-// make it worth.
-//
-// Measuring a route is slow, and a route seldom gains worth from the booking of another. So one
-// isn't measured again while its `last_worth` is below the best. The exceptions get their turn in
-// a fresh look.
-fn best_of<T>(
-  hub: Hub,
-  classes: [Class],
-  take queue: List<Candidate<T>>,
-  edit last_worth: Map<Route, Worth>,
-  measure: fn(Candidate<T>, Booking?) -> Worth,
-) -> Booking? {
+  var queue = candidates(hub, classes, outlook, by_detours)
   for edit candidate in queue {
     if last_worth.get(candidate.route) is some(last) and last < candidate.most_worth {
       candidate.most_worth = last
@@ -197,20 +133,17 @@ fn best_of<T>(
       candidate.most_worth > best_worth or (candidate.most_worth == best_worth and ties < max_ties)
     if not is_worth_a_look { break }
     first_step = candidate.route.steps[0]
-
-    // A seat that a later step gives up may make room for the first.
-    is_stuck = has_dates.get(first_step) == some(false)
-      and candidate.route.steps[1..].all(step => booking.slower_seat(hub, classes, step) is none)
-    if is_stuck {
+    if has_dates.get(first_step) == some(false) {
       last_worth[candidate.route] = worthless
       continue
     }
 
-    at_best = measure(candidate, none)
-    last_worth[candidate.route] = at_best
-    if at_best == worthless or at_best < best_worth { continue }
-    ties = if at_best == best_worth { ties + 1 } else { ties }
-    if at_best == best_worth and ties > max_ties { continue }
+    relief = outlook.relief(candidate.agent, candidate.new_calls)
+    its_worth = worth(relief, candidate.route.hours(hub))
+    last_worth[candidate.route] = its_worth
+    if its_worth == worthless or its_worth < best_worth { continue }
+    ties = if its_worth == best_worth { ties + 1 } else { ties }
+    if its_worth == best_worth and ties > max_ties { continue }
     booked = booking.book(hub, classes, candidate.route) else {
       last_worth[candidate.route] = worthless
       if not has_dates.has(first_step) {
@@ -221,20 +154,14 @@ fn best_of<T>(
       continue
     }
 
-    its_worth = measure(candidate, booked)
-    last_worth[candidate.route] = its_worth
     if its_worth > best_worth {
       (best, best_worth, ties) = (booked, its_worth, 0)
-    } else if its_worth == best_worth and best is some(other) and is_sooner(booked, other) {
+    } else if best is some(other) and booked.is_sooner_than(other) {
       best = booked
     }
   }
 
   best
-}
-
-fn is_sooner(one: Booking, other: Booking) -> Bool {
-  (one.end, one.classes.size) < (other.end, other.classes.size)
 }
 
 // Every route, or every detour, that might relieve a bottleneck.
@@ -243,14 +170,14 @@ pub fn candidates(
   classes: [Class],
   outlook: Outlook,
   by_detours: Bool = false,
-) -> List<Candidate<NewCalls>> {
+) -> List<Candidate> {
   var short_calls = Set<Size>()
   for shortage in outlook.shortages {
     for bottleneck in shortage.bottlenecks { short_calls.extend(bottleneck.calls) }
   }
 
   routes = Routes(hub, classes)
-  var found = List<Candidate<NewCalls>>()
+  var found = List<Candidate>()
   for agent in 0..hub.people.size {
     skills = staffing.final_skills(hub, classes, agent)
     var seen = Set<Route>()
@@ -266,37 +193,7 @@ pub fn candidates(
         new_calls = calls_opened(hub, skills, route.skills_for(hub, agent))
         most = outlook.most_relief(agent, new_calls)
         if most == Gap {} { continue }
-        effect = NewCalls { agent, calls: new_calls }
-        found.push(Candidate { most_worth: worth(most, route.hours(hub)), route, effect })
-      }
-    }
-  }
-
-  found
-}
-
-// Every route that might save hours under the minimum. Detours compete with the rest, since one
-// that ends sooner can be worth more.
-fn week_candidates(
-  hub: Hub,
-  classes: [Class],
-  weeks: ShortWeeks,
-) -> List<Candidate<List<Opening>>> {
-  short_calls = weeks.calls()
-  routes = Routes(hub, classes, has_moves: true)
-  var found = List<Candidate<List<Opening>>>()
-  for agent in 0..hub.people.size {
-    var seen = Set<Route>()
-    for call in short_calls {
-      kind = hub.calls[call]
-      for route in routes.to_call(hub, agent, kind) + routes.detours_to_call(hub, agent, kind) {
-        if not seen.add(route) { continue }
-        gains = weeks.soonest_gains(hub, route) else continue
-        openings = weeks.openings(hub, gains)
-        most = Gap { minimum: weeks.most_saved_by(openings) }
-        if most == Gap {} { continue }
-        most_worth = worth(most, route.new_hours(hub, classes))
-        found.push(Candidate { route, most_worth, effect: openings })
+        found.push(Candidate { agent, most_worth: worth(most, route.hours(hub)), route, new_calls })
       }
     }
   }

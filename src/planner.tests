@@ -338,10 +338,10 @@ test "hours saved are counted from the dates that a class really gets" {
 
   // Bram's 20 h of billing would save 20 h, and Carla's Dutch saves 40 h.
   hub.courses[1].hours = 9
-  expect best_for_short_weeks(hub, [])?.classes
+  expect week_planner.best_booking(hub, [])?.classes
     == some([fixtures.class_of(hub.courses[1], 0, anouk, [carla])])
   hub.courses[1].hours = 11
-  expect best_for_short_weeks(hub, [])?.classes
+  expect week_planner.best_booking(hub, [])?.classes
     == some([fixtures.class_of(hub.courses[0], 3, carla, [bram])])
 }
 
@@ -445,7 +445,7 @@ test "a route for the plan's weeks can gain worth from the booking of another" {
 
 fn expect_best_first(hub: Hub) {
   var classes = plan_ordinary(hub).classes
-  while best_for_short_weeks(hub, classes) is some(chosen) {
+  while week_planner.best_booking(hub, classes) is some(chosen) {
     under = model.hours_under(hub, classes)
     saved = under - model.hours_under(hub, chosen.classes)
     hours = hours_added(classes, chosen.classes)
@@ -529,7 +529,7 @@ test "a trainee moves to an earlier class of their course before anyone else is 
   hub.people.push(fixtures.agent("Femke", [dutch]))
   hub.people[dirk].leave = [Leave { first_day: 0, last_day: 41 }]
   shared = fixtures.class_of(hub.courses[0], 6, carla, [dirk, 5])
-  expect best_for_short_weeks(hub, [shared])?.classes
+  expect week_planner.best_booking(hub, [shared])?.classes
       .map(class => (class.first_week, copy class.trainees))
     == some([(6, [dirk]), (0, [5])])
 }

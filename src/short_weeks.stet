@@ -2,7 +2,7 @@
 import ./absences { Shortage }
 import ./cover
 import ./hub { Hub }
-import ./routes { Route }
+import ./routes { Route, Step }
 import ./staffing { Class }
 
 // The hours that each week is under its minimum.
@@ -14,7 +14,7 @@ pub fn hours_under(hub: Hub, classes: [Class]) -> List<Int> {
 }
 
 // A person has a skill from this week on.
-pub data Gain { person: Size, skill: Size, week: Int }
+data Gain { person: Size, skill: Size, week: Int }
 
 // A person can take a kind of call from this week on.
 pub data Opening { person: Size, call: Size, week: Int }
@@ -65,9 +65,15 @@ fn ShortWeeks.first_week_with(self, gains: [Gain], person: Size, skill: Size) ->
     else @skilled_from[person][skill]
 }
 
-// What a route would teach, if each step only had to wait for its prerequisites and a teacher.
-// Returns none if one would wait forever, or wouldn't beat a seat that's booked.
-pub fn ShortWeeks.soonest_gains(self, hub: Hub, route: Route) -> List<Gain>? {
+// The calls that a route would open, if each step only had to wait for its prerequisites and a
+// teacher. Returns none if one would wait forever, or wouldn't beat a seat that's booked.
+// `not_before` can hold the end of one step back.
+pub fn ShortWeeks.soonest_openings(
+  self,
+  hub: Hub,
+  route: Route,
+  not_before: (Step, Int)? = none,
+) -> List<Opening>? {
   var gains = List<Gain>()
   for step in route.steps {
     course = hub.courses[step.course]
@@ -78,16 +84,33 @@ pub fn ShortWeeks.soonest_gains(self, hub: Hub, route: Route) -> List<Gain>? {
       start = max(start, try @first_week_with(gains, step.trainee, skill))
     }
 
-    week = start + course.weeks
+    var week = start + course.weeks
+    if not_before is some((late, end)) and late == step { week = max(week, end) }
     if @skilled_from[step.trainee][course.skill] is some(booked) and booked <= week { return none }
     gains.push(Gain { person: step.trainee, skill: course.skill, week })
   }
 
-  gains
+  @openings(hub, gains)
+}
+
+// For each step, the last end at which the route might still save enough.
+pub fn ShortWeeks.latest_ends(
+  self,
+  hub: Hub,
+  route: Route,
+  is_enough: fn(Int) -> Bool,
+) -> List<Int> {
+  ends = List.filled_by(hub.week_count, week => week + 1)
+  route.steps.map(step => {
+    ends.partition_point(end => {
+      @soonest_openings(hub, route, (step, end)) is some(openings)
+        and is_enough(@most_saved_by(openings))
+    })
+  })
 }
 
 // The calls that these gains let people take, or take sooner.
-pub fn ShortWeeks.openings(self, hub: Hub, gains: [Gain]) -> List<Opening> {
+fn ShortWeeks.openings(self, hub: Hub, gains: [Gain]) -> List<Opening> {
   var found = List<Opening>()
   for gain in gains {
     for call, kind in hub.calls {
