@@ -21,7 +21,16 @@ pub fn Booking.is_sooner_than(self, other: Booking) -> Bool {
 // Gives each step the earliest dates that keep the rules. Returns none if a step has none. A
 // trainee who has a seat for a step's skill gives it up, and the step has to end sooner than it
 // would have.
-pub fn book(hub: Hub, classes: [Class], route: Route, latest_ends: [Int] = []) -> Booking? {
+//
+// A caller can save time by giving the last end that's any use for each step, and any weeks that
+// are known to meet their minimum.
+pub fn book(
+  hub: Hub,
+  classes: [Class],
+  route: Route,
+  latest_ends: [Int] = [],
+  met_weeks: Set<Int> = Set(),
+) -> Booking? {
   var booking = Booking { classes: copy classes, end: 0 }
   deadlines = route.steps.map(step => give_up_seat(hub, edit booking.classes, step))
   for at, step in route.steps {
@@ -31,6 +40,7 @@ pub fn book(hub: Hub, classes: [Class], route: Route, latest_ends: [Int] = []) -
       [step.trainee],
       hub.courses[step.course],
       min(deadlines[at], latest_ends.get(at) else hub.week_count),
+      met_weeks,
     )
     booking.end = max(booking.end, end)
   }
@@ -92,6 +102,7 @@ fn enroll(
   trainees: [Size],
   course: Course,
   latest_end: Int,
+  met_weeks: Set<Int> = Set(),
 ) -> Int? {
   for trainee in trainees {
     hours = staffing.hours_studied(classes, trainee) + course.total_hours()
@@ -100,8 +111,8 @@ fn enroll(
 
   var free_from = List.filled(course.teachers.size, 0)
   for week in 0..=latest_end - course.weeks {
-    if join_class(hub, edit classes, trainees, course, week)
-        or open_class(hub, edit classes, trainees, course, week, edit free_from) {
+    if join_class(hub, edit classes, trainees, course, week, met_weeks)
+        or open_class(hub, edit classes, trainees, course, week, met_weeks, edit free_from) {
       return week + course.weeks
     }
   }
@@ -115,6 +126,7 @@ fn join_class(
   trainees: [Size],
   course: Course,
   week: Size,
+  met_weeks: Set<Int>,
 ) -> Bool {
   for at in 0..classes.size {
     if classes[at].first_week != week or classes[at].course != course { continue }
@@ -123,7 +135,7 @@ fn join_class(
     classes[at].trainees.extend(trainees)
     if calendar.is_qualified(hub, classes, classes[at])
         and last_bad_week(hub, classes, classes[at]) is none
-        and last_spoiled_week(hub, classes, classes[at]) is none {
+        and last_spoiled_week(hub, classes, classes[at], met_weeks) is none {
       return true
     }
 
@@ -141,6 +153,7 @@ fn open_class(
   trainees: [Size],
   course: Course,
   week: Size,
+  met_weeks: Set<Int>,
   edit free_from: [Int],
 ) -> Bool {
   var possible = List<(Class, Int)>()
@@ -159,7 +172,7 @@ fn open_class(
 
   (best, _) = possible.min_by(((_, shortfall)) => shortfall) else return false
   classes.push(copy best)
-  spoiled_week = last_spoiled_week(hub, classes, best) else return true
+  spoiled_week = last_spoiled_week(hub, classes, best, met_weeks) else return true
 
   // Whoever teaches it, the class can't be over before that week.
   for edit start in free_from { start = max(start, spoiled_week + 1 - course.weeks) }
@@ -176,11 +189,11 @@ fn last_bad_week(hub: Hub, classes: [Class], class: Class) -> Int? {
 }
 
 // The last week after a class in which the other classes take hours that its skill could have
-// given to the minimum.
-fn last_spoiled_week(hub: Hub, classes: [Class], class: Class) -> Int? {
+// given to the minimum. That can't be a week that meets its minimum without the skill.
+fn last_spoiled_week(hub: Hub, classes: [Class], class: Class, met_weeks: Set<Int>) -> Int? {
   end = classes.map(other => other.end()).max() else panic("the class is one of them")
   for week in reverse class.end()..end {
-    if not calendar.spares_minimum(hub, classes, week) { return week }
+    if not met_weeks.has(week) and not calendar.spares_minimum(hub, classes, week) { return week }
   }
 
   none

@@ -25,14 +25,17 @@ data ShortWeek { week: Int, shortage: Shortage }
 
 pub type ShortWeeks {
   weeks: List<ShortWeek>,
-  skilled_from: List<List<Int?>>,  // by person, and then by skill
+  pub readonly met_weeks: Set<Int>,  // all the others
+  skilled_from: List<List<Int?>>,    // by person, and then by skill
 }
 
 pub fn ShortWeeks.new(hub: Hub, classes: [Class]) -> ShortWeeks {
-  var weeks = List<ShortWeek>()
+  var weeks = List<ShortWeek>(), met_weeks = Set<Int>()
   for week in 0..hub.week_count {
     rota = staffing.week_rota(hub, staffing.finished_by(classes, week), week, :minimum)
-    if not rota.is_complete() {
+    if rota.is_complete() {
+      met_weeks.add(week)
+    } else {
       weeks.push(ShortWeek { week, shortage: Shortage(none, :minimum, rota) })
     }
   }
@@ -46,7 +49,7 @@ pub fn ShortWeeks.new(hub: Hub, classes: [Class]) -> ShortWeeks {
     for trainee in class.trainees { skilled_from[trainee][class.course.skill] = class.end() }
   }
 
-  ShortWeeks { weeks, skilled_from }
+  ShortWeeks { weeks, met_weeks, skilled_from }
 }
 
 // The calls that are to blame in any of the weeks.

@@ -69,7 +69,7 @@ fn try_out(
     candidate.route,
     saved => saved > 0 and worth(saved, candidate.hours) >= least,
   )
-  booked = try booking.book(hub, classes, candidate.route, latest_ends)
+  booked = try booking.book(hub, classes, candidate.route, latest_ends, weeks.met_weeks)
   its_worth = worth(weeks.saved_with(hub, booked.classes), candidate.hours)
   (booked, its_worth)
 }
