@@ -199,6 +199,49 @@ pub proof fn absorbs_just_what_it_can(outlook: Outlook, hub: Hub, classes: [Clas
   prove has_level(outlook, hub, classes, :full, hub.people.size)
 }
 
+// With everyone in or any one agent away, an ordinary week after these classes can leave as few
+// hours unanswered as any after the others. That goes for the minimum and for the full demand.
+pub spec fn covers_as_well(hub: Hub, classes: [Class], others: [Class]) -> Bool {
+  every level: Level {
+    covers_one_as_well(hub, classes, others, level, none) and every agent: Size {
+      if agent < hub.people.size and hub.people[agent].is_agent {
+        covers_one_as_well(hub, classes, others, level, agent)
+      }
+    }
+  }
+}
+
+spec fn covers_one_as_well(
+  hub: Hub,
+  classes: [Class],
+  others: [Class],
+  level: Level,
+  away: Size?,
+) -> Bool {
+  every other: Rota {
+    if is_ordinary(other, hub, others, level, away) {
+      any rota: Rota {
+        is_ordinary(rota, hub, classes, level, away) and rota.unanswered() <= other.unanswered()
+      }
+    }
+  }
+}
+
+pub fn is_covered_as_well(hub: Hub, classes: [Class], others: [Class]) -> Bool {
+  claim if result { covers_as_well(hub, classes, others) }
+
+  (outlook, other) = (Outlook(hub, classes), Outlook(hub, others))
+  outlook.is_no_shorter(other, none)
+    and every agent in 0..hub.people.size { outlook.is_no_shorter(other, Size(agent)) }
+}
+
+fn Outlook.is_no_shorter(self, other: Outlook, away: Size?) -> Bool {
+  claim result == every level: Level { @noted(away, level) <= other.noted(away, level) }
+
+  (gap, other_gap) = (@gap(away), other.gap(away))
+  gap.minimum <= other_gap.minimum and gap.full <= other_gap.full
+}
+
 // The sum of the gaps, which the planner tries to bring down to nothing.
 pub fn Outlook.risk(self) -> Gap {
   var risk = Gap {}

@@ -38,10 +38,30 @@ pub spec fn keeps_rules(hub: Hub, classes: [Class]) -> Bool {
       and has_its_trainees(hub, class)
       and class.first_week + class.course.weeks <= hub.week_count
       and has_its_skills(hub, classes, class)
+      and every trainee in class.trainees { is_within_total(hub, classes, trainee) }
       and every week in class.first_week..class.first_week + class.course.weeks {
-        leaves_minimum_intact(hub, classes, week) and has_time_together(hub, class, week)
+        leaves_minimum_intact(hub, classes, week)
+          and has_time_together(hub, class, week)
+          and every trainee in class.trainees { is_within_weekly(hub, classes, trainee, week) }
       }
   }
+}
+
+spec fn is_within_total(hub: Hub, classes: [Class], person: Size) -> Bool {
+  hours = classes.sum(class => {
+    if class.trainees.has(person) { Int(class.course.weeks) * Int(class.course.hours) } else { 0 }
+  })
+
+  person < hub.people.size and if hub.people[person].study.total is some(most) { hours <= most }
+}
+
+spec fn is_within_weekly(hub: Hub, classes: [Class], person: Size, week: Int) -> Bool {
+  hours = classes.sum(class => {
+    is_running = 0 <= week - class.first_week < class.course.weeks
+    if is_running and class.trainees.has(person) { Int(class.course.hours) } else { 0 }
+  })
+
+  person < hub.people.size and if hub.people[person].study.weekly is some(most) { hours <= most }
 }
 
 // The class's hours fit in the weekdays on which none of its people is on leave.
@@ -171,6 +191,21 @@ pub proof fn nobody_is_overbooked(hub: Hub, classes: [Class], person: Size, week
   }
 }
 
+// Rule 10 of NOTES.md, for anyone and any week.
+pub proof fn nobody_studies_too_much(hub: Hub, classes: [Class], person: Size, week: Int) {
+  require keeps_rules(hub, classes) and person < hub.people.size
+  claim is_within_total(hub, classes, person) and is_within_weekly(hub, classes, person, week)
+}
+
+// The harm that a limit of 0 is there to prevent. The hub's file has no course that takes no time.
+pub proof fn a_limit_of_0_means_no_training(hub: Hub, classes: [Class], person: Size) {
+  require keeps_rules(hub, classes) and person < hub.people.size
+  require hub.people[person].study.weekly == some(0) or hub.people[person].study.total == some(0)
+  claim every class in classes {
+    if class.course.weeks > 0 and class.course.hours > 0 { not class.trainees.has(person) }
+  }
+}
+
 fn check(hub: Hub, classes: [Class]) {
   claim if succeeds { keeps_rules(hub, classes) }
 
@@ -206,12 +241,16 @@ pub fn is_qualified(hub: Hub, classes: [Class], class: Class) -> Bool {
 }
 
 fn keeps_total_limits(hub: Hub, classes: [Class], class: Class) -> Bool {
+  claim result == every trainee in class.trainees { is_within_total(hub, classes, trainee) }
+
   class.trainees.all(trainee => {
     is_within(staffing.hours_studied(classes, trainee), hub.people[trainee].study.total)
   })
 }
 
 fn keeps_weekly_limits(hub: Hub, classes: [Class], class: Class, week: Int) -> Bool {
+  claim result == every trainee in class.trainees { is_within_weekly(hub, classes, trainee, week) }
+
   class.trainees.all(trainee => {
     is_within(staffing.hours_studied_in(classes, trainee, week), hub.people[trainee].study.weekly)
   })
@@ -223,6 +262,13 @@ pub fn week_fault(hub: Hub, classes: [Class], week: Int) -> Fault? {
   claim if result is none {
     every class in classes {
       not class.runs_in(week) or has_time_together(hub, class, week)
+    }
+  }
+
+  claim if result is none {
+    every class in classes {
+      not class.runs_in(week)
+        or every trainee in class.trainees { is_within_weekly(hub, classes, trainee, week) }
     }
   }
 

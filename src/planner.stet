@@ -7,7 +7,7 @@ import ./calendar { Calendar }
 import ./hub { Hub }
 import ./routes { Route, Routes, Step }
 import ./seats { Seat }
-import ./short_weeks
+import ./short_weeks { hours_under }
 import ./staffing { Class }
 import ./week_planner
 
@@ -36,12 +36,20 @@ pub fn plan_ordinary(hub: Hub) -> Calendar {
 pub fn plan(hub: Hub) -> Calendar {
   claim calendar.keeps_rules(hub, result.classes)
 
-  var classes = List<Class>()
-  settle(hub, edit classes, :ordinary_week)
+  // Rule 11 of NOTES.md.
+  claim absences.covers_as_well(hub, result.classes, plan_ordinary(hub).classes)
+  claim hours_under(hub, result.classes).sum() <= hours_under(hub, plan_ordinary(hub).classes).sum()
+
+  ordinary = plan_ordinary(hub)
+  var classes = copy ordinary.classes
 
   // This ends, since each round lowers the hours under the minimum.
   while week_planner.add_classes(hub, edit classes) { settle(hub, edit classes, :all_weeks) }
-  checked(hub, classes)
+  fuller = checked(hub, classes)
+  is_no_worse = absences.is_covered_as_well(hub, fuller.classes, ordinary.classes)
+    and hours_under(hub, fuller.classes).sum() <= hours_under(hub, ordinary.classes).sum()
+  if not is_no_worse { panic("the plan is worse than the one for an ordinary week") }
+  fuller
 }
 
 fn checked(hub: Hub, classes: [Class]) -> Calendar {
@@ -65,12 +73,12 @@ fn settle(hub: Hub, edit classes: List<Class>, goal: Goal) {
 // A later choice can make an earlier one pointless. Returns whether any seat was dropped.
 fn drop_needless_seats(hub: Hub, edit classes: List<Class>, goal: Goal) -> Bool {
   risk = Outlook(hub, classes).risk()
-  under = if goal is :all_weeks { some(short_weeks.hours_under(hub, classes)) } else { none }
+  under = if goal is :all_weeks { some(hours_under(hub, classes)) } else { none }
   var has_dropped = false
   for at in reverse 0..classes.size {
     for seat in reverse 0..classes[at].trainees.size {
       fewer = seats.without(classes, Seat { class: at, trainee: classes[at].trainees[seat] })
-      if under is some(hours) and short_weeks.hours_under(hub, fewer) != hours { continue }
+      if under is some(hours) and hours_under(hub, fewer) != hours { continue }
       if Outlook(hub, fewer).risk() == risk and is_allowed(hub, fewer) {
         classes = fewer
         has_dropped = true

@@ -3,10 +3,20 @@ import ./absences { Shortage }
 import ./cover
 import ./hub { Hub }
 import ./routes { Route, Step }
-import ./staffing { Class }
+import ./staffing { Class, is_planned }
+import ./rota { Rota }
 
 // The hours that each week is under its minimum.
 pub fn hours_under(hub: Hub, classes: [Class]) -> List<Int> {
+  claim result.size == hub.week_count
+  claim every week, hours in result {
+    any rota: Rota {
+      is_planned(rota, hub, classes, week, :minimum)
+        and rota.is_best()
+        and rota.unanswered() == hours
+    }
+  }
+
   List.filled_by(
     hub.week_count,
     week => staffing.week_rota(hub, classes, week, :minimum).shortfall(),

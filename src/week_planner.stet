@@ -37,10 +37,8 @@ pub fn best_booking(hub: Hub, classes: [Class]) -> Booking? {
     is_worth_a_look =
       batch[0].most_worth > best_worth or (batch[0].most_worth == best_worth and ties < max_ties)
     if not is_worth_a_look { break }
-    for found in parallel.map(
-      batch,
-      candidate => try_out(hub, classes, weeks, candidate, best_worth),
-    ) {
+    tried = parallel.map(batch, candidate => try_out(hub, classes, weeks, candidate, best_worth))
+    for found in tried {
       (booked, its_worth) = found else continue
       if its_worth > best_worth {
         (best, best_worth, ties) = (booked, its_worth, 0)
