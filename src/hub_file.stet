@@ -91,6 +91,8 @@ spec fn is_hub_of(parsed: Hub, file: HubEntry) -> Bool {
 }
 
 spec fn is_person_of(person: Person, entry: PersonEntry, start: time.Date, skills: [Text]) -> Bool {
+  opaque
+
   person.name == entry.name
     and person.hours == entry.hours
     and are_numbers_of(person.skills, entry.languages + entry.skills, skills)
@@ -103,6 +105,8 @@ spec fn is_person_of(person: Person, entry: PersonEntry, start: time.Date, skill
 
 // Each of an agent's limits is their own if they have one, and otherwise the hub's.
 spec fn has_limits_of(person: Person, entry: PersonEntry, shared: StudyEntry) -> Bool {
+  opaque
+
   if not person.is_agent { return entry.study is none and person.study == Study {} }
   own = entry.study else StudyEntry {}
   person.study.weekly == (if own.weekly is none { shared.weekly } else { own.weekly })
@@ -110,6 +114,8 @@ spec fn has_limits_of(person: Person, entry: PersonEntry, shared: StudyEntry) ->
 }
 
 spec fn is_call_of(call: Call, entry: CallEntry, start: time.Date, skills: [Text]) -> Bool {
+  opaque
+
   is_number_of(call.language, entry.language, skills)
     and is_number_of(call.product, entry.skill, skills)
     and call.usual.full == entry.hours
@@ -136,6 +142,8 @@ spec fn are_apart(runs: [SpecialWeeks]) -> Bool {
 }
 
 spec fn is_course_of(course: Course, entry: CourseEntry, skills: [Text], people: [Text]) -> Bool {
+  opaque
+
   course.name == entry.name
     and is_number_of(course.skill, entry.teaches, skills)
     and are_numbers_of(course.prerequisites, entry.prerequisites, skills)
