@@ -4,6 +4,7 @@ import datetime
 import json
 import os
 import random
+import re
 import subprocess
 
 rng = random.Random(1)
@@ -51,9 +52,27 @@ hub = {
     "demand": [demand(language, product) for language in languages for product in products],
     "courses": [course(skill) for skill in languages + products],
 }
-with open("large.json", "w") as file:
-    json.dump(hub, file)
 
-output = subprocess.check_output([os.environ["PROGRAM"], "plan", "large.json"], text=True)
+
+def plan(*options):
+    with open("large.json", "w") as file:
+        json.dump(hub, file)
+    return subprocess.check_output([os.environ["PROGRAM"], "plan", *options, "large.json"], text=True)
+
+
+def hours_under(output):
+    return int(re.search(r"under the minimum: \d+ \((\d+) h in all\)\n$", output)[1])
+
+
+output = plan()
 assert "can take it" in output.split("ABSENCES TODAY")[0], output
 assert output.endswith("Every kind of call has cover when any one agent is away.\n"), output[-2000:]
+
+# The same hub with limits on study, and a peak in every fifth kind of call.
+hub["study"] = {"weekly": 12, "total": 130}
+for call in hub["demand"][::5]:
+    monday = start + datetime.timedelta(7 * rng.randrange(52))
+    call["special"] = [{"from": str(monday), "weeks": 2, "hours": call["hours"] * 6, "minimum": call["hours"] * 6}]
+output = plan()
+assert "SEATS THAT AN ORDINARY WEEK DOESN'T NEED" in output, output
+assert 2 * hours_under(output) < hours_under(plan("--ordinary")), output[-2000:]
