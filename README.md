@@ -3,11 +3,13 @@
 Plans months of language and product training for a support hub, so that every kind of call has
 cover when someone is away. It finds the groups of demand that depend on too few people, picks
 trainees, teachers and dates, and says which absences the hub can absorb after each course, and in
-which weeks it can't.
+which weeks it can't. It trains for an ordinary week first, and then for any of the plan's own weeks
+that booked leave or a peak leaves under the minimum.
 
     stet build -o cover
     ./cover risks examples/lisbon.json   # what depends on too few people today
     ./cover plan examples/lisbon.json    # that, and the training to mend it
+    ./cover plan --ordinary examples/lisbon.json   # the same, but training only for an ordinary week
 
 Here is part of the plan. [examples/lisbon.txt](examples/lisbon.txt) has all of it.
 
@@ -15,17 +17,23 @@ Here is part of the plan. [examples/lisbon.txt](examples/lisbon.txt) has all of 
       24 h short without Anouk
 
     #  From        To          Course                  h/week  Teacher          Trainees
-    2  2027-01-18  2027-02-05  Billing                     10  Sofia            Mia
-    3  2027-01-11  2027-04-02  Dutch from German            8  Language school  Jonas
+    3  2027-01-18  2027-02-05  Billing                     10  Sofia            Bram, Mia
+    4  2027-01-11  2027-04-02  Dutch from German            8  Language school  Jonas
 
-    From 2027-04-05, after #3 Dutch from German
+    SEATS THAT AN ORDINARY WEEK DOESN'T NEED
+      Without Bram in #3 Billing: 32 h more under the minimum
+
+    From 2027-04-05, after #4 Dutch from German
       Newly absorbed: Anouk, Bram
 
     ABSENCES THAT SOME WEEKS CAN'T ABSORB (with their leave, peaks and classes)
-      2027-01-18 to 2027-01-22: João (12 h short), Sofia (2 h short)
+      2027-01-18 to 2027-01-22: João (12 h short), Marta (8 h short), Rui (8 h short), Sofia (2 h short)
 
 "Absorbed" is for an ordinary week, so look at that last section before you grant leave. It gives the
 hours that a week's absence would add: `under` the minimum, or else `short` of the full demand.
+
+A seat's hours include those of any seats that build on it, so don't add them up. If any week is
+still under its minimum, the last line says how many are, and by how many hours in all.
 
 It exits with 0 once it has printed a report, even one with gaps left, with 1 for a mistake in the
 hub's file, with 2 for a wrong command or a file that it can't read, and with 3 if output was lost.
@@ -39,10 +47,11 @@ look like `2027-01-11`. A field with a `?` can be left out.
 |-|-|
 | `start`, `weeks` | The plan's first Monday, and its length. |
 | `languages`, `skills` | The name of every language and product skill. |
-| `agents` | Each one's `name`, `hours`, `languages?`, `skills?` and `leave?`, a list of `from` and `to` dates. |
-| `trainers?` | The same, for those who teach but take no calls, such as a language school. |
+| `agents` | Each one's `name`, `hours`, `languages?`, `skills?` and `leave?`, a list of `from` and `to` dates, and `study?`. |
+| `trainers?` | The same, for those who teach but take no calls, such as a language school. They can't have `study`. |
 | `demand` | Each kind of call's `language` and `skill` (an agent needs both), its usual `hours`, and the `minimum` that classes must leave. `special?` lists peaks and lulls, each with `from` (a Monday), `weeks`, `hours` and `minimum`. |
 | `courses?` | Each one's `name`, the language or skill that it `teaches`, its `prerequisites?`, `weeks`, `hours`, `seats` and `teachers`. An agent who's listed but lacks the skill can teach once they've learned it. Trainers take no courses. |
+| `study?` | The most hours that one agent may spend as a trainee in any week (`weekly?`) and in the whole plan (`total?`). Teaching doesn't count, and 0 means no training. An agent's own field replaces the hub's, and with neither there's no limit. |
 
 Classes may run in a week that misses its minimum, so long as they leave it no more hours under than
 it would be with none of them running. So a kind of call that nobody can take yet can have its real
@@ -50,9 +59,9 @@ minimum.
 
 ## What you can rely on
 **Proved,** for every run that prints a report. Nothing proves that a run ends, or never panics.
-- Reading the file loses and adds nothing: every person's hours, skills and leave, every call's
-  demand and special weeks, and every course with all of its prerequisites and teachers. The proof
-  starts from the decoded JSON.
+- Reading the file loses and adds nothing: every person's hours, skills, leave and limits on study,
+  every call's demand and special weeks, and every course with all of its prerequisites and teachers.
+  The proof starts from the decoded JSON.
 - A week's hours are what all of a person's leave leaves them, and its demand is that of the special
   weeks that it's in, or else the usual one.
 - Wherever the program shares out a week's hours, each of an agent's hours goes to at most one kind of
@@ -66,9 +75,11 @@ minimum.
 - An agent is listed for one of the plan's weeks exactly when an ordinary week could absorb their
   absence, with the skills that people have by then, and that week as planned can't. The hours that
   it costs are exact.
- week leaves short is put in a group. No group is dropped if it's short
+- Every call that an ordinary week leaves short is put in a group. No group is dropped if it's short
   with everyone in, or if the absent agent could take one of its calls and adds to the gap. Which
   calls make up a group, its hours, and that no other group is listed are only tested.
+- The hours that each week is under its minimum are exact. Counting and adding them for the last line
+  is only tested.
 
 These proofs stop at the values that a report is made from. Handing the hub on from the file, and
 each value to the right section, is only tested, and so is the wording.
@@ -82,20 +93,41 @@ program would stop and print no plan.
 - Every class is of one of the hub's courses, has one of its teachers, and ends within the plan. Its
   trainees are agents other than the teacher, with a seat each. Nobody has more hours of class than
   of work, and each class fits in the days on which none of its people is on leave.
+- Nobody studies beyond their weekly or total limit.
+- `plan` leaves no more hours under the minimum in all than `plan --ordinary` does. At its end, an
+  ordinary week is covered at least as well, with everyone in and with any one agent away.
 
 **Only tested,** mostly against a slow model on generated hubs of up to nine people and five kinds of
 call: that a good file is accepted and a bad one refused, that the check accepts every calendar which
 keeps the rules, that no class could start sooner or join another, that no seat in the plan is
-needless, that no further class would help, alone or after one that paves the way for it, the weeks
-that fall short, why a group is left fragile, and the printed text, which the tests read back.
+needless, that no further class or move would help, alone or after one that paves the way for it,
+that no single seat saves more hours under the minimum for its cost than the training that's chosen,
+the seats that an ordinary week doesn't need, the weeks that fall short, why a group is left fragile,
+and the printed text, which the tests read back.
 
-The planner takes the most useful training first, and its plan isn't always the cheapest. It can miss
-training that only helps if two agents both retrain, that only fits if another class is put off or
-first frees its teacher, or that needs a longer course deep in a chain of prerequisites, or at two
-places in it. It also passes over dates on which a new skill would make its trainee needed in a later
-short week when they're in another class, even if moving that class or training someone else would
-mend that.
+The planner takes the most useful training first, and its plan isn't always the cheapest. For an
+ordinary week and for the plan's own weeks alike, it can miss training that:
+- only helps if two agents both retrain;
+- only fits if another class is put off or first frees its teacher;
+- needs a longer or a quicker course deep in a chain of prerequisites, or at two places in it;
+- only fits someone's limits if they first give up a seat in another skill, even one that the
+  training would make needless.
 
-A year for 200 agents and 160 kinds of call takes 1 to 12 seconds, or nearly a minute if every week's
-minimum needs all of everyone's hours. Ones for 500 agents and 300 kinds have taken from 4 seconds to
-3 minutes.
+It also passes over dates on which a new skill would make its trainee needed in a later short week
+when they're in another class, even if moving that class or training someone else would mend that.
+And a move isn't undone if later training would have let the cheaper course do.
+
+These are times to plan a year, on four cores. A hub of 25 agents takes a fraction of a second.
+
+| Hub | `plan --ordinary` | `plan` |
+|-|-|-|
+| 200 agents and 160 kinds of call, with no week under the minimum | 1 s | 1 s |
+| with a few weeks under it for leave | 1.5 s | 2.5 s |
+| with peaks that leave it 3,000 h under | 2 s | 5 to 15 s |
+| with peaks that leave it 12,000 h under | 4 s | 2 min |
+| with dozens of calls that nobody can take, and too few teachers | 70 s | 5 min |
+| 500 agents and 300 kinds, with no week under the minimum | 7 s | 8 s |
+| with weeks under it for leave, or for peaks too | 14 to 17 s | 22 to 65 s |
+
+The search is slowest when much training would help but can't get dates. For 200 agents, it can take
+from one to several minutes to find that no week has an hour to spare.
