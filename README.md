@@ -129,5 +129,5 @@ These are times to plan a year, on four cores. A hub of 25 agents takes a fracti
 | 500 agents and 300 kinds, with no week under the minimum | 7 s | 8 s |
 | with weeks under it for leave, or for peaks too | 14 to 17 s | 22 to 65 s |
 
-The search is slowest when much training would help but can't get dates. For 200 agents, it can take
-from one to several minutes to find that no week has an hour to spare.
+The search is slowest when much training would help but can't get dates. For 200 agents, either plan
+takes about 50 s if every week's minimum needs all of everyone's hours.
