@@ -1,6 +1,13 @@
 # Notes
 
 ## Open questions about the spec
+- **May a volunteer take hours that the minimum needs?** The ticket's conditions for a volunteer don't
+  mention the minimum, but rule 3 outranks them. So an agent is passed over if the class would add to
+  a week's hours under the minimum, or if their new skill would make someone needed in a later short
+  week when they're in class. The second can refuse a seat that would have left that week better off.
+- **May one volunteer count on another?** Rule 3 uses volunteers' new skills, since it isn't one of the
+  three things that ignore them. So if one drops out, a later volunteer's hours in class may take a
+  week under its minimum. The alternative is to seat only those who fit whoever else drops out.
 - **What does a move to a quicker course cost?** It's ranked by all the hours of the new course, with
   no credit for the seat that's given up, just as a new seat gets none for one that it displaces. An
   earlier class of the same course costs nothing. The alternative is to count only the extra hours,
@@ -17,15 +24,19 @@
 5. I'm told that the hub can absorb an absence exactly when it can.
 6. Nobody is sent on a course that the plan could do without. A seat stays only if taking it out
    would leave an ordinary week less covered, add hours under the minimum, or break a rule.
+   Volunteers keep their seats, and don't count when the others are judged.
 7. Every group of demand that's short with everyone in, or that an absence leaves short, is listed.
-8. Nothing that the hub's file says is left out: no prerequisite, spell of leave, special week or
-   limit on study.
+8. Nothing that the hub's file says is left out: no prerequisite, spell of leave, special week, limit
+   on study or wish.
 9. An agent who's called absorbed is listed for a week exactly when that week, as planned, can't
    absorb their absence. The list that counts is the latest one dated on or before its Monday, or
    else today's.
 10. Nobody studies beyond their weekly or total limit. Teaching doesn't count.
 11. `plan` never leaves an ordinary week less covered at its end, or more hours under the minimum in
-    all, than `plan --ordinary` does.
+    all, than `plan --ordinary` does. Volunteers count on neither side.
+12. Volunteers never add or move a class, change its teacher, or take another trainee's seat. Each
+    wants what the class teaches, lacks it, and has no other seat for it.
+13. A file with no `wants` gets the planner's calendar as it is, and no line about waiting.
 
 ## Other rules that a user would notice
 - The absences today and after each course are for an ordinary week: usual demand, and nobody else on
@@ -46,9 +57,14 @@
 - A seat is listed as one that an ordinary week doesn't need if, without it and all the seats that
   then lack a prerequisite or a qualified teacher, an ordinary week is covered just as well and the
   plan's weeks have more hours under the minimum. No other teacher steps in, and no class moves. So
-  `plan --ordinary` can list one too, if its trainee covers the phones during a later class.
+  `plan --ordinary` can list one too, if its trainee covers the phones during a later class. The
+  section is worked out with no volunteers.
 - Limits on study play no part in whether training "would help" a group. `"study": {}` sets no limit,
   and `null` is refused, as is any `study` on a trainer.
+- Empty seats are offered once, class by class in the calendar's order, and to agents in the file's
+  order. The order of an agent's `wants` gives no priority, and a seat isn't offered again to someone
+  who was passed over. A volunteer's leave mustn't leave the class's other people too few days.
+- `"wants": null` is refused, and so is any `wants` on a trainer, even an empty one.
 - A class gets the earliest dates that keep the rules, even if that leaves calls above the minimum
   unanswered. The plan lists those weeks.
 - A new skill can make a trainee needed in a later short week, when they're booked for another class.
