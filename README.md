@@ -47,8 +47,8 @@ look like `2027-01-11`. A field with a `?` can be left out.
 |-|-|
 | `start`, `weeks` | The plan's first Monday, and its length. |
 | `languages`, `skills` | The name of every language and product skill. |
-| `agents` | Each one's `name`, `hours`, `languages?`, `skills?` and `leave?`, a list of `from` and `to` dates, and `study?`. |
-| `trainers?` | The same, for those who teach but take no calls, such as a language school. They can't have `study`. |
+| `agents` | Each one's `name`, `hours`, `languages?`, `skills?` and `leave?`, a list of `from` and `to` dates, `study?`, and `wants?`, the languages and skills that they'd like to learn. |
+| `trainers?` | The same, for those who teach but take no calls, such as a language school. They can't have `study` or `wants`. |
 | `demand` | Each kind of call's `language` and `skill` (an agent needs both), its usual `hours`, and the `minimum` that classes must leave. `special?` lists peaks and lulls, each with `from` (a Monday), `weeks`, `hours` and `minimum`. |
 | `courses?` | Each one's `name`, the language or skill that it `teaches`, its `prerequisites?`, `weeks`, `hours`, `seats` and `teachers`. An agent who's listed but lacks the skill can teach once they've learned it. Trainers take no courses. |
 | `study?` | The most hours that one agent may spend as a trainee in any week (`weekly?`) and in the whole plan (`total?`). Teaching doesn't count, and 0 means no training. An agent's own field replaces the hub's, and with neither there's no limit. |

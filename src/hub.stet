@@ -23,6 +23,7 @@ pub data Person {
   is_agent: Bool = true,  // The others are trainers, who only teach.
   leave: List<Leave> = [],
   study: Study = Study {},
+  wants: List<Size> = [],  // the skills that they'd like to learn
 }
 
 // The most hours that an agent may spend as a trainee, in any week and in the whole plan.

@@ -30,6 +30,7 @@ data PersonEntry {
   skills: List<Name> = [],
   leave: List<LeaveEntry> = [],
   study: StudyEntry? = none,
+  wants: List<Name>? = none,
 }
 
 data StudyEntry { weekly: Limit? = none, total: Limit? = none }
@@ -96,6 +97,8 @@ spec fn is_person_of(person: Person, entry: PersonEntry, start: time.Date, skill
   person.name == entry.name
     and person.hours == entry.hours
     and are_numbers_of(person.skills, entry.languages + entry.skills, skills)
+    and are_numbers_of(person.wants, entry.wants else [], skills)
+    and (person.is_agent or entry.wants is none)
     and person.leave.size == entry.leave.size
     and every at, leave in person.leave {
       leave.first_day == time.days_between(start, entry.leave[at].from)
@@ -286,6 +289,10 @@ fn Scope.person(self, entry: PersonEntry, is_agent: Bool) -> Person {
     fail Invalid { message: "{entry.name}: a trainer takes no courses, so can't have \"study\"" }
   }
 
+  if not is_agent and entry.wants is not none {
+    fail Invalid { message: "{entry.name}: a trainer takes no courses, so can't have \"wants\"" }
+  }
+
   study = Study {
     weekly: entry.study?.weekly else @study.weekly,
     total: entry.study?.total else @study.total,
@@ -303,6 +310,7 @@ fn Scope.person(self, entry: PersonEntry, is_agent: Bool) -> Person {
       last_day: @day(leave.to),
     }),
     study: if is_agent { study } else { Study {} },
+    wants: @skills.distinct_numbers(entry.wants else [], entry.name),
   }
 }
 

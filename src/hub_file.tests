@@ -144,6 +144,25 @@ test "a trainer can't have limits on study" {
   expect complaint(`"hours": 6,`, `"hours": 6, "study": null,`).contains("study")
 }
 
+test "wishes keep their order, and a repeated one counts once" {
+  wants = `"hours": 40, "wants": ["BILLING", "dutch", "billing", "German"],`
+  expect parse(sample.replace(`"hours": 40,`, wants)).people[0].wants == [2, 0, 1]
+  expect parse(sample.replace(`"hours": 40,`, `"hours": 40, "wants": [],`)) == parse(sample)
+}
+
+test "wishes have to be a list of known names" {
+  expect complaint(`"hours": 40,`, `"hours": 40, "wants": ["Dutch", "Danish"],`)
+    == `João: there's no language or skill called "Danish"`
+  wrong = each("null", `"Dutch"`, "[null]", "[1]", `[""]`)
+  expect complaint(`"hours": 40,`, `"hours": 40, "wants": ` + wrong + ",").contains("wants")
+}
+
+test "a trainer can't have wishes" {
+  expect complaint(`"hours": 6,`, `"hours": 6, "wants": ` + each("[]", `["German"]`) + ",")
+    == `Tutor: a trainer takes no courses, so can't have "wants"`
+  expect complaint(`"hours": 6,`, `"hours": 6, "wants": null,`).contains("wants")
+}
+
 test "a damaged file is read or refused, without a panic" (position: u16, new_byte: u8?) {
   var damaged = copy sample.bytes
   at = Int(position) % damaged.size
@@ -190,6 +209,7 @@ fn person_for(written: Hub, person: Person, language_count: Size) -> Text {
     ("leave", array(spells)),
   ]
   if not limits.is_empty() { fields.push(("study", object(limits))) }
+  if not person.wants.is_empty() { fields.push(("wants", skills_for(written, person.wants))) }
   object(fields)
 }
 
@@ -243,7 +263,7 @@ test "a hub that's written out is read back whole" (seed: u64) {
   var written = model.random_hub(seed)
   agent_count = written.people.count(person => person.is_agent)
   for at in 0..written.people.size { written.people[at].is_agent = at < agent_count }
-  written = model.with_limits(written, seed)
+  written = model.with_wishes(model.with_limits(written, seed), seed)
   language_count = written.calls.map(call => call.product).min() else 2
   expect parse(file_for(written, language_count)) == written
 }

@@ -77,3 +77,18 @@ test "risks ignores limits on study, and a trainer's are a mistake in the file" 
     expect result.exit_code == 1 and result.stdout == "" and result.stderr.contains("study")
   })
 }
+
+test "risks ignores wishes, and an unknown one or a trainer's is a mistake" with scenarios {
+  with_tool(() => {
+    text = lisbon.utf8_lossy()
+    scenarios.write_file("keen.json", text.replace(`"Rui", "h`, `"Rui", "wants": ["Dutch"], "h`))
+    expect run_command("risks keen.json") == run_command("risks hub.json")
+    (name, wish, blamed) = each(("Rui", "Danish", "Danish"), ("Language school", "Dutch", "wants"))
+    scenarios.write_file(
+      "wrong.json",
+      text.replace("\"name\": \"{name}\",", "\"name\": \"{name}\", \"wants\": [\"{wish}\"],"),
+    )
+    result = run_command("{each("plan", "risks")} wrong.json")
+    expect result.exit_code == 1 and result.stdout == "" and result.stderr.contains(blamed)
+  })
+}

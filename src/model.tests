@@ -70,6 +70,19 @@ pub fn with_limits(take hub: Hub, seed: u64) -> Hub {
   hub
 }
 
+// Has agents want most of the skills, in no order, whether they have them or not.
+pub fn with_wishes(take hub: Hub, seed: u64) -> Hub {
+  var rng = random.new(seed +% 3)
+  skill_count = hub.skills.size
+  for edit person in hub.people {
+    if not person.is_agent { continue }
+    person.wants = some_of(edit rng, skill_count, 70)
+    rng.shuffle(edit person.wants)
+  }
+
+  hub
+}
+
 // Runs the test on a hub of each kind, with limits on study and without.
 pub fn each_hub(seed: u64) -> Hub {
   hub = if each(false, true) { short_hub(seed) } else { random_hub(seed) }
