@@ -104,11 +104,7 @@ fn enroll(
   latest_end: Int,
   met_weeks: Set<Int> = Set(),
 ) -> Int? {
-  for trainee in trainees {
-    hours = staffing.hours_studied(classes, trainee) + course.total_hours()
-    if not is_within(hours, hub.people[trainee].study.total) { return none }
-  }
-
+  if not fits_total_limits(hub, classes, trainees, course) { return none }
   var free_from = List.filled(course.teachers.size, 0)
   for week in 0..=latest_end - course.weeks {
     if join_class(hub, edit classes, trainees, course, week, met_weeks)
@@ -118,6 +114,13 @@ fn enroll(
   }
 
   none
+}
+
+fn fits_total_limits(hub: Hub, classes: [Class], trainees: [Size], course: Course) -> Bool {
+  trainees.all(trainee => {
+    hours = staffing.hours_studied(classes, trainee) + course.total_hours()
+    is_within(hours, hub.people[trainee].study.total)
+  })
 }
 
 fn join_class(
@@ -130,18 +133,32 @@ fn join_class(
 ) -> Bool {
   for at in 0..classes.size {
     if classes[at].first_week != week or classes[at].course != course { continue }
-    seats_taken = classes[at].trainees.size
-    if seats_taken + trainees.size > course.seats { continue }
-    classes[at].trainees.extend(trainees)
-    if calendar.is_qualified(hub, classes, classes[at])
-        and last_bad_week(hub, classes, classes[at]) is none
-        and last_spoiled_week(hub, classes, classes[at], met_weeks) is none {
-      return true
-    }
-
-    classes[at].trainees.truncate(seats_taken)
+    if take_seats(hub, edit classes, at, trainees, met_weeks) { return true }
   }
 
+  false
+}
+
+// Gives free seats in one class to agents who aren't in it, or returns false if that would break a
+// rule.
+pub fn take_seats(
+  hub: Hub,
+  edit classes: List<Class>,
+  at: Size,
+  trainees: [Size],
+  met_weeks: Set<Int>,
+) -> Bool {
+  seats_taken = classes[at].trainees.size
+  if seats_taken + trainees.size > classes[at].course.seats { return false }
+  if not fits_total_limits(hub, classes, trainees, classes[at].course) { return false }
+  classes[at].trainees.extend(trainees)
+  if calendar.is_qualified(hub, classes, classes[at])
+      and last_bad_week(hub, classes, classes[at]) is none
+      and last_spoiled_week(hub, classes, classes[at], met_weeks) is none {
+    return true
+  }
+
+  classes[at].trainees.truncate(seats_taken)
   false
 }
 

@@ -31,6 +31,26 @@ pub fn Calendar.new(hub: Hub, proposed: [Class]) -> Calendar {
   Calendar { classes }
 }
 
+// Checks this calendar's classes with other trainees. They keep their order, and so their numbers.
+pub fn Calendar.with_trainees(self, hub: Hub, take classes: List<Class>) -> Calendar {
+  proved require are_same_classes(classes, @classes)
+  claim if succeeds {
+    result.classes == classes and keeps_rules(hub, result.classes)
+  }
+
+  check(hub, classes)
+  Calendar { classes }
+}
+
+// They have the same courses, dates and teachers, in the same order.
+pub spec fn are_same_classes(classes: [Class], others: [Class]) -> Bool {
+  classes.size == others.size and every at, class in classes {
+    class.course == others[at].course
+      and class.first_week == others[at].first_week
+      and class.teacher == others[at].teacher
+  }
+}
+
 pub spec fn keeps_rules(hub: Hub, classes: [Class]) -> Bool {
   every class in classes {
     hub.courses.has(class.course)

@@ -326,6 +326,23 @@ fn studies_too_much(hub: Hub, classes: [Class], person: Size) -> Bool {
     or (total is some(in_all) and by_week.sum() > in_all)
 }
 
+// Class by class, each agent who wants its skill and wouldn't otherwise get it takes a seat, if the
+// whole calendar is then still allowed.
+pub fn with_volunteers(hub: Hub, planned: [Class]) -> List<Class> {
+  var classes = copy planned
+  for at, class in planned {
+    for number, person in hub.people {
+      if not person.wants.has(class.course.skill) { continue }
+      if knows(hub, classes, number, class.course.skill, hub.week_count) { continue }
+      var fuller = copy classes
+      fuller[at].trainees.push(number)
+      if is_allowed(hub, fuller) { classes = fuller }
+    }
+  }
+
+  classes
+}
+
 // Rules 1 to 4 and 10 of NOTES.md.
 pub fn is_allowed(hub: Hub, classes: [Class]) -> Bool {
   for class in classes {
