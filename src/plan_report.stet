@@ -9,17 +9,21 @@ import ./risk_report { Group, names }
 import ./seats
 import ./short_weeks
 import ./staffing { Class, finished_by }
+import ./volunteers
 import ./week_absences { Absence, can_absorb_in, is_listed }
 
-pub fn report(hub: Hub, calendar: Calendar) -> Text {
+// `plan` is the planner's calendar. The report is of that with volunteers in its empty seats, but
+// they may drop out, so what a seat is needed for is judged without them.
+pub fn report(hub: Hub, plan: Calendar) -> Text {
   // The calendar was checked against this hub, and not some other.
-  proved require keeps_rules(hub, calendar.classes)
+  proved require keeps_rules(hub, plan.classes)
 
+  calendar = volunteers.fill_seats(hub, plan)
   classes = calendar.classes
   sections = [
     risk_report.report(hub, Outlook(hub, [])),
-    describe_calendar(hub, classes),
-    describe_extra_seats(hub, calendar),
+    describe_calendar(hub, classes, plan),
+    describe_extra_seats(hub, plan),
     describe_progress(hub, calendar),
     describe_short_weeks(hub, classes),
     describe_unabsorbed(hub, classes),
@@ -28,7 +32,7 @@ pub fn report(hub: Hub, calendar: Calendar) -> Text {
   sections.filter(section => not section.is_empty()).join("\n")
 }
 
-fn describe_calendar(hub: Hub, classes: [Class]) -> Text {
+fn describe_calendar(hub: Hub, classes: [Class], plan: Calendar) -> Text {
   heading = "TRAINING CALENDAR ({hub.monday(0)} to {hub.friday(hub.week_count - 1)})\n"
   if classes.is_empty() { return "{heading}  No classes.\n" }
   var rows: List<List<Text>> = [["#", "From", "To", "Course", "h/week", "Teacher", "Trainees"]]
@@ -40,13 +44,20 @@ fn describe_calendar(hub: Hub, classes: [Class]) -> Text {
       class.course.name,
       "{class.course.hours}",
       hub.people[class.teacher].name,
-      names(hub, class.trainees.sorted()).join(", "),
+      describe_trainees(hub, class, plan.classes[at].trainees),
     ])
   }
 
   hours = classes.sum(class => class.course.total_hours() * class.trainees.size)
   total = "  Trainees spend {hours.with_commas()} h in class in all.\n"
   heading + layout.columns(rows, [:right, :left, :left, :left, :right]) + total
+}
+
+// Those whom the planner chose come first, and then the volunteers.
+fn describe_trainees(hub: Hub, class: Class, chosen: [Size]) -> Text {
+  others = class.trainees.filter(trainee => not chosen.has(trainee))
+  marked = names(hub, others.sorted()).map(name => "{name} (volunteer)")
+  (names(hub, chosen.sorted()) + marked).join(", ")
 }
 
 fn describe_extra_seats(hub: Hub, calendar: Calendar) -> Text {

@@ -421,3 +421,34 @@ test "a seat is listed exactly when the model finds that only the plan's weeks n
   expect printed.section(text, "SEATS") == lines
   expect text.contains("in class in all.\n\nSEATS") == not lines.is_empty()
 }
+
+test "volunteers are marked, and follow the planner's trainees in the file's order" (seed: u64) {
+  hub = model.with_wishes(model.each_hub(seed), seed)
+  plan = planner.plan(hub)
+  text = report(hub, plan)
+  classes = model.with_volunteers(hub, plan.classes)
+  for at, class in classes {
+    chosen = plan.classes[at].trainees.sorted()
+    entries = chosen.map(agent => "person{agent}")
+      + class.trainees[chosen.size..].map(agent => "person{agent} (volunteer)")
+    expect printed.section(text, "TRAINING")[at + 1].ends_with("  {entries.join(", ")}")
+  }
+
+  expect model.is_allowed(hub, printed.classes_in(hub, text))
+  hours = classes.sum(class => class.trainees.size * class.course.weeks * class.course.hours)
+  expect classes.is_empty() or text.contains("Trainees spend {hours.with_commas()} h in class")
+}
+
+test "the section on seats ignores volunteers, and the rest count them like anyone" (seed: u64) {
+  hub = model.each_hub(seed)
+  keen = model.with_wishes(hub, seed)
+  plan = planner.plan(keen)
+  text = report(keen, plan)
+  expect printed.section(text, "SEATS") == printed.section(report(hub, plan), "SEATS")
+  as_trainees = report(hub, Calendar(hub, model.with_volunteers(keen, plan.classes)))
+  for heading in [
+    "DEMAND", "ABSENCES TODAY", "ABSENCES AFTER", "WEEKS", "ABSENCES THAT", "AT THE",
+  ] {
+    expect printed.section(text, heading) == printed.section(as_trainees, heading)
+  }
+}

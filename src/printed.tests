@@ -79,7 +79,7 @@ pub fn classes_in(hub: Hub, report: Str) -> List<Class> {
     (first_day, last_day) = (day_of(hub, row[1]), day_of(hub, row[2]))
     expect first_day % 7 == 0 and last_day == first_day + 7 * course.weeks - 3
     expect row[4] == "{course.hours}"
-    trainees = row[6..].map(name => number_of(hub, name))
+    trainees = row[6..].filter(word => word != "(volunteer)").map(name => number_of(hub, name))
     classes.push(Class {
       course,
       first_week: first_day / 7,
