@@ -22,7 +22,7 @@ pub fn report(hub: Hub, plan: Calendar) -> Text {
   classes = calendar.classes
   sections = [
     risk_report.report(hub, Outlook(hub, [])),
-    describe_calendar(hub, classes, plan),
+    describe_calendar(hub, classes, plan) + describe_waiting(hub, classes),
     describe_extra_seats(hub, plan),
     describe_progress(hub, calendar),
     describe_short_weeks(hub, classes),
@@ -58,6 +58,17 @@ fn describe_trainees(hub: Hub, class: Class, chosen: [Size]) -> Text {
   others = class.trainees.filter(trainee => not chosen.has(trainee))
   marked = names(hub, others.sorted()).map(name => "{name} (volunteer)")
   (names(hub, chosen.sorted()) + marked).join(", ")
+}
+
+fn describe_waiting(hub: Hub, classes: [Class]) -> Text {
+  var wishes = List<Text>()
+  for agent, person in hub.people {
+    for skill in volunteers.unmet_wishes(hub, classes, agent) {
+      wishes.push("{person.name} ({hub.skills[skill]})")
+    }
+  }
+
+  if wishes.is_empty() { "" } else { layout.list(2, "Still waiting for a seat:", wishes) }
 }
 
 fn describe_extra_seats(hub: Hub, calendar: Calendar) -> Text {

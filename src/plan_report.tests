@@ -452,3 +452,35 @@ test "the section on seats ignores volunteers, and the rest count them like anyo
     expect printed.section(text, heading) == printed.section(as_trainees, heading)
   }
 }
+
+test "the calendar ends with just the wishes that the model leaves unmet" (seed: u64) {
+  hub = model.with_wishes(model.each_hub(seed), seed)
+  text = report(hub, planner.plan(hub))
+  classes = printed.classes_in(hub, text)
+  var unmet = List<Text>()
+  for number, person in hub.people {
+    for skill in person.wants {
+      if model.knows(hub, classes, number, skill, hub.week_count) { continue }
+      unmet.push("{person.name} (skill{skill})")
+    }
+  }
+
+  if unmet.is_empty() {
+    expect not text.contains("Still waiting")
+  } else {
+    expect printed.section(text, "TRAINING").last()
+      == some("  Still waiting for a seat: {unmet.join(", ")}")
+  }
+}
+
+test "a long list of unmet wishes is wrapped" {
+  var hub = small_hub()
+  hub.courses = []
+  for edit person in hub.people { person.wants = [3, 2, 1, 0] }
+  expect lines_from("TRAINING", hub)[1..5] == [
+    "  No classes.",
+    "  Still waiting for a seat: Anouk (returns), Anouk (German), Bram (billing), Carla (Dutch),",
+    "      Dirk (billing), Dirk (Dutch)",
+    "",
+  ]
+}

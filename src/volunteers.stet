@@ -15,7 +15,7 @@ pub fn fill_seats(hub: Hub, plan: Calendar) -> Calendar {
   var classes = copy plan.classes
   for at in 0..classes.size {
     for agent in 0..hub.people.size {
-      if is_waiting(hub, classes, agent, classes[at].course.skill) {
+      if unmet_wishes(hub, classes, agent).has(classes[at].course.skill) {
         _ = booking.take_seats(hub, edit classes, at, [agent], met_weeks)
       }
     }
@@ -26,7 +26,7 @@ pub fn fill_seats(hub: Hub, plan: Calendar) -> Calendar {
   }
 }
 
-// Whether an agent wants a skill, lacks it and has no seat for it.
-fn is_waiting(hub: Hub, classes: [Class], agent: Size, skill: Size) -> Bool {
-  hub.people[agent].wants.has(skill) and not staffing.final_skills(hub, classes, agent).has(skill)
+// The skills that an agent wants, lacks and has no seat for, in the order of their wishes.
+pub fn unmet_wishes(hub: Hub, classes: [Class], agent: Size) -> List<Size> {
+  hub.people[agent].wants.filter(skill => not staffing.final_skills(hub, classes, agent).has(skill))
 }
