@@ -148,6 +148,12 @@ pub fn take_seats(
   trainees: [Size],
   met_weeks: Set<Int>,
 ) -> Bool {
+  claim calendar.are_same_classes(classes, old classes)
+  claim every number, class in classes {
+    had = (old classes)[number].trainees
+    class.trainees == if result and number == at { had + trainees } else { had }
+  }
+
   seats_taken = classes[at].trainees.size
   if seats_taken + trainees.size > classes[at].course.seats { return false }
   if not fits_total_limits(hub, classes, trainees, classes[at].course) { return false }
