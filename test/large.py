@@ -60,6 +60,10 @@ def plan(*options):
     return subprocess.check_output([os.environ["PROGRAM"], "plan", *options, "large.json"], text=True)
 
 
+def classes(output):
+    return output.split("TRAINING CALENDAR")[1].split("Trainees spend")[0]
+
+
 def hours_under(output):
     return int(re.search(r"under the minimum: \d+ \((\d+) h in all\)\n$", output)[1])
 
@@ -76,3 +80,14 @@ for call in hub["demand"][::5]:
 output = plan()
 assert "SEATS THAT AN ORDINARY WEEK DOESN'T NEED" in output, output
 assert 2 * hours_under(output) < hours_under(plan("--ordinary")), output[-2000:]
+
+# The same again, but everyone wants to learn everything, and each class has a seat for them all.
+for entry in hub["courses"]:
+    entry["seats"] = len(agents)
+plain = plan()
+for entry in agents:
+    entry["wants"] = languages + products
+output = plan()
+assert output.count("(volunteer)") > len(agents) and "Still waiting for a seat:" in output, output
+assert classes(re.sub(r", \w+ \(volunteer\)", "", output)) == classes(plain), output
+assert hours_under(output) <= hours_under(plain), output[-2000:]
