@@ -64,6 +64,8 @@
 - Empty seats are offered once, class by class in the calendar's order, and to agents in the file's
   order. The order of an agent's `wants` gives no priority, and a seat isn't offered again to someone
   who was passed over. A volunteer's leave mustn't leave the class's other people too few days.
+- The planner doesn't run again once volunteers are in. So a group can be left with "training would
+  help" when it's only a volunteer's new skill that would make that training possible.
 - `"wants": null` is refused, and so is any `wants` on a trainer, even an empty one.
 - A class gets the earliest dates that keep the rules, even if that leaves calls above the minimum
   unanswered. The plan lists those weeks.

@@ -4,7 +4,7 @@ Plans months of language and product training for a support hub, so that every k
 cover when someone is away. It finds the groups of demand that depend on too few people, picks
 trainees, teachers and dates, and says which absences the hub can absorb after each course, and in
 which weeks it can't. It trains for an ordinary week first, and then for any of the plan's own weeks
-that booked leave or a peak leaves under the minimum.
+that booked leave or a peak leaves under the minimum. Seats that are left go to volunteers.
 
     stet build -o cover
     ./cover risks examples/lisbon.json   # what depends on too few people today
@@ -35,6 +35,17 @@ hours that a week's absence would add: `under` the minimum, or else `short` of t
 A seat's hours include those of any seats that build on it, so don't add them up. If any week is
 still under its minimum, the last line says how many are, and by how many hours in all.
 
+Once the training is chosen, each class's empty seats go to agents whose `wants` has its skill, in the
+calendar's order and then the file's. A volunteer keeps the same rules as any trainee, so one who
+can't be spared from the minimum waits, even if there's a seat.
+
+    1  2027-01-11  2027-01-22  Billing      18  School   Bram, Marta (volunteer), Rui (volunteer)
+    Trainees spend 108 h in class in all.
+    Still waiting for a seat: Rui (Dutch), Bram (technical), Sofia (billing), Sofia (Dutch)
+
+Volunteers may drop out, so no other seat is given up for their sake, and the section on seats ignores
+them. The rest of the report counts on them. If one does drop out, take out their wish and plan again.
+
 It exits with 0 once it has printed a report, even one with gaps left, with 1 for a mistake in the
 hub's file, with 2 for a wrong command or a file that it can't read, and with 3 if output was lost.
 A closed pipe, as with `| head`, ends it with 141.
@@ -59,9 +70,9 @@ minimum.
 
 ## What you can rely on
 **Proved,** for every run that prints a report. Nothing proves that a run ends, or never panics.
-- Reading the file loses and adds nothing: every person's hours, skills, leave and limits on study,
-  every call's demand and special weeks, and every course with all of its prerequisites and teachers.
-  The proof starts from the decoded JSON.
+- Reading the file loses and adds nothing: every person's hours, skills, leave, limits on study and
+  wishes, every call's demand and special weeks, and every course with all of its prerequisites and
+  teachers. The proof starts from the decoded JSON.
 - A week's hours are what all of a person's leave leaves them, and its demand is that of the special
   weeks that it's in, or else the usual one.
 - Wherever the program shares out a week's hours, each of an agent's hours goes to at most one kind of
@@ -80,12 +91,17 @@ minimum.
   calls make up a group, its hours, and that no other group is listed are only tested.
 - The hours that each week is under its minimum are exact. Counting and adding them for the last line
   is only tested.
+- Volunteers add or move no class, change no teacher and take nobody's seat. Each wants what their
+  class teaches, lacks it, and has no other seat for it. If nobody has a wish, the calendar is just
+  the planner's. Who gets a seat, and that nobody who fits is passed over, are only tested.
+- A wish is still waiting exactly when the agent neither has the skill nor learns it in the plan.
+  The list's order is only tested.
 
 These proofs stop at the values that a report is made from. Handing the hub on from the file, and
 each value to the right section, is only tested, and so is the wording.
 
 **Checked on every run,** by a check that's proved to accept only such calendars. If it failed, the
-program would stop and print no plan.
+program would stop and print no plan. The calendar is checked without and with its volunteers.
 - Every teacher has the skill, and every trainee the prerequisites, before their class starts.
 - A week's classes add no hour to what it's under its minimum, so a week that would meet its minimum
   still does. Both counts use just the skills whose courses have ended. No call has to be under its
@@ -95,7 +111,8 @@ program would stop and print no plan.
   of work, and each class fits in the days on which none of its people is on leave.
 - Nobody studies beyond their weekly or total limit.
 - `plan` leaves no more hours under the minimum in all than `plan --ordinary` does. At its end, an
-  ordinary week is covered at least as well, with everyone in and with any one agent away.
+  ordinary week is covered at least as well, with everyone in and with any one agent away. This
+  one leaves volunteers out, on both sides.
 
 **Only tested,** mostly against a slow model on generated hubs of up to nine people and five kinds of
 call: that a good file is accepted and a bad one refused, that the check accepts every calendar which
@@ -103,7 +120,9 @@ keeps the rules, that no class could start sooner or join another, that no seat 
 needless, that no further class or move would help, alone or after one that paves the way for it,
 that no single seat saves more hours under the minimum for its cost than the training that's chosen,
 the seats that an ordinary week doesn't need, the weeks that fall short, why a group is left fragile,
-and the printed text, which the tests read back.
+and the printed text, which the tests read back. What's said here of the planner's seats and classes
+is of the plan before volunteers join it. It's also tested that wishes don't change that plan, and
+that volunteers add no hour to what any week is under its minimum.
 
 The planner takes the most useful training first, and its plan isn't always the cheapest. For an
 ordinary week and for the plan's own weeks alike, it can miss training that:
@@ -131,3 +150,6 @@ These are times to plan a year, on four cores. A hub of 25 agents takes a fracti
 
 The search is slowest when much training would help but can't get dates. For 200 agents, either plan
 takes about 50 s if every week's minimum needs all of everyone's hours.
+
+Volunteers add little with classes of four. If everyone wants everything and every class has a seat
+for them all, they add about 2 s for 200 agents, and 6 to 10 s for 500.
