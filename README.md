@@ -69,6 +69,9 @@ it would be with none of them running. So a kind of call that nobody can take ye
 minimum.
 
 ## What you can rely on
+Cover is counted by the week. Nothing here promises that calls are answered on a given day, even if
+leave forces a class onto that day.
+
 **Proved,** for every run that prints a report. Nothing proves that a run ends, or never panics.
 - Reading the file loses and adds nothing: every person's hours, skills, leave, limits on study and
   wishes, every call's demand and special weeks, and every course with all of its prerequisites and
@@ -86,9 +89,10 @@ minimum.
 - An agent is listed for one of the plan's weeks exactly when an ordinary week could absorb their
   absence, with the skills that people have by then, and that week as planned can't. The hours that
   it costs are exact.
-- Every call that an ordinary week leaves short is put in a group. No group is dropped if it's short
-  with everyone in, or if the absent agent could take one of its calls and adds to the gap. Which
-  calls make up a group, its hours, and that no other group is listed are only tested.
+- Every call that an ordinary week leaves short is put in a group. A group is listed if it's short
+  with everyone in, or if an agent who could take one of its calls adds to the gap by being away.
+  Which other calls belong in a group is only tested, and so is the verdict that rests on it, "Every
+  kind of call has cover". So are a group's hours, and that no other group is listed.
 - The hours that each week is under its minimum are exact. Counting and adding them for the last line
   is only tested.
 - Volunteers add or move no class, change no teacher and take nobody's seat. Each wants what their
@@ -103,26 +107,32 @@ each value to the right section, is only tested, and so is the wording.
 **Checked on every run,** by a check that's proved to accept only such calendars. If it failed, the
 program would stop and print no plan. The calendar is checked without and with its volunteers.
 - Every teacher has the skill, and every trainee the prerequisites, before their class starts.
-- A week's classes add no hour to what it's under its minimum, so a week that would meet its minimum
-  still does. Both counts use just the skills whose courses have ended. No call has to be under its
-  minimum while an agent who could take it is in class.
+- Classes never leave a week further under its minimum than it would be with none running, so a week
+  that would meet its minimum still does. Any call that an agent in class could take can still get
+  its minimum. This counts the skills from classes that have ended, volunteers' too, so it may not
+  hold if a volunteer drops out.
 - Every class is of one of the hub's courses, has one of its teachers, and ends within the plan. Its
-  trainees are agents other than the teacher, with a seat each. Nobody has more hours of class than
-  of work, and each class fits in the days on which none of its people is on leave.
+  trainees are agents other than the teacher, with a seat each.
+- Nobody has more hours of class than of work in a week, and each class fits in the days on which
+  none of its people is on leave. The days are checked for one class at a time. So where leave forces
+  two of someone's classes onto the same days, they may not both fit. That's a bug, which
+  [REVIEWS.md](REVIEWS.md) describes.
 - Nobody studies beyond their weekly or total limit.
 - `plan` leaves no more hours under the minimum in all than `plan --ordinary` does. At its end, an
   ordinary week is covered at least as well, with everyone in and with any one agent away. This
   one leaves volunteers out, on both sides.
 
 **Only tested,** mostly against a slow model on generated hubs of up to nine people and five kinds of
-call: that a good file is accepted and a bad one refused, that the check accepts every calendar which
-keeps the rules, that no class could start sooner or join another, that no seat in the plan is
-needless, that no further class or move would help, alone or after one that paves the way for it,
-that no single seat saves more hours under the minimum for its cost than the training that's chosen,
-the seats that an ordinary week doesn't need, the weeks that fall short, why a group is left fragile,
-and the printed text, which the tests read back. What's said here of the planner's seats and classes
-is of the plan before volunteers join it. It's also tested that wishes don't change that plan, and
-that volunteers add no hour to what any week is under its minimum.
+call:
+- A good file is accepted and a bad one refused.
+- The check accepts every calendar that keeps the rules.
+- Before volunteers join, no seat is needless, and no class could start sooner or join another. No
+  further class or move would help, alone or after one that supplies its prerequisite, its teacher or
+  the call's other skill. No single seat saves more hours under the minimum for its cost than the
+  training that's chosen.
+- Wishes don't change the planner's training, and volunteers leave no week further under its minimum.
+- The report is right about the seats that an ordinary week doesn't need, the weeks that fall short,
+  and why a group is left fragile. The tests read the printed text back.
 
 The planner takes the most useful training first, and its plan isn't always the cheapest. For an
 ordinary week and for the plan's own weeks alike, it can miss training that:
