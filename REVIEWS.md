@@ -79,3 +79,108 @@ Each was seen. Agents work 40 h and classes take 8 h a week, unless it says othe
 6. **The minimum is kept by the week, though leave is by the day.** Anouk alone takes Dutch billing,
    with a minimum of 30 h. She's booked to teach Bram in a week when he's in only on Friday. Nobody
    takes those calls all that day, and the report shows no gap.
+
+## 2027-01-09, at 56a843f
+This one looked where the review above didn't, and found two more bugs. The code hasn't changed since
+that review, so its bug is still open.
+
+### What was tried
+- 200,000 generated hubs of up to nine agents, with up to four courses for a skill, cycles of
+  prerequisites, many teachers and many peaks, through `risks` and `plan`. A model written for this
+  review checked each group's calls, hours, agents and shortfalls, the reason that it's left, the
+  closing verdict, the calls named for a short week, and the last line. There was no difference and
+  no panic.
+- 40,000 of them for a class that could start sooner, and for the order in which training is chosen.
+- Timings for 25 to 100 agents with little time to spare, and with long lists of teachers.
+- The command line: links, a folder, pipes, odd file names, misplaced options, a full or closed output,
+  one core, and another locale and time zone. Names in Chinese and Persian, and with commas. All were
+  handled as they should be.
+
+### Bug 1: 104 h of training is chosen when 8 h would give the same cover
+Run `plan` or `plan --ordinary` on this hub.
+
+    {"start": "2027-01-11", "weeks": 16, "languages": ["Dutch", "English"], "skills": ["billing", "technical"],
+     "agents": [
+      {"name": "Anouk", "hours": 40, "languages": ["Dutch"], "skills": ["billing"]},
+      {"name": "Bram", "hours": 20, "languages": ["Dutch", "English"], "skills": ["technical"]},
+      {"name": "Cas", "hours": 40, "languages": ["English"]}],
+     "trainers": [{"name": "School", "hours": 40, "languages": ["Dutch"], "skills": ["billing", "technical"]}],
+     "demand": [{"language": "Dutch", "skill": "billing", "hours": 20, "minimum": 20},
+                {"language": "English", "skill": "technical", "hours": 20, "minimum": 20}],
+     "courses": [
+      {"name": "Billing", "teaches": "billing", "weeks": 1, "hours": 8, "seats": 2, "teachers": ["School"]},
+      {"name": "Technical", "teaches": "technical", "weeks": 1, "hours": 10, "seats": 2, "teachers": ["School"]},
+      {"name": "Dutch", "teaches": "Dutch", "weeks": 12, "hours": 8, "seats": 2, "teachers": ["School"]}]}
+
+**What it did.** It books 114 h, and Dutch billing depends on Anouk alone until 2027-04-05.
+
+    1  2027-01-11  2027-01-15  Technical      10  School   Cas
+    2  2027-01-11  2027-01-15  Billing         8  School   Cas
+    3  2027-01-11  2027-04-02  Dutch           8  School   Cas
+
+**The right answer.** Technical for Cas, and then Billing for Bram from 2027-01-18. That's 18 h, and
+Anouk is absorbed from 2027-01-25, ten weeks sooner. NOTES.md says that "the most hours of cover for
+each trainee's hour in class comes first". Technical for Cas comes first, since nothing else gives as
+much. After it, Billing for Bram gives 20 h of cover for 8 h in class, and Billing and Dutch for Cas
+give the same 20 h for 104 h. This isn't README.md's gap about two agents who must both retrain, as
+each step helps when it's taken. The program finds the right classes if the Dutch course is taken out
+of the file, or if Technical takes 7 h.
+
+It's uncommon. Against a scratch build that keeps to that rule, 136 of the 40,000 small hubs got more
+hours of class for the same cover, 5 got less cover, and 18 did better. It didn't show in 600 hubs of
+12 and 25 agents with one course for a skill.
+
+### Bug 2: listing every agent as a teacher makes a hub of 25 to 50 agents take minutes
+README.md lets a course list agents who can teach it "once they've learned it", so a hub where anyone may
+pass on a skill lists them all. Run `plan` on what this prints. It has a busy half year, and each skill
+is taught at three speeds.
+
+    import json
+    n = 25
+    L = ["Portuguese", "English", "Dutch", "German", "French"]
+    P = ["accounts", "billing", "technical", "sales"]
+    agents = [{"name": f"a{i}", "hours": 40, "languages": [L[i % 5]], "skills": [P[i % 4]]} for i in range(n)]
+    peak = [{"from": "2027-01-11", "weeks": 26, "hours": 2 * n, "minimum": 2 * n}]
+    demand = [{"language": l, "skill": p, "hours": n * 6 // 5, "minimum": n * 4 // 5, "special": peak}
+              for l in L for p in P]
+    courses = [{"name": f"{s} {w}", "teaches": s, "weeks": w, "hours": 48 // w, "seats": 4,
+                "teachers": [a["name"] for a in agents]} for s in L + P for w in (4, 6, 12)]
+    print(json.dumps({"start": "2027-01-11", "weeks": 52, "languages": L, "skills": P,
+                      "agents": agents, "demand": demand, "courses": courses}))
+
+**What it did.** It took 86 s on four cores, and 3 min 15 s with `n = 50`. A peak of 16 weeks took 51 s.
+
+**The right answer.** The same report in a few seconds at most. README.md says that "a hub of 25 agents
+takes a fraction of a second", and gives minutes only for 200. If each course lists just those who have
+its skill today, the 25 agents get the same report, byte for byte, in 0.5 s, and the 50 take 0.8 s.
+
+It isn't only this hub, or only `plan`. Of four random hubs of 25 agents with little time to spare,
+everyone as a teacher and two to four courses for a skill, three took 27 s or more, and one of those
+did with `--ordinary` too.
+
+### More gaps that could hurt a user, for the owner to decide
+Each was seen, and follows from a rule in NOTES.md. The numbers go on from the list above.
+
+7. **"Minimum cover only" can be false for a week, with no warning.** Anouk (40 h) and Bram (20 h) take
+   Dutch billing, 30 h with a minimum of 20 h, and Bram has a week's leave. The report says "Minimum
+   cover only: Anouk (10 h short)" and lists no week, though nobody would answer if she were off with
+   him. README.md sends the manager to the section on weeks before granting leave, but that lists only
+   agents who are called absorbed.
+8. **A teacher or trainee is called absorbed during their own class.** Sofia is the only teacher of
+   Bram's two weeks of Billing. Both are absorbed, and neither is listed for those weeks. Leave for
+   either would stop the class that Anouk's cover rests on.
+9. **Someone on long leave counts as a stand-in, and is even trained as one.** Bram and Cas could each
+   learn Billing, and Bram is on leave from the second week until after the plan. He gets the seat, as
+   he's first in the file. The report ends "Every kind of call has cover", though it lists Anouk for
+   all 25 later weeks. If Bram has the skill already and is away throughout, nobody is trained, and
+   `risks` says "None." with no hint of his leave.
+10. **Two single days off can rule out a long course.** A school with 8 h a week teaches Dutch for 12
+    weeks at 8 h, as in examples/lisbon.json. Jonas is off on 2027-03-12 and 2027-05-11, so a plan of 26
+    weeks is "No classes". With 10 h for the school he's booked. The report doesn't point to the cause.
+11. **Calls go unanswered while a trainer is free.** Anouk, listed before the school, teaches four weeks
+    of Billing, since neither costs a call in the first week. A peak in the other three is then 8 h short
+    each week. With the school listed first, nothing is short.
+
+Two others were rare, and cost only hours in class. Of the 40,000 hubs, 16 kept a seat just so that its
+trainee could teach a class for which another teacher was free, and one kept a move to a dearer course
+that it no longer needed.
