@@ -1,0 +1,27 @@
+DEMAND THAT DEPENDS ON TOO FEW PEOPLE
+  Dutch billing: 20 h a week, and only Anouk can take it (40 h)
+    20 h short without Anouk
+  English technical: 20 h a week, and only Eva can take it (40 h)
+    20 h short without Eva
+
+ABSENCES TODAY (one agent away for an ordinary week)
+  Absorbed: Bram
+  Below the minimum: Anouk (10 h under), Eva (8 h under)
+
+TRAINING CALENDAR (2027-01-11 to 2027-01-29)
+  #  From        To          Course     h/week  Teacher  Trainees
+  1  2027-01-11  2027-01-15  Billing         5  Sofia    Bram
+  2  2027-01-18  2027-01-22  Technical       5  Hugo     Bram
+  Trainees spend 10 h in class in all.
+
+ABSENCES AFTER EACH COURSE (in an ordinary week, with nobody in class or on leave)
+  From 2027-01-18, after #1 Billing
+    Newly absorbed: Anouk
+    Absorbed: Anouk, Bram
+    Below the minimum: Eva (8 h under)
+  From 2027-01-25, after #2 Technical
+    Newly absorbed: Eva
+    Absorbed: Anouk, Eva, Bram
+
+AT THE END OF THE PLAN
+  Every kind of call has cover when any one agent is away.

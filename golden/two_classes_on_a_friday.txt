@@ -1,0 +1,27 @@
+DEMAND THAT DEPENDS ON TOO FEW PEOPLE
+  Dutch billing: 20 h a week, and only Anouk can take it (40 h)
+    20 h short without Anouk
+  German technical: 20 h a week, and only Jonas can take it (40 h)
+    20 h short without Jonas
+
+ABSENCES TODAY (one agent away for an ordinary week)
+  Absorbed: Bram, Lena
+  Below the minimum: Anouk (10 h under), Jonas (8 h under)
+
+TRAINING CALENDAR (2027-01-11 to 2027-02-05)
+  #  From        To          Course     h/week  Teacher  Trainees
+  1  2027-01-11  2027-01-15  Billing         8  School   Bram
+  2  2027-01-18  2027-01-22  Technical       8  School   Lena
+  Trainees spend 16 h in class in all.
+
+ABSENCES AFTER EACH COURSE (in an ordinary week, with nobody in class or on leave)
+  From 2027-01-18, after #1 Billing
+    Newly absorbed: Anouk
+    Absorbed: Anouk, Bram, Lena
+    Below the minimum: Jonas (8 h under)
+  From 2027-01-25, after #2 Technical
+    Newly absorbed: Jonas
+    Absorbed: Anouk, Jonas, Bram, Lena
+
+AT THE END OF THE PLAN
+  Every kind of call has cover when any one agent is away.
