@@ -61,7 +61,7 @@ pub spec fn keeps_rules(hub: Hub, classes: [Class]) -> Bool {
       and every trainee in class.trainees { is_within_total(hub, classes, trainee) }
       and every week in class.first_week..class.first_week + class.course.weeks {
         leaves_minimum_intact(hub, classes, week)
-          and has_time_together(hub, class, week)
+          and every person in 0..hub.people.size { fits_days(hub, classes, person, week) }
           and every trainee in class.trainees { is_within_weekly(hub, classes, trainee, week) }
       }
   }
@@ -84,17 +84,36 @@ spec fn is_within_weekly(hub: Hub, classes: [Class], person: Size, week: Int) ->
   person < hub.people.size and if hub.people[person].study.weekly is some(most) { hours <= most }
 }
 
-// The class's hours fit in the weekdays on which none of its people is on leave.
-spec fn has_time_together(hub: Hub, class: Class, week: Int) -> Bool {
-  people = class.trainees + [class.teacher]
-  days = range_list(0, 5).count(weekday => {
-    every person in people {
-      person < hub.people.size and not is_on_leave(hub.people[person], 7 * week + weekday)
-    }
-  })
+// A choice of weekdays, from Monday to Friday.
+type Weekdays = [Bool; 5]
 
-  every person in people {
-    person < hub.people.size and 5 * class.course.hours <= days * hub.people[person].hours
+spec fn can_be_held_on(hub: Hub, class: Class, day: Int) -> Bool {
+  every person in class.trainees + [class.teacher] {
+    person < hub.people.size and not is_on_leave(hub.people[person], day)
+  }
+}
+
+spec fn attends(person: Size, class: Class, week: Int) -> Bool {
+  0 <= week - class.first_week < class.course.weeks
+    and (class.teacher == person or class.trainees.has(person))
+}
+
+// The hours of a person's classes that can be held only within these days.
+spec fn hours_within(hub: Hub, classes: [Class], person: Size, week: Int, days: Weekdays) -> Int {
+  classes.sum(class => {
+    is_confined = every weekday in 0..5 {
+      days[weekday] or not can_be_held_on(hub, class, 7 * week + weekday)
+    }
+
+    if attends(person, class, week) and is_confined { Int(class.course.hours) } else { 0 }
+  })
+}
+
+// Whichever days are chosen, those hours fit in a fifth of the person's week for each.
+spec fn fits_days(hub: Hub, classes: [Class], person: Size, week: Int) -> Bool {
+  person < hub.people.size and every days: Weekdays {
+    5 * hours_within(hub, classes, person, week, days)
+      <= days.count(is_chosen => is_chosen) * hub.people[person].hours
   }
 }
 
@@ -211,6 +230,33 @@ pub proof fn nobody_is_overbooked(hub: Hub, classes: [Class], person: Size, week
   }
 }
 
+// The harm that the rule on days is there to prevent: that any group of someone's classes needs
+// more hours than they work on the days when one of the group can be held.
+pub proof fn no_days_are_overfilled(
+  hub: Hub,
+  classes: [Class],
+  group: [Class],
+  person: Size,
+  week: Int,
+  days: Weekdays,
+) {
+  require keeps_rules(hub, classes) and person < hub.people.size
+  require every class in group { attends(person, class, week) }
+  require every weekday in 0..5 {
+    days[weekday] == any class in group { can_be_held_on(hub, class, 7 * week + weekday) }
+  }
+
+  claim 5 * classes.sum(class => if group.has(class) { Int(class.course.hours) } else { 0 })
+    <= days.count(is_chosen => is_chosen) * hub.people[person].hours
+
+  prove classes.sum(class => if group.has(class) { Int(class.course.hours) } else { 0 })
+    <= hours_within(hub, classes, person, week, days)
+
+  if any class in classes { attends(person, class, week) } {
+    prove fits_days(hub, classes, person, week)
+  }
+}
+
 // Rule 10 of NOTES.md, for anyone and any week.
 pub proof fn nobody_studies_too_much(hub: Hub, classes: [Class], person: Size, week: Int) {
   require keeps_rules(hub, classes) and person < hub.people.size
@@ -280,9 +326,7 @@ fn keeps_weekly_limits(hub: Hub, classes: [Class], class: Class, week: Int) -> B
 pub fn week_fault(hub: Hub, classes: [Class], week: Int) -> Fault? {
   claim if result is none { leaves_minimum_intact(hub, classes, week) }
   claim if result is none {
-    every class in classes {
-      not class.runs_in(week) or has_time_together(hub, class, week)
-    }
+    every person in 0..hub.people.size { fits_days(hub, classes, person, week) }
   }
 
   claim if result is none {
@@ -348,8 +392,6 @@ fn is_anyone_missed(rota: Rota, hub: Hub, classes: [Class], week: Int) -> Bool {
 }
 
 fn can_meet(hub: Hub, class: Class, week: Int) -> Bool {
-  claim result == has_time_together(hub, class, week)
-
   people = class.trainees + [class.teacher]
   var days = 0
   for weekday in 0..working_days {

@@ -88,9 +88,19 @@ test "a class keeps to its course's teachers and seats, and to the plan's weeks"
   expect Calendar(hub, [class]) fails :not_offered
 }
 
-// Keeping the classes that pass builds up calendars in which classes depend on each other.
 test "a calendar is accepted exactly when the model allows it" (seed: u64) {
-  hub = model.each_hub(seed)
+  expect_model_verdicts(model.each_hub(seed), seed)
+}
+
+test "so is one whose classes compete for the same days" (seed: u64) {
+  var hub = model.with_days_off(model.random_hub(seed), seed)
+  (hub.week_count, hub.calls) = (min(hub.week_count, 3), [])
+  for edit course in hub.courses { (course.weeks, course.prerequisites) = (1, []) }
+  expect_model_verdicts(hub, seed)
+}
+
+// Keeping the classes that pass builds up calendars in which classes depend on each other.
+fn expect_model_verdicts(hub: Hub, seed: u64) {
   var rng = random.new(seed), classes = List<Class>()
   for _ in 0..30 {
     course = rng.choice(hub.courses) else break

@@ -70,6 +70,24 @@ pub fn with_limits(take hub: Hub, seed: u64) -> Hub {
   hub
 }
 
+// Gives half of the people a few days off in most weeks, so that classes compete for days.
+pub fn with_days_off(take hub: Hub, seed: u64) -> Hub {
+  var rng = random.new(seed +% 4)
+  week_count = hub.week_count
+  for edit course in hub.courses { course.hours = 3 + rng.below(8) }
+  for edit person in hub.people {
+    if rng.below(2) == 0 { continue }
+    for week in 0..week_count {
+      first_day = 7 * week + [0, 0, 0, 1, 3][rng.below(5)]
+      if rng.below(5) > 0 {
+        person.leave.push(Leave { first_day, last_day: first_day + 1 + rng.below(3) })
+      }
+    }
+  }
+
+  hub
+}
+
 // Has agents want most of the skills, in no order, whether they have them or not.
 pub fn with_wishes(take hub: Hub, seed: u64) -> Hub {
   var rng = random.new(seed +% 3)
@@ -303,16 +321,27 @@ pub fn without_chain(hub: Hub, classes: [Class], at: Size, trainee: Size) -> Lis
   left.filter(class => not class.trainees.is_empty())
 }
 
-// Each weekday holds a fifth of a person's hours, and is no use to a class if any of its people is
-// on leave.
-fn can_meet(hub: Hub, class: Class, week: Int) -> Bool {
-  people = (class.trainees + [class.teacher]).map(number => copy hub.people[number])
-  spells = people.flat_map(person => copy person.leave)
-  days_lost = [0, 1, 2, 3, 4].count(weekday => {
-    spells.any(leave => leave.first_day <= 7 * week + weekday <= leave.last_day)
-  })
+fn can_meet_on(hub: Hub, class: Class, day: Int) -> Bool {
+  spells = (class.trainees + [class.teacher]).flat_map(number => copy hub.people[number].leave)
+  not spells.any(leave => leave.first_day <= day <= leave.last_day)
+}
 
-  people.all(person => person.hours * (5 - days_lost) / 5 >= class.course.hours)
+// Each weekday holds a fifth of a person's hours. Every group of their classes has to fit in the
+// days on which one of the group can meet.
+pub fn overfills_days(hub: Hub, classes: [Class], person: Size, week: Int) -> Bool {
+  var groups: List<List<Class>> = [[]]
+  for class in running_in(classes, week) {
+    if not (class.trainees + [class.teacher]).has(person) { continue }
+    groups.append(groups.map(group => group + [class]))
+  }
+
+  groups.any(group => {
+    days = [0, 1, 2, 3, 4].count(weekday => {
+      group.any(class => can_meet_on(hub, class, 7 * week + weekday))
+    })
+
+    5 * group.sum(class => Int(class.course.hours)) > days * hub.people[person].hours
+  })
 }
 
 fn studies_too_much(hub: Hub, classes: [Class], person: Size) -> Bool {
@@ -363,7 +392,10 @@ pub fn is_allowed(hub: Hub, classes: [Class]) -> Bool {
 
   for week in 0..hub.week_count {
     if running_in(classes, week).is_empty() { continue }
-    if not running_in(classes, week).all(class => can_meet(hub, class, week)) { return false }
+    for person in 0..hub.people.size {
+      if overfills_days(hub, classes, person, week) { return false }
+    }
+
     hours = List.filled_by(hub.people.size, person => hours_left(hub, classes, person, week))
     if hours.any(left => left < 0) { return false }
     needs = hub.calls.map(call => Int(demand_in(call, week).minimum))

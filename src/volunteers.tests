@@ -94,6 +94,13 @@ test "the volunteers are the model's, and leave no week worse under its minimum"
   }
 }
 
+test "neither the planner nor a volunteer overfills anyone's days" (seed: u64) {
+  hub = model.with_wishes(model.with_days_off(model.random_hub(seed), seed), seed)
+  plan = planner.plan(hub)
+  expect model.is_allowed(hub, plan.classes)
+  expect fill_seats(hub, plan).classes == model.with_volunteers(hub, plan.classes)
+}
+
 test "wishes don't change the planner's training, and with none it's left as it is" (seed: u64) {
   hub = model.each_hub(seed)
   plan = planner.plan(hub)
