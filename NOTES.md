@@ -19,8 +19,9 @@
 3. Taking a week's teachers and trainees off the phones, all together, never adds an hour to what
    that week is under its minimum. So a week that would meet its minimum still meets it. Both counts
    use that week's leave and demand, and the skills that people have by then, from the plan too.
-4. A class is taught by one of the course's teachers, has no more trainees than seats, and fits
-   in the plan's weeks, in everyone's working hours and in the days that they're all at work.
+4. A class is taught by one of the course's teachers, has no more trainees than seats, and fits in
+   the plan's weeks. Nobody's classes need more hours than they work on the days when those classes
+   can be held, which are the weekdays when none of a class's people is on leave.
 5. I'm told that the hub can absorb an absence exactly when it can.
 6. Nobody is sent on a course that the plan could do without. A seat stays only if taking it out
    would leave an ordinary week less covered, add hours under the minimum, or break a rule.
@@ -63,7 +64,7 @@
   and `null` is refused, as is any `study` on a trainer.
 - Empty seats are offered once, class by class in the calendar's order, and to agents in the file's
   order. The order of an agent's `wants` gives no priority, and a seat isn't offered again to someone
-  who was passed over. A volunteer's leave mustn't leave the class's other people too few days.
+  who was passed over. A volunteer's leave mustn't leave anyone too few days for their classes.
 - The planner doesn't run again once volunteers are in. So a group can be left with "training would
   help" when it's only a volunteer's new skill that would make that training possible.
 - `"wants": null` is refused, and so is any `wants` on a trainer, even an empty one.
@@ -79,7 +80,8 @@
 - A trainee takes a free seat before a new class opens on the same dates. A new class goes to the
   teacher whose time costs the fewest calls in its first week.
 - Each weekday of leave takes a fifth of that week's hours, and what's left is rounded down. Leave on
-  a Saturday or a Sunday takes none. A class has to fit in each of its people's fifths for the days
-  on which none of them is on leave.
+  a Saturday or a Sunday takes none. For any choice of weekdays, someone's classes that can be held
+  only within them have to fit in a fifth of their hours for each day, unrounded. An exact fit is
+  allowed.
 - Names match whatever their case. A name that's unknown or declared twice, an unknown field, and
   special weeks that overlap are refused.

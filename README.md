@@ -113,10 +113,10 @@ program would stop and print no plan. The calendar is checked without and with i
   hold if a volunteer drops out.
 - Every class is of one of the hub's courses, has one of its teachers, and ends within the plan. Its
   trainees are agents other than the teacher, with a seat each.
-- Nobody has more hours of class than of work in a week, and each class fits in the days on which
-  none of its people is on leave. The days are checked for one class at a time. So where leave forces
-  two of someone's classes onto the same days, they may not both fit. That's a bug, which
-  [REVIEWS.md](REVIEWS.md) describes.
+- Nobody's classes need more hours than they work on the days when those classes can be held. A class
+  can be held on the weekdays when none of its people is on leave, and a day has a fifth of someone's
+  weekly hours. This is checked person by person, and the timetable is left to the manager. So nothing
+  promises that one timetable suits everyone at once.
 - Nobody studies beyond their weekly or total limit.
 - `plan` leaves no more hours under the minimum in all than `plan --ordinary` does. At its end, an
   ordinary week is covered at least as well, with everyone in and with any one agent away. This

@@ -1,6 +1,7 @@
 // The rules that every training calendar has to keep. The planner only proposes classes, and
 // nothing is printed about them until they've become a Calendar here.
-import ./hub { Hub, hours_after_leave, is_on_leave, is_within, working_days }
+import arrays
+import ./hub { Hours, Hub, hours_after_leave, is_on_leave, is_within, working_days }
 import ./rota { Rota }
 import ./staffing { Class, has_skill, is_planned }
 
@@ -8,7 +9,7 @@ pub table Fault | message: Str {
   not_offered   | "a class isn't one that the hub can offer"
   unqualified   | "someone teaches or builds on a skill that they don't have yet"
   overbooked    | "someone has more hours of class than of work"
-  apart         | "a class's people aren't at work together for long enough"
+  apart         | "someone's classes don't fit in the days on which they can be held"
   over_limit    | "someone studies for more hours than their limit"
   below_minimum | "classes add to the hours that a week is under its minimum"
 }
@@ -98,14 +99,17 @@ spec fn attends(person: Size, class: Class, week: Int) -> Bool {
     and (class.teacher == person or class.trainees.has(person))
 }
 
-// The hours of a person's classes that can be held only within these days.
+// The class can be held only within these days.
+spec fn is_confined(hub: Hub, class: Class, week: Int, days: Weekdays) -> Bool {
+  every weekday in 0..5 {
+    days[weekday] or not can_be_held_on(hub, class, 7 * week + weekday)
+  }
+}
+
 spec fn hours_within(hub: Hub, classes: [Class], person: Size, week: Int, days: Weekdays) -> Int {
   classes.sum(class => {
-    is_confined = every weekday in 0..5 {
-      days[weekday] or not can_be_held_on(hub, class, 7 * week + weekday)
-    }
-
-    if attends(person, class, week) and is_confined { Int(class.course.hours) } else { 0 }
+    is_counted = attends(person, class, week) and is_confined(hub, class, week, days)
+    if is_counted { Int(class.course.hours) } else { 0 }
   })
 }
 
@@ -340,7 +344,7 @@ pub fn week_fault(hub: Hub, classes: [Class], week: Int) -> Fault? {
     if staffing.free_hours(hub, classes, person, week) < 0 { return :overbooked }
   }
 
-  if classes.any(class => class.runs_in(week) and not can_meet(hub, class, week)) { return :apart }
+  if not has_enough_days(hub, classes, week) { return :apart }
   if classes.any(
     class => class.runs_in(week) and not keeps_weekly_limits(hub, classes, class, week)
   ) {
@@ -391,12 +395,80 @@ fn is_anyone_missed(rota: Rota, hub: Hub, classes: [Class], week: Int) -> Bool {
   false
 }
 
-fn can_meet(hub: Hub, class: Class, week: Int) -> Bool {
+// The days of a week on which none of a class's people is on leave.
+fn shared_days(hub: Hub, class: Class, week: Int) -> Weekdays {
+  claim are_shared_days(result, hub, class, week)
+
   people = class.trainees + [class.teacher]
-  var days = 0
-  for weekday in 0..working_days {
-    if people.all(person => hub.people[person].is_in_on(week * 7 + weekday)) { days += 1 }
+  arrays.map([0, 1, 2, 3, 4], weekday => {
+    people.all(person => hub.people[person].is_in_on(week * 7 + weekday))
+  })
+}
+
+spec fn are_shared_days(days: Weekdays, hub: Hub, class: Class, week: Int) -> Bool {
+  every weekday in 0..5 {
+    days[weekday] == can_be_held_on(hub, class, 7 * week + weekday)
+  }
+}
+
+// One of a person's classes, in one week.
+data Meeting { hours: Hours, days: Weekdays }
+
+fn has_enough_days(hub: Hub, classes: [Class], week: Int) -> Bool {
+  claim if result {
+    every person in 0..hub.people.size { fits_days(hub, classes, person, week) }
   }
 
-  people.all(person => working_days * class.course.hours <= days * hub.people[person].hours)
+  class_days = classes.map(class => if class.runs_in(week) {
+    some(shared_days(hub, class, week))
+  } else {
+    none
+  })
+
+  for number, person in hub.people {
+    invariant every earlier in 0..number { fits_days(hub, classes, earlier, week) }
+
+    var meetings = List<Meeting>()
+    for at, class in classes {
+      invariant every days: Weekdays {
+        hours_confined(meetings, days) == hours_within(hub, classes[..at], number, week, days)
+      }
+
+      if class_days[at] is some(days) and class.involves(number) {
+        prove every chosen: Weekdays {
+          are_among(days, chosen) == is_confined(hub, class, week, chosen)
+        }
+
+        meetings.push(Meeting { hours: class.course.hours, days })
+      }
+    }
+
+    if not fit_together(meetings, person.hours) { return false }
+  }
+
+  true
 }
+
+fn hours_confined(meetings: [Meeting], days: Weekdays) -> Int {
+  meetings.sum(held => if are_among(held.days, days) { Int(held.hours) } else { 0 })
+}
+
+fn are_among(days: Weekdays, others: Weekdays) -> Bool {
+  every weekday in 0..working_days { others[weekday] or not days[weekday] }
+}
+
+fn fit_in(meetings: [Meeting], hours: Hours, days: Weekdays) -> Bool {
+  working_days * hours_confined(meetings, days) <= days.count(is_chosen => is_chosen) * hours
+}
+
+fn fit_together(meetings: [Meeting], hours: Hours) -> Bool {
+  claim if result {
+    every days: Weekdays { fit_in(meetings, hours, days) }
+  }
+
+  prove every days: Weekdays { every_choice.has(days) }
+  meetings.is_empty() or every_choice.all(days => fit_in(meetings, hours, days))
+}
+
+const every_choice: List<Weekdays> =
+  List.filled_by(32, number => arrays.map([1, 2, 4, 8, 16], digit => number / digit % 2 == 1))

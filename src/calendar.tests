@@ -131,6 +131,18 @@ test "a class's hours have to fit in the days that its teacher and every trainee
   expect Calendar(hub, [class]) fails :apart
 }
 
+test "classes that can be held only on the same days have to fit in them together, unrounded" {
+  var hub = small_hub()
+  classes = [bram, dirk].map(trainee => class_of(hub.courses[0], 0, anouk, [trainee]))
+  hub.calls = []
+  hub.people[bram].leave = [Leave { first_day: 7, last_day: 8 }]
+  hub.people[dirk].leave = [Leave { first_day: 7, last_day: each(8, 9) }]
+  hub.people[anouk].hours = 34
+  expect Calendar(hub, classes).classes == classes
+  hub.people[anouk].hours = 33
+  expect Calendar(hub, classes) fails :apart
+}
+
 test "a trainee's classes count together toward their limits, to the hour, and teaching doesn't" {
   var hub = small_hub()
   classes = [class_of(hub.courses[0], 0, anouk, [dirk]), class_of(hub.courses[1], 1, bram, [dirk])]
