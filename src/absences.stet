@@ -18,18 +18,21 @@ pub fn Gap.add(edit self, level: Level, hours: Int) {
 }
 
 // However the hours are shared out with everyone in, the others could leave no more calls
-// unanswered without this agent. That goes for the minimum and for the full demand.
-pub spec fn can_absorb(hub: Hub, classes: [Class], agent: Size) -> Bool {
-  every level: Level {
-    every with_agent: Rota {
-      if is_ordinary(with_agent, hub, classes, level, none) {
-        any without: Rota {
-          is_ordinary(without, hub, classes, level, agent)
-            and without.unanswered() <= with_agent.unanswered()
-        }
+// unanswered without this agent.
+pub spec fn can_spare(hub: Hub, classes: [Class], level: Level, agent: Size) -> Bool {
+  every with_agent: Rota {
+    if is_ordinary(with_agent, hub, classes, level, none) {
+      any without: Rota {
+        is_ordinary(without, hub, classes, level, agent)
+          and without.unanswered() <= with_agent.unanswered()
       }
     }
   }
+}
+
+// That goes for the minimum and for the full demand.
+pub spec fn can_absorb(hub: Hub, classes: [Class], agent: Size) -> Bool {
+  can_spare(hub, classes, :minimum, agent) and can_spare(hub, classes, :full, agent)
 }
 
 // Some way to share out an ordinary week leaves just these hours unanswered, and none leaves fewer.

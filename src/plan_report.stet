@@ -177,12 +177,23 @@ spec fn is_absorbed(hub: Hub, finished: [Class], agent: Size) -> Bool {
     and absences.can_absorb(hub, finished, agent)
 }
 
+// The agent is under "Absorbed" or "Minimum cover only".
+spec fn keeps_minimum(hub: Hub, finished: [Class], agent: Size) -> Bool {
+  agent < hub.people.size
+    and hub.people[agent].is_agent
+    and absences.can_spare(hub, finished, :minimum, agent)
+}
+
 // Rule 9 of NOTES.md.
 spec fn lists_just_the_unabsorbed(found: [Absence], hub: Hub, classes: [Class], week: Int) -> Bool {
   every agent: Size {
     is_listed(found, agent)
-      == (is_absorbed(hub, ended_by(classes, week), agent)
-        and not can_absorb_in(hub, classes, week, agent))
+      == if is_absorbed(hub, ended_by(classes, week), agent) {
+        not can_absorb_in(hub, classes, week, agent)
+      } else {
+        keeps_minimum(hub, ended_by(classes, week), agent)
+          and not week_absences.can_spare(hub, classes, week, :minimum, agent)
+      }
   }
 }
 

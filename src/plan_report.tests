@@ -219,7 +219,7 @@ test "a week is listed as short exactly when the model says so, and by as much" 
   }
 }
 
-test "an absorbed agent is listed for a week exactly when the model's week can't spare them" (
+test "an agent is listed for a week exactly when it lacks the cover that they're said to have" (
   seed: u64,
 ) {
   hub = model.each_hub(seed)
@@ -233,15 +233,18 @@ test "an absorbed agent is listed for a week exactly when the model's week can't
   }
 
   for week, line in listed {
-    absorbed = printed.model_absorbed(hub, over_by(plan.classes, week))
+    finished = over_by(plan.classes, week)
+    absorbed = printed.model_absorbed(hub, finished)
+    ordinary = model.ordinary_gaps(hub, finished)
     anyway = model.week_gap(hub, plan.classes, week)
     var entries = List<Text>()
     for number, person in hub.people {
-      if not absorbed.has(person.name) { continue }
+      is_below_minimum = ordinary[number].0 > ordinary[hub.people.size].0
+      if is_below_minimum { continue }
       gap = model.week_gap(hub, plan.classes, week, number)
       if gap.0 > anyway.0 {
         entries.push("{person.name} ({gap.0 - anyway.0} h under)")
-      } else if gap.1 > anyway.1 {
+      } else if gap.1 > anyway.1 and absorbed.has(person.name) {
         entries.push("{person.name} ({gap.1 - anyway.1} h short)")
       }
     }

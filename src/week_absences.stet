@@ -39,7 +39,7 @@ spec fn is_exact(absence: Absence, hub: Hub, classes: [Class], week: Int) -> Boo
 
 // However the week's hours are shared out as planned, the others could leave no more calls
 // unanswered without this agent.
-spec fn can_spare(hub: Hub, classes: [Class], week: Int, level: Level, agent: Size) -> Bool {
+pub spec fn can_spare(hub: Hub, classes: [Class], week: Int, level: Level, agent: Size) -> Bool {
   every planned: Rota {
     if is_planned(planned, hub, classes, week, level) {
       any without: Rota {
