@@ -30,8 +30,9 @@
 8. Nothing that the hub's file says is left out: no prerequisite, spell of leave, special week, limit
    on study or wish.
 9. An agent who's called absorbed is listed for a week exactly when that week, as planned, can't
-   absorb their absence. The list that counts is the latest one dated on or before its Monday, or
-   else today's.
+   absorb their absence. One under "Minimum cover only" is listed exactly when their absence adds to
+   its hours under the minimum. The list that counts is the latest one dated on or before its Monday,
+   or else today's.
 10. Nobody studies beyond their weekly or total limit. Teaching doesn't count.
 11. `plan` never leaves an ordinary week less covered at its end, or more hours under the minimum in
     all, than `plan --ordinary` does. Volunteers count on neither side.

@@ -27,10 +27,14 @@ Here is part of the plan. [examples/lisbon.txt](examples/lisbon.txt) has all of 
       Newly absorbed: Anouk, Bram
 
     ABSENCES THAT SOME WEEKS CAN'T ABSORB (with their leave, peaks and classes)
-      2027-01-18 to 2027-01-22: João (12 h short), Marta (8 h short), Rui (8 h short), Sofia (2 h short)
+      2027-01-18 to 2027-01-22: Chloé (4 h under), João (12 h short), Marta (8 h short),
+          Rui (8 h short), Sofia (2 h short)
 
-"Absorbed" is for an ordinary week, so look at that last section before you grant leave. It gives the
-hours that a week's absence would add: `under` the minimum, or else `short` of the full demand.
+"Absorbed" and "Minimum cover only" are for an ordinary week, so look at that last section before you
+grant leave. It gives the hours that a week's absence would add: `under` the minimum, or else `short`
+of the full demand. An agent with minimum cover only is there just for hours `under`, and one who's
+"Below the minimum" never is. Look at the calendar too: "absorbed" is about calls, and doesn't mean
+that the classes an agent teaches or takes can go on without them.
 
 A seat's hours include those of any seats that build on it, so don't add them up. If any week is
 still under its minimum, the last line says how many are, and by how many hours in all.
@@ -86,9 +90,10 @@ leave forces a class onto that day.
   with everyone in, both of the minimum and of the full demand. The hours that it costs are exact.
   That's for an ordinary week, with nobody in class or on leave.
 - The absences from a given Monday count just the skills that people have by then.
-- An agent is listed for one of the plan's weeks exactly when an ordinary week could absorb their
-  absence, with the skills that people have by then, and that week as planned can't. The hours that
-  it costs are exact.
+- An agent whom an ordinary week could absorb, with the skills that people have by then, is listed for
+  one of the plan's weeks exactly when that week as planned can't absorb them. One with minimum cover
+  only is listed exactly when their absence adds to its hours under the minimum. Nobody else is listed,
+  and the hours that each absence costs are exact.
 - Every call that an ordinary week leaves short is put in a group. A group is listed if it's short
   with everyone in, or if an agent who could take one of its calls adds to the gap by being away.
   Which other calls belong in a group is only tested, and so is the verdict that rests on it, "Every

@@ -51,12 +51,15 @@ WEEKS THAT FALL SHORT (with their leave, peaks and classes)
   2027-03-22 to 2027-04-02: 8 h short; the minimum holds
 
 ABSENCES THAT SOME WEEKS CAN'T ABSORB (with their leave, peaks and classes)
-  2027-01-11 to 2027-01-15: Hugo (2 h short), Inês (8 h short), João (16 h short),
-      Marta (24 h short), Rui (24 h short), Sofia (24 h short)
-  2027-01-18 to 2027-01-22: João (12 h short), Marta (8 h short), Rui (8 h short), Sofia (2 h short)
-  2027-01-25 to 2027-01-29: Mia (4 h short), Hugo (2 h short), Inês (8 h short), João (24 h short),
-      Marta (20 h short), Rui (20 h short), Sofia (14 h short)
-  2027-02-01 to 2027-02-05: João (12 h short), Marta (8 h short), Rui (8 h short), Sofia (2 h short)
+  2027-01-11 to 2027-01-15: Chloé (4 h under), Hugo (2 h short), Inês (8 h short),
+      João (16 h short), Marta (24 h short), Rui (24 h short), Sofia (24 h short)
+  2027-01-18 to 2027-01-22: Chloé (4 h under), João (12 h short), Marta (8 h short),
+      Rui (8 h short), Sofia (2 h short)
+  2027-01-25 to 2027-01-29: Mia (4 h short), Chloé (4 h under), Hugo (2 h short), Inês (8 h short),
+      João (24 h short), Marta (20 h short), Rui (20 h short), Sofia (14 h short)
+  2027-02-01 to 2027-02-05: Chloé (4 h under), João (12 h short), Marta (8 h short),
+      Rui (8 h short), Sofia (2 h short)
+  2027-02-08 to 2027-04-16: Chloé (4 h under)
 
 AT THE END OF THE PLAN
   Every kind of call has cover when any one agent is away.

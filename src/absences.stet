@@ -192,11 +192,16 @@ pub fn Outlook.absorbs(self, agent: Size) -> Bool {
   cost.minimum <= 0 and cost.full <= 0
 }
 
+pub fn Outlook.keeps_minimum_without(self, agent: Size) -> Bool {
+  @cost_of_absence(agent).minimum <= 0
+}
+
 // Rule 5 of NOTES.md.
 pub proof fn absorbs_just_what_it_can(outlook: Outlook, hub: Hub, classes: [Class], agent: Size) {
   require is_outlook(outlook, hub, classes)
   require agent < hub.people.size and hub.people[agent].is_agent
   claim outlook.absorbs(agent) == can_absorb(hub, classes, agent)
+  claim outlook.keeps_minimum_without(agent) == can_spare(hub, classes, :minimum, agent)
 
   prove has_level(outlook, hub, classes, :minimum, hub.people.size)
   prove has_level(outlook, hub, classes, :full, hub.people.size)

@@ -197,40 +197,59 @@ spec fn lists_just_the_unabsorbed(found: [Absence], hub: Hub, classes: [Class], 
   }
 }
 
-fn absorbed_from(hub: Hub, classes: [Class], week: Int) -> List<Size> {
-  claim every agent: Size {
-    result.has(agent) == is_absorbed(hub, ended_by(classes, week), agent)
+// The agents whom an ordinary week's minimum can spare, and those of them who aren't absorbed.
+data Spared { agents: List<Size> = [], minimum_only: List<Size> = [] }
+
+spec fn are_spared(spared: Spared, hub: Hub, finished: [Class], end: Int) -> Bool {
+  every agent: Size {
+    spared.agents.has(agent) == (agent < end and keeps_minimum(hub, finished, agent))
+      and spared.minimum_only.has(agent)
+        == (spared.agents.has(agent) and not is_absorbed(hub, finished, agent))
   }
+}
+
+fn spared_from(hub: Hub, classes: [Class], week: Int) -> Spared {
+  claim are_spared(result, hub, ended_by(classes, week), hub.people.size)
 
   finished = finished_by(classes, week)
   prove finished == ended_by(classes, week)
-  absorbed_agents(hub, Outlook(hub, finished))
+  outlook = Outlook(hub, finished)
+  var spared = Spared {}
+  for number, person in hub.people {
+    invariant are_spared(spared, hub, finished, number)
+
+    if not person.is_agent { continue }
+    (is_spared, is_fully_spared) = (outlook.keeps_minimum_without(number), outlook.absorbs(number))
+    proof absences.absorbs_just_what_it_can(outlook, hub, finished, number)
+    if is_spared { spared.agents.push(number) }
+    if is_spared and not is_fully_spared { spared.minimum_only.push(number) }
+  }
+
+  spared
 }
 
-// For each week, the agents who are called absorbed by then but whom that week can't spare.
+// For each week, the agents for whom it lacks the cover that the list by then says they have.
 fn unabsorbed_by_week(hub: Hub, classes: [Class]) -> List<List<Absence>> {
   claim result.size == hub.week_count
   claim every week, found in result { lists_just_the_unabsorbed(found, hub, classes, week) }
 
-  var weeks = List<List<Absence>>(), absorbed = List<Size>()
+  var weeks = List<List<Absence>>(), spared = Spared {}
   for week in 0..hub.week_count {
     invariant weeks.size == week
     invariant every earlier, found in weeks {
       lists_just_the_unabsorbed(found, hub, classes, earlier)
     }
 
-    invariant week == 0 or every agent: Size {
-      absorbed.has(agent) == is_absorbed(hub, ended_by(classes, week - 1), agent)
-    }
+    invariant week == 0 or are_spared(spared, hub, ended_by(classes, week - 1), hub.people.size)
 
     // The list only changes when a class ends.
     if week == 0 or classes.any(class => class.end() == week) {
-      absorbed = absorbed_from(hub, classes, week)
+      spared = spared_from(hub, classes, week)
     } else {
       prove ended_by(classes, week) == ended_by(classes, week - 1)
     }
 
-    weeks.push(week_absences.unabsorbed(hub, classes, week, absorbed))
+    weeks.push(week_absences.unabsorbed(hub, classes, week, spared.agents, spared.minimum_only))
   }
 
   weeks

@@ -144,10 +144,10 @@ pub fn describe_absences(hub: Hub, outlook: Outlook, indent: Size) -> Text {
     cost = outlook.cost_of_absence(number)
     if outlook.absorbs(number) {
       absorbed.push(person.name)
-    } else if cost.minimum > 0 {
-      below_minimum.push(describe_cost(person.name, cost))
-    } else {
+    } else if outlook.keeps_minimum_without(number) {
       above_minimum.push(describe_cost(person.name, cost))
+    } else {
+      below_minimum.push(describe_cost(person.name, cost))
     }
   }
 

@@ -57,10 +57,23 @@ pub spec fn is_listed(found: [Absence], agent: Size) -> Bool {
   any absence in found { absence.agent == agent }
 }
 
-// Those of the agents whose absence the week can't absorb, in the same order.
-pub fn unabsorbed(hub: Hub, classes: [Class], week: Int, agents: [Size]) -> List<Absence> {
+// Those of the agents whose absence the week can't absorb, in the same order. For any who are in
+// `minimum_only`, just the minimum counts.
+pub fn unabsorbed(
+  hub: Hub,
+  classes: [Class],
+  week: Int,
+  agents: [Size],
+  minimum_only: [Size] = [],
+) -> List<Absence> {
   claim every agent: Size {
-    is_listed(result, agent) == (agents.has(agent) and not can_absorb_in(hub, classes, week, agent))
+    is_spared = if minimum_only.has(agent) {
+      can_spare(hub, classes, week, :minimum, agent)
+    } else {
+      can_absorb_in(hub, classes, week, agent)
+    }
+
+    is_listed(result, agent) == (agents.has(agent) and not is_spared)
   }
 
   claim every absence in result { is_exact(absence, hub, classes, week) }
@@ -72,7 +85,9 @@ pub fn unabsorbed(hub: Hub, classes: [Class], week: Int, agents: [Size]) -> List
     cost = Gap { minimum: hours_lost(minimum, agent), full: hours_lost(full, agent) }
     proof loss_decides(cost.minimum, minimum, hub, classes, week, :minimum, agent)
     proof loss_decides(cost.full, full, hub, classes, week, :full, agent)
-    if cost.minimum > 0 or cost.full > 0 { found.push(Absence { agent, cost }) }
+    if cost.minimum > 0 or (cost.full > 0 and not minimum_only.has(agent)) {
+      found.push(Absence { agent, cost })
+    }
   }
 
   found
