@@ -3,7 +3,7 @@ import ./fixtures {
   anouk, billing, bram, call, carla, course, dirk, dutch, german, leave_in, peak_in, returns,
   small_hub,
 }
-import ./hub { Course, Leave, Study }
+import ./hub { Course, Leave, Person, Study }
 import ./model
 
 fn planned(hub: Hub) -> List<Text> {
@@ -228,6 +228,25 @@ test "the product is learned before the language if only that order has dates" {
   hub.people[carla].leave = [Leave { first_day: 14, last_day: 99 }]
   hub.courses[0].teachers = [carla]
   expect planned(hub) == ["Billing for Dirk in week 0", "Dutch for Dirk in week 2"]
+}
+
+test "a longer course for a prerequisite comes before training that gives less for each hour" {
+  var hub = small_hub()
+  hub.people[bram].skills = [dutch]
+  hub.people[dirk] = Person {
+    ..hub.people[dirk],
+    is_agent: false,
+    leave: [Leave { first_day: 0, last_day: 99 }],
+  }
+
+  hub.calls.truncate(1)
+  hub.courses = [
+    Course { ..course("Billing", billing, 1, [anouk]), prerequisites: [returns] },
+    course("Quick", returns, 1, [dirk]),
+    course("Slow", returns, 2, [carla]),
+    course("Dutch", dutch, 4, [anouk]),
+  ]
+  expect planned(hub) == ["Slow for Bram in week 0", "Billing for Bram in week 2"]
 }
 
 // Every class for a step, from this week on, that could be added to the calendar.
