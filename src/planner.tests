@@ -478,6 +478,68 @@ fn expect_best_first(hub: Hub) {
   }
 }
 
+// Each call takes all the hours of the one agent who can answer it, so it takes training to free
+// them. One more agent is idle, and a school teaches every course.
+fn busy_hub(seed: u64) -> Hub {
+  var hub = model.random_hub(seed), rng = random.new(seed +% 1)
+  (hub.week_count, hub.people) = (8, [])
+  skills = List.filled_by(hub.skills.size, skill => Size(skill))
+  hub.calls.truncate(3)
+  for edit kind in hub.calls {
+    kind = call(kind.language, kind.product, 20, 20)
+    own = [kind.language, kind.product, skills[rng.below(skills.size)]]
+    hub.people.push(Person { name: "busy", hours: 20, skills: copy own[..] })
+  }
+
+  hub.people.push(fixtures.agent("idle", [rng.below(skills.size)]))
+  hub.people.push(Person { name: "school", hours: 40, skills, is_agent: false })
+  for edit taught in hub.courses { taught.teachers = [hub.people.size - 1] }
+  hub
+}
+
+// The cover that's gained for each hour in class: of the minimum, and of the full demand.
+fn cover_per_hour(before: (Int, Int), after: (Int, Int), hours: Int) -> (F64, F64) {
+  (F64(before.0 - after.0) / F64(hours), F64(before.1 - after.1) / F64(hours))
+}
+
+test "at every choice for an ordinary week, no seat gives more cover for each hour" (seed: u64) {
+  hub = if each(false, true) { busy_hub(seed) } else { model.each_hub(seed) }
+  expect_most_cover_first(hub, in_pairs: false)
+}
+
+test "nor do two seats in a row" (seed: u64) {
+  expect_most_cover_first(hard_to_book(seed), in_pairs: true)
+}
+
+fn expect_most_cover_first(hub: Hub, in_pairs: Bool) {
+  var classes = List<Class>(), last_worth = Map<Route, Worth>()
+  while best_booking(hub, classes, edit last_worth) is some(chosen) {
+    risk = model.risk(hub, classes)
+    best =
+      cover_per_hour(risk, model.risk(hub, chosen.classes), hours_added(classes, chosen.classes))
+    steps = new_steps(hub, classes)
+    for first in steps {
+      paved = with_step(hub, classes, first) else continue
+      expect cover_per_hour(risk, model.risk(hub, paved), hours_added(classes, paved)) <= best
+      for second in steps.filter(step => in_pairs and paves_the_way(hub, first, step)) {
+        more = with_step(hub, paved, second) else continue
+
+        // A teacher's training counts as a cost, and their own new calls aren't counted.
+        var own = copy classes
+        for step in [first, second].filter(step => step.trainee == second.trainee) {
+          own.push(fixtures.class_of(Course { ..hub.courses[step.course], weeks: 0 }, 0, 0, [
+            step.trainee,
+          ]))
+        }
+
+        expect cover_per_hour(risk, model.risk(hub, own), hours_added(classes, more)) <= best
+      }
+    }
+
+    classes = chosen.classes
+  }
+}
+
 // The hours of each course that a trainee has in the second calendar and not in the first.
 fn hours_added(before: [Class], after: [Class]) -> Int {
   after.sum(class => {
