@@ -48,9 +48,10 @@
 - An absence is absorbed if it leaves no more hours unanswered than there are with everyone in. A gap
   that's there anyway is printed beside the absences.
 - For an ordinary week, training for the minimum cover is chosen before training for the full demand.
-  Within each, the most hours of cover for each trainee's hour in class comes first. A longer course
-  for a prerequisite, or a teacher who isn't the quickest to get, is only tried once no shorter
-  training has dates.
+  Within each, the most hours of cover for each trainee's hour in class comes first at every choice,
+  given the training chosen so far. Prerequisites and a teacher's training count as hours in class,
+  but a new teacher's own new calls don't count as cover. If the worth is equal, the shortest courses
+  for prerequisites and teachers are preferred, and then the training that ends first.
 - Training for the plan's own weeks comes next. The most hours under the minimum saved for each
   trainee's hour in class comes first, counting prerequisites and any teacher's training, and part of
   a gap counts. If that makes room for more training for an ordinary week, it's booked too.

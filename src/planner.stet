@@ -20,7 +20,12 @@ fn worth(relief: Gap, hours: Int) -> Worth {
   (F64(relief.minimum) / F64(hours), F64(relief.full) / F64(hours))
 }
 
-pub data Candidate { agent: Size, route: Route, new_calls: List<Size>, most_worth: Worth }
+// The highest comes first. A detour has to be worth more than a direct route to beat it.
+pub data Rank { worth: Worth = worthless, is_direct: Bool = false }
+Rank is Ordered
+
+// `best_rank` is by a bound on the route's relief, since measuring that is slow.
+pub data Candidate { agent: Size, route: Route, new_calls: List<Size>, best_rank: Rank }
 
 // What a seat may be kept for: just an ordinary week, or the minimum in the plan's own weeks too.
 type Goal = ordinary_week | all_weeks
@@ -94,66 +99,35 @@ fn is_allowed(hub: Hub, classes: [Class]) -> Bool {
   true
 }
 
-// Books routes until none is left that lowers the risk and finds dates. Detours are a last resort,
-// as there can be many.
+// Books routes until none is left that lowers the risk and finds dates.
 fn add_classes(hub: Hub, edit classes: List<Class>) {
-  var last_worth = Map<Route, Worth>()
-  loop {
-    is_fresh_look = last_worth.is_empty()
-    match best_booking(hub, classes, edit last_worth) {
-      some(booked) => classes = booked.classes
-      none if is_fresh_look => {
-        booked = best_booking(hub, classes, edit last_worth, by_detours: true) else return
-        classes = booked.classes
-      }
-      none => last_worth.clear()
-    }
-  }
+  while best_booking(hub, classes) is some(booked) { classes = booked.classes }
 }
 
-// Of the routes that are worth most, this takes the one that ends first, with the fewest classes.
-//
-// Measuring a route is slow, and a route seldom gains worth from the booking of another. So one
-// isn't measured again while its `last_worth` is below the best. The exceptions get their turn in
-// a fresh look.
-fn best_booking(
-  hub: Hub,
-  classes: [Class],
-  edit last_worth: Map<Route, Worth>,
-  by_detours: Bool = false,
-) -> Booking? {
+// Of the routes that rank highest, this takes the one that ends first, with the fewest classes.
+// Nothing is kept from one choice to the next, since a booking can free an agent or supply a
+// teacher, and so give another route more worth, or dates.
+fn best_booking(hub: Hub, classes: [Class]) -> Booking? {
   outlook = Outlook(hub, classes)
-  var queue = candidates(hub, classes, outlook, by_detours)
-  for edit candidate in queue {
-    if last_worth.get(candidate.route) is some(last) and last < candidate.most_worth {
-      candidate.most_worth = last
-    }
-  }
-
-  queue.retain(candidate => candidate.most_worth > worthless)
-  queue.sort_by(candidate => (-candidate.most_worth.0, -candidate.most_worth.1))
-  var best: Booking? = none, best_worth = worthless, ties = 0
+  var queue =
+    candidates(hub, classes, outlook) + candidates(hub, classes, outlook, by_detours: true)
+  queue.sort_with((one, other) => one.best_rank > other.best_rank)
+  var best: Booking? = none, best_rank = Rank {}, ties = 0
 
   // Many routes begin with the same step. Once one has found no dates, this says if that step has.
   var has_dates = Map<Step, Bool>()
   for candidate in queue {
     is_worth_a_look =
-      candidate.most_worth > best_worth or (candidate.most_worth == best_worth and ties < max_ties)
+      candidate.best_rank > best_rank or (candidate.best_rank == best_rank and ties < max_ties)
     if not is_worth_a_look { break }
     first_step = candidate.route.steps[0]
-    if has_dates.get(first_step) == some(false) {
-      last_worth[candidate.route] = worthless
-      continue
-    }
-
+    if has_dates.get(first_step) == some(false) { continue }
     relief = outlook.relief(candidate.agent, candidate.new_calls)
-    its_worth = worth(relief, candidate.route.hours(hub))
-    last_worth[candidate.route] = its_worth
-    if its_worth == worthless or its_worth < best_worth { continue }
-    ties = if its_worth == best_worth { ties + 1 } else { ties }
-    if its_worth == best_worth and ties > max_ties { continue }
+    rank = Rank { ..candidate.best_rank, worth: worth(relief, candidate.route.hours(hub)) }
+    if rank.worth == worthless or rank < best_rank { continue }
+    ties = if rank == best_rank { ties + 1 } else { ties }
+    if rank == best_rank and ties > max_ties { continue }
     booked = booking.book(hub, classes, candidate.route) else {
-      last_worth[candidate.route] = worthless
       if not has_dates.has(first_step) {
         has_dates[first_step] =
           booking.book(hub, classes, Route { steps: [first_step] }) is not none
@@ -162,8 +136,8 @@ fn best_booking(
       continue
     }
 
-    if its_worth > best_worth {
-      (best, best_worth, ties) = (booked, its_worth, 0)
+    if rank > best_rank {
+      (best, best_rank, ties) = (booked, rank, 0)
     } else if best is some(other) and booked.is_sooner_than(other) {
       best = booked
     }
@@ -201,7 +175,8 @@ pub fn candidates(
         new_calls = calls_opened(hub, skills, route.skills_for(hub, agent))
         most = outlook.most_relief(agent, new_calls)
         if most == Gap {} { continue }
-        found.push(Candidate { agent, most_worth: worth(most, route.hours(hub)), route, new_calls })
+        best_rank = Rank { worth: worth(most, route.hours(hub)), is_direct: not by_detours }
+        found.push(Candidate { agent, route, new_calls, best_rank })
       }
     }
   }

@@ -102,8 +102,7 @@ test "a quick, partial fix is dropped once a full one is booked" {
   hub.people[bram] = fixtures.agent("Bram", [dutch])
   hub.people[bram].hours = 20
   hub.calls = [call(dutch, billing, 30, 0)]
-  var last_worth = Map<Route, Worth>()
-  expect best_booking(hub, [], edit last_worth)?.classes
+  expect best_booking(hub, [])?.classes
     == some([fixtures.class_of(hub.courses[0], 0, anouk, [bram])])
   expect planned(hub) == ["Dutch for Carla in week 0"]
 }
@@ -512,8 +511,8 @@ test "nor do two seats in a row" (seed: u64) {
 }
 
 fn expect_most_cover_first(hub: Hub, in_pairs: Bool) {
-  var classes = List<Class>(), last_worth = Map<Route, Worth>()
-  while best_booking(hub, classes, edit last_worth) is some(chosen) {
+  var classes = List<Class>()
+  while best_booking(hub, classes) is some(chosen) {
     risk = model.risk(hub, classes)
     best =
       cover_per_hour(risk, model.risk(hub, chosen.classes), hours_added(classes, chosen.classes))

@@ -160,7 +160,7 @@ pub fn Routes.to_call(self, hub: Hub, agent: Size, call: Call) -> List<Route> {
   joined(hub, @to_skill(hub, agent, call.language), @to_skill(hub, agent, call.product))
 }
 
-// More routes, for when those of `to_call` find no dates. Either half of the call may come first,
+// More routes, since those of `to_call` may find no dates. Either half of the call may come first,
 // and may take a detour.
 pub fn Routes.detours_to_call(self, hub: Hub, agent: Size, call: Call) -> List<Route> {
   [(call.language, call.product), (call.product, call.language)].flat_map(((first, second)) => {
