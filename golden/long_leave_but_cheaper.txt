@@ -1,0 +1,23 @@
+DEMAND THAT DEPENDS ON TOO FEW PEOPLE
+  Dutch billing: 20 h a week, and only Anouk can take it (40 h)
+    20 h short without Anouk
+
+ABSENCES TODAY (one agent away for an ordinary week)
+  Absorbed: Cas, Bram
+  Below the minimum: Anouk (10 h under)
+
+TRAINING CALENDAR (2027-01-11 to 2027-02-05)
+  #  From        To          Course   h/week  Teacher  Trainees
+  1  2027-01-11  2027-01-15  Billing       8  School   Bram
+  Trainees spend 8 h in class in all.
+
+ABSENCES AFTER EACH COURSE (in an ordinary week, with nobody in class or on leave)
+  From 2027-01-18, after #1 Billing
+    Newly absorbed: Anouk
+    Absorbed: Anouk, Cas, Bram
+
+ABSENCES THAT SOME WEEKS CAN'T ABSORB (with their leave, peaks and classes)
+  2027-01-18 to 2027-02-05: Anouk (10 h under)
+
+AT THE END OF THE PLAN
+  Every kind of call has cover when any one agent is away.
