@@ -88,6 +88,19 @@ pub fn with_days_off(take hub: Hub, seed: u64) -> Hub {
   hub
 }
 
+// Has half of the agents leave for good, at about the middle of the plan.
+pub fn with_long_leave(take hub: Hub, seed: u64) -> Hub {
+  var rng = random.new(seed +% 5)
+  middle = 7 * hub.week_count / 2
+  for edit person in hub.people {
+    if person.is_agent and rng.below(2) == 0 {
+      person.leave.push(Leave { first_day: middle - rng.below(7), last_day: 999 })
+    }
+  }
+
+  hub
+}
+
 // Has agents want most of the skills, in no order, whether they have them or not.
 pub fn with_wishes(take hub: Hub, seed: u64) -> Hub {
   var rng = random.new(seed +% 3)
@@ -270,6 +283,14 @@ fn hours_left(hub: Hub, classes: [Class], number: Size, week: Int) -> Int {
   attended =
     running_in(classes, week).filter(class => (class.trainees + [class.teacher]).has(number))
   person.hours * (5 - days_off) / 5 - attended.sum(class => Int(class.course.hours))
+}
+
+pub fn is_on_long_leave(hub: Hub, person: Person) -> Bool {
+  days_off = List.filled_by(7 * hub.week_count, day => day).count(day => {
+    day % 7 < 5 and person.leave.any(leave => leave.first_day <= day <= leave.last_day)
+  })
+
+  2 * days_off > 5 * hub.week_count
 }
 
 fn running_in(classes: [Class], week: Int) -> List<Class> {

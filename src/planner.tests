@@ -496,9 +496,17 @@ fn busy_hub(seed: u64) -> Hub {
   hub
 }
 
-// The cover that's gained for each hour in class: of the minimum, and of the full demand.
-fn cover_per_hour(before: (Int, Int), after: (Int, Int), hours: Int) -> (F64, F64) {
-  (F64(before.0 - after.0) / F64(hours), F64(before.1 - after.1) / F64(hours))
+// The model's rank for what `after` adds: its cover for each hour in class, of the minimum and of
+// the full demand, and then whether it seats nobody who's on long leave. The cover is `counted`'s.
+fn model_rank(hub: Hub, before: [Class], after: [Class], counted: [Class]) -> (F64, F64, Bool) {
+  (risk, left) = (model.risk(hub, before), model.risk(hub, counted))
+  hours = F64(hours_added(before, after))
+  seats_a_leaver = after.any(class => class.trainees.any(trainee => {
+    is_new = not model.knows(hub, before, trainee, class.course.skill, hub.week_count)
+    is_new and model.is_on_long_leave(hub, hub.people[trainee])
+  }))
+
+  (F64(risk.0 - left.0) / hours, F64(risk.1 - left.1) / hours, not seats_a_leaver)
 }
 
 test "at every choice for an ordinary week, no seat gives more cover for each hour" (seed: u64) {
@@ -510,16 +518,47 @@ test "nor do two seats in a row" (seed: u64) {
   expect_most_cover_first(hard_to_book(seed), in_pairs: true)
 }
 
+test "an agent on long leave is only seated if no other training with dates is worth as much" (
+  seed: u64,
+) {
+  var hub = busy_hub(seed)
+  idle = hub.people.filter(person => person.name == "idle")
+  hub.people.append(idle + idle + idle)  // so that there are ties
+  expect_most_cover_first(model.with_long_leave(hub, seed), in_pairs: false)
+}
+
+test "an agent on long leave isn't trained to teach if another would do as well" {
+  var hub = small_hub()
+  hub.people[bram] = fixtures.agent("Bram", [german])
+  hub.people[bram].leave = [Leave { first_day: 28, last_day: 99 }]
+  hub.people[carla].skills = [german]
+  hub.people[dirk].skills = [dutch]
+  hub.calls.truncate(1)
+
+  // Only Dirk can take Dutch billing, and only Bram or Carla can teach him either course.
+  hub.people[anouk].skills.push(returns)
+  hub.courses = [
+    Course { ..course("Billing in German", billing, 1, [anouk]), prerequisites: [german] },
+    Course { ..course("Returns in German", returns, 1, [anouk]), prerequisites: [german] },
+    Course { ..course("Billing", billing, 1, [bram, carla]), prerequisites: [returns] },
+    course("Returns", returns, 1, [bram, carla]),
+  ]
+  expect planned(hub) == [
+    "Returns in German for Carla in week 0",
+    "Billing in German for Carla in week 0",
+    "Returns for Dirk in week 1",
+    "Billing for Dirk in week 2",
+  ]
+}
+
 fn expect_most_cover_first(hub: Hub, in_pairs: Bool) {
   var classes = List<Class>()
   while best_booking(hub, classes) is some(chosen) {
-    risk = model.risk(hub, classes)
-    best =
-      cover_per_hour(risk, model.risk(hub, chosen.classes), hours_added(classes, chosen.classes))
+    best = model_rank(hub, classes, chosen.classes, chosen.classes)
     steps = new_steps(hub, classes)
     for first in steps {
       paved = with_step(hub, classes, first) else continue
-      expect cover_per_hour(risk, model.risk(hub, paved), hours_added(classes, paved)) <= best
+      expect model_rank(hub, classes, paved, paved) <= best
       for second in steps.filter(step => in_pairs and paves_the_way(hub, first, step)) {
         more = with_step(hub, paved, second) else continue
 
@@ -531,7 +570,7 @@ fn expect_most_cover_first(hub: Hub, in_pairs: Bool) {
           ]))
         }
 
-        expect cover_per_hour(risk, model.risk(hub, own), hours_added(classes, more)) <= best
+        expect model_rank(hub, classes, more, own) <= best
       }
     }
 
