@@ -50,8 +50,9 @@
 - For an ordinary week, training for the minimum cover is chosen before training for the full demand.
   Within each, the most hours of cover for each trainee's hour in class comes first at every choice,
   given the training chosen so far. Prerequisites and a teacher's training count as hours in class,
-  but a new teacher's own new calls don't count as cover. If the worth is equal, the shortest courses
-  for prerequisites and teachers are preferred, and then the training that ends first.
+  but a new teacher's own new calls don't count as cover. If the worth is equal, training that seats an
+  agent on long leave comes last, even as a teacher-to-be. After that, the shortest courses for
+  prerequisites and teachers are preferred, and then the training that ends first.
 - Training for the plan's own weeks comes next. The most hours under the minimum saved for each
   trainee's hour in class comes first, counting prerequisites and any teacher's training, and part of
   a gap counts. If that makes room for more training for an ordinary week, it's booked too.

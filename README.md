@@ -36,6 +36,10 @@ of the full demand. An agent with minimum cover only is there just for hours `un
 "Below the minimum" never is. Look at the calendar too: "absorbed" is about calls, and doesn't mean
 that the classes an agent teaches or takes can go on without them.
 
+An agent is on long leave if leave takes more than half of the plan's weekdays. Of training for an
+ordinary week that has dates and is worth the same, any that seats such an agent comes last. But they
+still count as present in an ordinary week, and are trained if that gives more cover for each hour.
+
 A seat's hours include those of any seats that build on it, so don't add them up. If any week is
 still under its minimum, the last line says how many are, and by how many hours in all.
 

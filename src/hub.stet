@@ -108,6 +108,23 @@ pub fn Person.hours_in(self, week: Int) -> Hours {
   @hours * days_at_work / working_days
 }
 
+// The agents whose leave takes more than half of the plan's weekdays.
+pub fn Hub.on_long_leave(self) -> Set<Size> {
+  var agents = Set<Size>()
+  for number, person in @people {
+    var days_off = 0
+    for week in 0..@week_count {
+      for weekday in 0..working_days {
+        if not person.is_in_on(week * 7 + weekday) { days_off += 1 }
+      }
+    }
+
+    if person.is_agent and 2 * days_off > @week_count * working_days { agents.add(number) }
+  }
+
+  agents
+}
+
 pub spec fn SpecialWeeks.includes(self, week: Int) -> Bool { @first <= week <= @last }
 
 pub fn Call.demand_in(self, week: Int) -> Demand {

@@ -1,3 +1,5 @@
+import ./fixtures
+
 fn with_leave(take leave: List<Leave>) -> Person {
   Person { name: "Ana", hours: 38, skills: [], leave }
 }
@@ -43,4 +45,17 @@ test "every run of special weeks counts, in whatever order they're listed" {
   usual = Demand { full: 10, minimum: 5 }
   call = Call { language: 0, product: 1, usual, special_weeks: copy runs[..] }
   expect [0, 1, 2, 3, 4].map(week => call.demand_in(week).full) == [8, 0, 0, 10, 7]
+}
+
+test "long leave takes more than half of the plan's weekdays, each counted once" {
+  var hub = fixtures.small_hub()
+  hub.week_count = 2
+  hub.people[0].leave = [Leave { first_day: -30, last_day: 7 }]
+  hub.people[1].leave = [
+    Leave { first_day: 5, last_day: 99 },
+    Leave { first_day: -30, last_day: -1 },
+  ]
+  hub.people[2].leave = [Leave { first_day: 0, last_day: 4 }, Leave { first_day: 2, last_day: 6 }]
+  hub.people[3].leave = [Leave { first_day: 9, last_day: 11 }, Leave { first_day: 0, last_day: 2 }]
+  expect hub.on_long_leave().keys() == [0, 3]
 }

@@ -20,8 +20,9 @@ fn worth(relief: Gap, hours: Int) -> Worth {
   (F64(relief.minimum) / F64(hours), F64(relief.full) / F64(hours))
 }
 
-// The highest comes first. A detour has to be worth more than a direct route to beat it.
-pub data Rank { worth: Worth = worthless, is_direct: Bool = false }
+// The highest comes first. Of routes that are worth as much, any that seats an agent on long leave
+// comes last, and a detour comes after a direct route.
+pub data Rank { worth: Worth = worthless, avoids_long_leave: Bool = false, is_direct: Bool = false }
 Rank is Ordered
 
 // `best_rank` is by a bound on the route's relief, since measuring that is slow.
@@ -109,8 +110,9 @@ fn add_classes(hub: Hub, edit classes: List<Class>) {
 // teacher, and so give another route more worth, or dates.
 fn best_booking(hub: Hub, classes: [Class]) -> Booking? {
   outlook = Outlook(hub, classes)
-  var queue =
-    candidates(hub, classes, outlook) + candidates(hub, classes, outlook, by_detours: true)
+  on_long_leave = hub.on_long_leave()
+  var queue = candidates(hub, classes, outlook, on_long_leave)
+    + candidates(hub, classes, outlook, on_long_leave, by_detours: true)
   queue.sort_with((one, other) => one.best_rank > other.best_rank)
   var best: Booking? = none, best_rank = Rank {}, ties = 0
 
@@ -151,6 +153,7 @@ pub fn candidates(
   hub: Hub,
   classes: [Class],
   outlook: Outlook,
+  on_long_leave: Set<Size> = Set(),
   by_detours: Bool = false,
 ) -> List<Candidate> {
   var short_calls = Set<Size>()
@@ -158,7 +161,7 @@ pub fn candidates(
     for bottleneck in shortage.bottlenecks { short_calls.extend(bottleneck.calls) }
   }
 
-  routes = Routes(hub, classes)
+  routes = Routes(hub, classes, avoided: on_long_leave)
   var found = List<Candidate>()
   for agent in 0..hub.people.size {
     skills = staffing.final_skills(hub, classes, agent)
@@ -175,7 +178,12 @@ pub fn candidates(
         new_calls = calls_opened(hub, skills, route.skills_for(hub, agent))
         most = outlook.most_relief(agent, new_calls)
         if most == Gap {} { continue }
-        best_rank = Rank { worth: worth(most, route.hours(hub)), is_direct: not by_detours }
+        best_rank = Rank {
+          worth: worth(most, route.hours(hub)),
+          avoids_long_leave: not route.seats_any(on_long_leave),
+          is_direct: not by_detours,
+        }
+
         found.push(Candidate { agent, route, new_calls, best_rank })
       }
     }

@@ -26,6 +26,10 @@ pub fn Route.skills_for(self, hub: Hub, person: Size) -> List<Size> {
   @steps.filter(step => step.trainee == person).map(step => hub.courses[step.course].skill)
 }
 
+pub fn Route.seats_any(self, people: Set<Size>) -> Bool {
+  @steps.any(step => people.has(step.trainee))
+}
+
 fn Route.teaches(self, hub: Hub, person: Size, skill: Size) -> Bool {
   @steps.any(step => step.trainee == person and hub.courses[step.course].skill == skill)
 }
@@ -43,15 +47,23 @@ pub type Routes {
   shortest: List<List<Route?>>,
   // Whether a step may teach a skill that its trainee has a seat for, to get it sooner.
   has_moves: Bool,
+  // Of two routes that take as long, one that seats none of these agents counts as the shorter.
+  avoided: Set<Size>,
 }
 
 // Starts from the skills that people will have after these classes. Prerequisites may form a
 // cycle, as with two languages that are each taught from the other, so this improves the table
 // until it settles and doesn't recurse.
-pub fn Routes.new(hub: Hub, classes: [Class], has_moves: Bool = false) -> Routes {
+pub fn Routes.new(
+  hub: Hub,
+  classes: [Class],
+  has_moves: Bool = false,
+  take avoided: Set<Size> = Set(),
+) -> Routes {
   var routes = Routes {
     shortest: List.filled(hub.people.size, List<Route?>.filled(hub.skills.size, none)),
     has_moves,
+    avoided,
   }
 
   for person in 0..hub.people.size {
@@ -70,7 +82,7 @@ fn Routes.improve(edit self, hub: Hub) -> Bool {
     for number, course in hub.courses {
       if @holds(person, course.skill) { continue }
       route = @through(hub, person, number) else continue
-      if @shortest[person][course.skill] is some(known) and known.hours(hub) <= route.hours(hub) {
+      if @shortest[person][course.skill] is some(known) and @cost(hub, known) <= @cost(hub, route) {
         continue
       }
 
@@ -80,6 +92,10 @@ fn Routes.improve(edit self, hub: Hub) -> Bool {
   }
 
   has_changed
+}
+
+fn Routes.cost(self, hub: Hub, route: Route) -> (Int, Bool) {
+  (route.hours(hub), route.seats_any(@avoided))
 }
 
 fn Routes.holds(self, person: Size, skill: Size) -> Bool {
@@ -119,7 +135,7 @@ fn Routes.through(self, hub: Hub, trainee: Size, number: Size, start: Route = Ro
   teachers = teachers_for(hub, trainee, course)
   if not teachers.any(teacher => start.teaches(hub, teacher, course.skill)) {
     to_teach = teachers.filter_map(teacher => @shortest[teacher][course.skill])
-    route.extend(hub, (try to_teach.min_by(other => other.hours(hub))).steps)
+    route.extend(hub, (try to_teach.min_by(other => @cost(hub, other))).steps)
   }
 
   route.extend(hub, [Step { trainee, course: number }])
