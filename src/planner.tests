@@ -461,6 +461,85 @@ test "a route for the plan's weeks can gain worth from the booking of another" {
   expect_best_first(model.short_hub(514826310347570116))
 }
 
+// Every agent is listed as a teacher. The trainers soon leave, and one agent isn't back by then.
+fn hub_that_needs_teachers(seed: u64) -> Hub {
+  var hub = hard_to_book(seed), rng = random.new(seed +% 6)
+  hub.people.push(Person { ..hub.people[1], skills: [rng.below(hub.skills.size)] })
+  last = hub.people.size - 1
+  hub.people[last].leave.push(Leave { first_day: 0, last_day: 7 * rng.below(3) + 4 })
+  for edit taught in hub.courses {
+    taught.weeks = min(taught.weeks, 2)
+    taught.teachers = [0, 1, last, taught.teachers[1]]
+  }
+
+  for edit kind in hub.calls { kind.special_weeks = [peak_in(hub.week_count - 1, 30)] }
+  hub
+}
+
+// The calendar with each pair of seats in which the first trainee teaches the second, on dates that
+// no other teacher could have given.
+fn with_new_teachers(hub: Hub, classes: [Class]) -> List<List<Class>> {
+  var found = List<List<Class>>()
+  steps = new_steps(hub, classes)
+  for first in steps {
+    paved = with_step(hub, classes, first) else continue
+    for second in steps.filter(
+      step => step.trainee != first.trainee and paves_the_way(hub, first, step)
+    ) {
+      more = with_step(hub, paved, second) else continue
+      class = more.last_where(class => class.trainees.has(second.trainee)) else continue
+      if class.teacher == first.trainee and with_step(hub, classes, second) is none {
+        found.push(more)
+      }
+    }
+  }
+
+  found
+}
+
+test "an agent is trained to teach wherever that would lower the risk or the hours under" (
+  seed: u64,
+) {
+  hub = hub_that_needs_teachers(seed)
+  classes = plan(hub).classes
+  for more in with_new_teachers(hub, classes) {
+    expect harm(hub, more, :all_weeks) == harm(hub, classes, :all_weeks)
+  }
+}
+
+// Without this, the test above could pass with no teacher ever trained.
+test "the generated hubs that need teachers often get one" {
+  taught = List.filled_by(100, seed => hub_that_needs_teachers(u64(seed))).count(hub => {
+    plan(hub).classes.any(class => not hub.people[class.teacher].skills.has(class.course.skill))
+  })
+
+  expect taught >= 25
+}
+
+test "a teacher is trained if the only one has no time for both halves of a call" {
+  var hub = hub_for_dirk()
+  (hub.week_count, hub.people[dirk].skills) = (5, [])
+  hub.people[bram] = fixtures.agent("Bram", [german])
+  hub.people[carla] = Person {
+    name: "School",
+    hours: 10,
+    skills: [dutch, billing],
+    is_agent: false,
+  }
+
+  hub.courses = [
+    Course { ..course("Dutch from German", dutch, 1, [carla]), prerequisites: [german] },
+    course("Dutch", dutch, 4, [bram, carla]),
+    course("Billing", billing, 4, [carla]),
+  ]
+  hub.people[bram].study.total = 10
+  expect planned(hub) == [
+    "Dutch from German for Bram in week 0",
+    "Dutch for Dirk in week 1",
+    "Billing for Dirk in week 1",
+  ]
+}
+
 fn expect_best_first(hub: Hub) {
   var classes = plan_ordinary(hub).classes
   while week_planner.best_booking(hub, classes) is some(chosen) {

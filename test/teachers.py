@@ -2,6 +2,7 @@
 """Plans hubs that list every agent as a teacher of every course, with the built program, $PROGRAM."""
 import json
 import os
+import random
 import subprocess
 
 languages = ["Portuguese", "English", "Dutch", "German", "French"]
@@ -45,3 +46,41 @@ for n in [25, 50]:
          for skill in languages + products for weeks in (4, 6, 12)],
     )
     assert plan(everyone(hub)) == plan(holders(hub))
+
+
+def busy_hub(seed):
+    """25 agents with little time to spare, leave, peaks, and two to four courses for each skill."""
+    rng = random.Random(seed)
+
+    def agent(number):
+        day = f"2027-{rng.randint(2, 12):02}-{rng.randint(10, 18)}"
+        return {"name": f"a{number}", "hours": rng.choice([20, 30, 40, 40]),
+                "languages": rng.sample(languages, rng.choice([1, 1, 2])), "skills": rng.sample(products, rng.choice([1, 2])),
+                "leave": [{"from": day, "to": day[:-2] + "28"}]}
+
+    def call(language, product):
+        hours = int(sum(a["hours"] for a in agents) / 20 * rng.uniform(0.5, 1.3))
+        peak = {"from": "2027-03-01", "weeks": rng.randint(1, 20), "hours": hours * 3 // 2, "minimum": hours * 3 // 2}
+        return {"language": language, "skill": product, "hours": hours, "minimum": hours * 9 // 10,
+                "special": [peak] if rng.random() < 0.3 else []}
+
+    def course(skill, number):
+        return {"name": f"{skill} {number}", "teaches": skill, "weeks": rng.choice([2, 4, 6, 12]),
+                "hours": rng.choice([4, 8, 12, 16]), "seats": rng.randint(2, 6)}
+
+    agents = [agent(number) for number in range(25)]
+    return hub_of(agents, [call(language, product) for language in languages for product in products],
+                  [course(skill, number) for skill in languages + products for number in range(rng.randint(2, 4))])
+
+
+def processor_seconds(hub):
+    before = os.times().children_user
+    plan(hub)
+    return os.times().children_user - before
+
+
+# Listing everyone mustn't multiply the work. Comparing the two allows for a slow or busy machine.
+for seed in range(6):
+    hub = busy_hub(seed)
+    few, many = processor_seconds(holders(hub)), processor_seconds(everyone(hub))
+    assert many <= 5 * few + 2, f"hub {seed} takes {many:.1f} s, and {few:.1f} s with only today's holders"
