@@ -5,6 +5,7 @@ import ./calendar
 import ./hub { Course, Hub, is_within }
 import ./routes { Route, Step }
 import ./seats { Seat }
+import ./spare_time { SpareTime }
 import ./staffing { Class }
 
 // `end` is the first week in which the whole route is finished.
@@ -34,9 +35,11 @@ pub fn book(
   var booking = Booking { classes: copy classes, end: 0 }
   deadlines = route.steps.map(step => give_up_seat(hub, edit booking.classes, step))
   for at, step in route.steps {
+    var spare = SpareTime()
     end = try enroll(
       hub,
       edit booking.classes,
+      edit spare,
       [step.trainee],
       hub.courses[step.course],
       min(deadlines[at], latest_ends.get(at) else hub.week_count),
@@ -83,7 +86,8 @@ pub fn bring_forward(hub: Hub, edit classes: List<Class>) -> Bool {
   for at in reverse 0..classes.size {
     var rebooked = copy classes
     class = rebooked.remove(at)
-    end = enroll(hub, edit rebooked, class.trainees, class.course, class.end())
+    var spare = SpareTime()
+    end = enroll(hub, edit rebooked, edit spare, class.trainees, class.course, class.end())
       else panic("a class can keep the dates that it has")
     if (end, rebooked.size) < (class.end(), classes.size) {
       classes = rebooked
@@ -99,21 +103,61 @@ pub fn bring_forward(hub: Hub, edit classes: List<Class>) -> Bool {
 fn enroll(
   hub: Hub,
   edit classes: List<Class>,
+  edit spare: SpareTime,
   trainees: [Size],
   course: Course,
   latest_end: Int,
   met_weeks: Set<Int> = Set(),
 ) -> Int? {
   if not fits_total_limits(hub, classes, trainees, course) { return none }
-  var free_from = List.filled(course.teachers.size, 0)
-  for week in 0..=latest_end - course.weeks {
+  var free_from =
+    course.teachers.map(teacher => qualified_from(hub, classes, teacher, course.skill))
+  var from = 0
+  while spare.first_start(hub, classes, trainees, course, from, latest_end) is some(week) {
+    from = week + 1
+    if not fits_weekly_limits(hub, classes, trainees, course, week) { continue }
     if join_class(hub, edit classes, trainees, course, week, met_weeks)
-        or open_class(hub, edit classes, trainees, course, week, met_weeks, edit free_from) {
+        or open_class(
+          hub,
+          edit classes,
+          edit spare,
+          trainees,
+          course,
+          week,
+          met_weeks,
+          edit free_from,
+        ) {
       return week + course.weeks
     }
   }
 
   none
+}
+
+// The first week in which a person has a skill, or else the week after the plan.
+fn qualified_from(hub: Hub, classes: [Class], person: Size, skill: Size) -> Int {
+  if hub.people[person].skills.has(skill) { return 0 }
+  var week = Int(hub.week_count)
+  for class in classes {
+    if class.course.skill == skill and class.trainees.has(person) { week = min(week, class.end()) }
+  }
+
+  week
+}
+
+fn fits_weekly_limits(
+  hub: Hub,
+  classes: [Class],
+  trainees: [Size],
+  course: Course,
+  first_week: Int,
+) -> Bool {
+  trainees.all(trainee => {
+    every week in first_week..first_week + course.weeks {
+      hours = staffing.hours_studied_in(classes, trainee, week) + course.hours
+      is_within(hours, hub.people[trainee].study.weekly)
+    }
+  })
 }
 
 fn fits_total_limits(hub: Hub, classes: [Class], trainees: [Size], course: Course) -> Bool {
@@ -173,33 +217,44 @@ pub fn take_seats(
 fn open_class(
   hub: Hub,
   edit classes: List<Class>,
+  edit spare: SpareTime,
   trainees: [Size],
   course: Course,
   week: Size,
   met_weeks: Set<Int>,
   edit free_from: [Int],
 ) -> Bool {
-  var possible = List<(Class, Int)>()
+  var possible = List<(Size, Class, Int)>()
   for at, teacher in course.teachers {
     if trainees.has(teacher) or week < free_from[at] { continue }
     class = Class { course, first_week: week, teacher, trainees: copy trainees }
     if not calendar.is_qualified(hub, classes, class) { continue }
-    classes.push(copy class)
-    match last_bad_week(hub, classes, class) {
-      some(bad_week) => free_from[at] = bad_week + 1
-      none => possible.push((class, staffing.week_rota(hub, classes, week, :full).shortfall()))
+    if spare.last_busy_week(hub, classes, [teacher], course, week) is some(busy_week) {
+      free_from[at] = busy_week + 1
+      continue
     }
 
+    classes.push(copy class)
+    possible.push((at, class, staffing.week_rota(hub, classes, week, :full).shortfall()))
     _ = classes.pop()
   }
 
-  (best, _) = possible.min_by(((_, shortfall)) => shortfall) else return false
-  classes.push(copy best)
-  spoiled_week = last_spoiled_week(hub, classes, best, met_weeks) else return true
+  for (at, class, _) in possible.sorted_by(((_, _, shortfall)) => shortfall) {
+    classes.push(copy class)
+    if last_bad_week(hub, classes, class) is some(bad_week) {
+      free_from[at] = bad_week + 1
+      _ = classes.pop()
+      continue
+    }
 
-  // Whoever teaches it, the class can't be over before that week.
-  for edit start in free_from { start = max(start, spoiled_week + 1 - course.weeks) }
-  _ = classes.pop()
+    spoiled_week = last_spoiled_week(hub, classes, class, met_weeks) else return true
+
+    // Whoever teaches it, the class can't be over before that week.
+    for edit start in free_from { start = max(start, spoiled_week + 1 - course.weeks) }
+    _ = classes.pop()
+    break
+  }
+
   false
 }
 

@@ -274,7 +274,7 @@ pub fn shortfalls(hub: Hub, classes: [Class], away: Size?) -> List<Shortfall> {
     .filter(short => away is none or short.takers.any(person => away == person))
 }
 
-fn hours_left(hub: Hub, classes: [Class], number: Size, week: Int) -> Int {
+pub fn hours_left(hub: Hub, classes: [Class], number: Size, week: Int) -> Int {
   person = hub.people[number]
   days_off = [0, 1, 2, 3, 4].count(weekday => {
     person.leave.any(leave => leave.first_day <= 7 * week + weekday <= leave.last_day)

@@ -94,7 +94,7 @@ pub fn unabsorbed(
 }
 
 // Everyone else keeps the hours that they offer, so a class whose teacher is away frees nobody.
-fn hours_lost(planned: Rota, agent: Size) -> Int {
+pub fn hours_lost(planned: Rota, agent: Size) -> Int {
   proved require planned.is_best()
   claim is_loss(result, planned, agent)
 
