@@ -1,9 +1,10 @@
-// Finds teachers and dates for a route's steps, around the classes that are booked already.
+// Finds a teacher and dates for one step of a route, around the classes that are booked already.
 // A new class takes hours in its own weeks, and adds skills after them. Those skills matter too:
 // they can make a trainee needed in a later short week, when another class has them.
+import parallel
 import ./calendar
 import ./hub { Course, Hub, is_within }
-import ./routes { Route, Step }
+import ./routes { Step }
 import ./seats { Seat }
 import ./spare_time { SpareTime }
 import ./staffing { Class }
@@ -19,41 +20,8 @@ pub fn Booking.is_sooner_than(self, other: Booking) -> Bool {
   (@end, @classes.size) < (other.end, other.classes.size)
 }
 
-// Gives each step the earliest dates that keep the rules. Returns none if a step has none. A
-// trainee who has a seat for a step's skill gives it up, and the step has to end sooner than it
-// would have.
-//
-// A caller can save time by giving the last end that's any use for each step, and any weeks that
-// are known to meet their minimum.
-pub fn book(
-  hub: Hub,
-  classes: [Class],
-  route: Route,
-  latest_ends: [Int] = [],
-  met_weeks: Set<Int> = Set(),
-) -> Booking? {
-  var booking = Booking { classes: copy classes, end: 0 }
-  deadlines = route.steps.map(step => give_up_seat(hub, edit booking.classes, step))
-  for at, step in route.steps {
-    var spare = SpareTime()
-    end = try enroll(
-      hub,
-      edit booking.classes,
-      edit spare,
-      [step.trainee],
-      hub.courses[step.course],
-      min(deadlines[at], latest_ends.get(at) else hub.week_count),
-      met_weeks,
-    )
-    booking.end = max(booking.end, end)
-  }
-
-  booking.classes.retain(class => class.course.weeks > 0)
-  booking
-}
-
 // The seat that a step would replace.
-fn slower_seat(hub: Hub, classes: [Class], step: Step) -> Seat? {
+pub fn slower_seat(hub: Hub, classes: [Class], step: Step) -> Seat? {
   class = try classes.find_where(class => {
     class.course.skill == hub.courses[step.course].skill and class.trainees.has(step.trainee)
   })
@@ -61,11 +29,10 @@ fn slower_seat(hub: Hub, classes: [Class], step: Step) -> Seat? {
   Seat { class, trainee: step.trainee }
 }
 
-// Frees the hours of the seat that a step replaces, if any, and returns the step's latest end.
-// Later classes may count on the skill, so a class of no weeks stands in while the route is being
-// booked.
-fn give_up_seat(hub: Hub, edit classes: List<Class>, step: Step) -> Int {
-  seat = slower_seat(hub, classes, step) else return hub.week_count
+// Frees the hours of the seat that a step replaces, if any. Later classes may count on the skill,
+// so a class of no weeks stands in while the route is being booked.
+pub fn give_up_seat(hub: Hub, edit classes: List<Class>, step: Step) {
+  seat = slower_seat(hub, classes, step) else return
   slower = copy classes[seat.class]
   classes = seats.without(classes, seat)
   course = Course { ..slower.course, weeks: 0 }
@@ -75,8 +42,6 @@ fn give_up_seat(hub: Hub, edit classes: List<Class>, step: Step) -> Int {
     teacher: slower.teacher,
     trainees: [step.trainee],
   })
-
-  slower.end() - 1
 }
 
 // Books each class again, if that makes it sooner or lets it join another. Its trainees have their
@@ -100,7 +65,7 @@ pub fn bring_forward(hub: Hub, edit classes: List<Class>) -> Bool {
 
 // Puts trainees in one class, and returns its end. Free seats are preferred to a new class on the
 // same dates, since they take no more of a teacher's time.
-fn enroll(
+pub fn enroll(
   hub: Hub,
   edit classes: List<Class>,
   edit spare: SpareTime,
@@ -270,9 +235,10 @@ fn last_bad_week(hub: Hub, classes: [Class], class: Class) -> Int? {
 // given to the minimum. That can't be a week that meets its minimum without the skill.
 fn last_spoiled_week(hub: Hub, classes: [Class], class: Class, met_weeks: Set<Int>) -> Int? {
   end = classes.map(other => other.end()).max() else panic("the class is one of them")
-  for week in reverse class.end()..end {
-    if not met_weeks.has(week) and not calendar.spares_minimum(hub, classes, week) { return week }
-  }
+  weeks = List.filled_by(end - class.end(), later => class.end() + later).filter(week => {
+    not met_weeks.has(week) and classes.any(other => other.runs_in(week))
+  })
 
-  none
+  is_spared = parallel.map(weeks, week => calendar.spares_minimum(hub, classes, week))
+  weeks[try is_spared.find_last_where(spared => not spared)]
 }

@@ -1,10 +1,16 @@
+import ./drafts { Drafts }
 import ./fixtures { anouk, billing, bram, carla, class_of, dirk, leave_in, peak_in, small_hub }
 import ./hub { Leave }
 import ./model
-import ./routes { Routes, Step }
+import ./routes { Route, Routes }
 
 fn route_of(steps: [(Size, Size)]) -> Route {
   Route { steps: steps.map(((trainee, course)) => Step { trainee, course }) }
+}
+
+fn book(hub: Hub, classes: [Class], route: Route) -> Booking? {
+  var drafts = Drafts(hub, classes)
+  drafts.book(route)
 }
 
 // Each class's first week, teacher and trainees.

@@ -4,8 +4,9 @@
 import ./absences { Gap, Outlook }
 import ./booking { Booking, max_ties }
 import ./calendar { Calendar }
+import ./drafts { Drafts }
 import ./hub { Hub }
-import ./routes { Route, Routes, Step }
+import ./routes { Route, Routes }
 import ./seats { Seat }
 import ./short_weeks { hours_under }
 import ./staffing { Class }
@@ -115,29 +116,17 @@ fn best_booking(hub: Hub, classes: [Class]) -> Booking? {
     + candidates(hub, classes, outlook, on_long_leave, by_detours: true)
   queue.sort_with((one, other) => one.best_rank > other.best_rank)
   var best: Booking? = none, best_rank = Rank {}, ties = 0
-
-  // Many routes begin with the same step. Once one has found no dates, this says if that step has.
-  var has_dates = Map<Step, Bool>()
+  var drafts = Drafts(hub, classes)
   for candidate in queue {
     is_worth_a_look =
       candidate.best_rank > best_rank or (candidate.best_rank == best_rank and ties < max_ties)
     if not is_worth_a_look { break }
-    first_step = candidate.route.steps[0]
-    if has_dates.get(first_step) == some(false) { continue }
     relief = outlook.relief(candidate.agent, candidate.new_calls)
     rank = Rank { ..candidate.best_rank, worth: worth(relief, candidate.route.hours(hub)) }
     if rank.worth == worthless or rank < best_rank { continue }
     ties = if rank == best_rank { ties + 1 } else { ties }
     if rank == best_rank and ties > max_ties { continue }
-    booked = booking.book(hub, classes, candidate.route) else {
-      if not has_dates.has(first_step) {
-        has_dates[first_step] =
-          booking.book(hub, classes, Route { steps: [first_step] }) is not none
-      }
-
-      continue
-    }
-
+    booked = drafts.book(candidate.route) else continue
     if rank > best_rank {
       (best, best_rank, ties) = (booked, rank, 0)
     } else if best is some(other) and booked.is_sooner_than(other) {

@@ -5,6 +5,7 @@ import ./fixtures {
 }
 import ./hub { Course, Leave, Person, Study }
 import ./model
+import ./routes { Step }
 
 fn planned(hub: Hub) -> List<Text> {
   plan(hub).classes.map(class => {

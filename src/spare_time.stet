@@ -68,3 +68,6 @@ pub fn SpareTime.first_start(
 
   none
 }
+
+// Frees most of the memory, and keeps the answers.
+pub fn SpareTime.drop_rotas(edit self) { @rotas.clear() }

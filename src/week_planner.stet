@@ -3,6 +3,7 @@
 // is bounded, then measured on the best dates that it could hope for, and only then booked.
 import parallel
 import ./booking { Booking, max_ties }
+import ./drafts { Drafts }
 import ./hub { Hub }
 import ./routes { Route, Routes }
 import ./short_weeks { Opening, ShortWeeks }
@@ -33,13 +34,12 @@ pub fn best_booking(hub: Hub, classes: [Class]) -> Booking? {
   weeks = ShortWeeks(hub, classes)
   queue = candidates(hub, classes, weeks).sorted_by(candidate => -candidate.most_worth)
   var best: Booking? = none, best_worth = 0.0, ties = 0
+  var drafts = Drafts(hub, classes, weeks.met_weeks)
   for batch in queue.chunks(max_ties) {
     is_worth_a_look =
       batch[0].most_worth > best_worth or (batch[0].most_worth == best_worth and ties < max_ties)
     if not is_worth_a_look { break }
-    tried = parallel.map(batch, candidate => try_out(hub, classes, weeks, candidate, best_worth))
-    for found in tried {
-      (booked, its_worth) = found else continue
+    for (booked, its_worth) in try_out(hub, weeks, edit drafts, batch, best_worth) {
       if its_worth > best_worth {
         (best, best_worth, ties) = (booked, its_worth, 0)
       } else if its_worth == best_worth and best is some(other) {
@@ -52,24 +52,37 @@ pub fn best_booking(hub: Hub, classes: [Class]) -> Booking? {
   best
 }
 
-// Books a route and says what it's worth. It gives up once the route can't be worth `least`.
+// Books routes and says what each is worth. It gives up on those that can't be worth `least`.
 fn try_out(
   hub: Hub,
-  classes: [Class],
   weeks: ShortWeeks,
-  candidate: Candidate,
+  edit drafts: Drafts,
+  batch: [Candidate],
   least: F64,
-) -> (Booking, F64)? {
-  at_best = weeks.saved_by(candidate.openings)
-  if at_best == 0 or worth(at_best, candidate.hours) < least { return none }
-  latest_ends = weeks.latest_ends(
-    hub,
-    candidate.route,
-    saved => saved > 0 and worth(saved, candidate.hours) >= least,
+) -> List<(Booking, F64)> {
+  hopeful = batch.filter(candidate => drafts.has_time(candidate.route.steps[0], 0, hub.week_count))
+  latest_ends = parallel.map(hopeful, candidate => {
+    at_best = weeks.saved_by(candidate.openings)
+    if at_best == 0 or worth(at_best, candidate.hours) < least { return none }
+    weeks.latest_ends(
+      hub,
+      candidate.route,
+      saved => saved > 0 and worth(saved, candidate.hours) >= least,
+    )
+  })
+
+  var bookings = List<(Booking, Int)>()
+  for at, candidate in hopeful {
+    ends = latest_ends[at] else continue
+    if drafts.book(candidate.route, ends) is some(booked) {
+      bookings.push((booked, candidate.hours))
+    }
+  }
+
+  parallel.map(
+    bookings,
+    ((booked, hours)) => (copy booked, worth(weeks.saved_with(hub, booked.classes), hours)),
   )
-  booked = try booking.book(hub, classes, candidate.route, latest_ends, weeks.met_weeks)
-  its_worth = worth(weeks.saved_with(hub, booked.classes), candidate.hours)
-  (booked, its_worth)
 }
 
 // Every route that might save hours. Detours compete with the rest, since one that ends sooner can

@@ -1,0 +1,122 @@
+// Books many routes around the same calendar. Routes often begin alike, so each way to begin is
+// booked just once.
+import ./booking { Booking }
+import ./hub { Hub }
+import ./routes { Route, Step }
+import ./spare_time { SpareTime }
+import ./staffing { Class }
+
+// The calendar once some steps are booked, and what's known of the steps that could come next.
+type Draft {
+  classes: List<Class>,
+  end: Int = 0,  // of its last step
+  spare: SpareTime = SpareTime(),
+  next: Map<Step, Size> = Map(),           // a position in the list of drafts
+  no_dates_until: Map<Step, Int> = Map(),  // the latest end that has been tried in vain
+}
+
+pub type Drafts {
+  hub: read Hub,
+  classes: [Class],
+  met_weeks: Set<Int>,
+  drafts: List<Draft>,
+  starts: Map<List<Step>, Size>,  // drafts with no step booked, by the steps that give up a seat
+}
+
+// A caller can save time by giving any weeks that are known to meet their minimum.
+pub fn Drafts.new(hub: Hub, classes: [Class], take met_weeks: Set<Int> = Set()) -> Drafts {
+  var drafts = Drafts { hub, classes, met_weeks, drafts: [], starts: Map() }
+  _ = drafts.start([])
+  drafts
+}
+
+// Gives each step the earliest dates that keep the rules. Returns none if a step has none. A
+// trainee who has a seat for a step's skill gives it up, and the step has to end sooner than it
+// would have.
+//
+// A caller can save time by giving the last end that's any use for each step.
+pub fn Drafts.book(edit self, route: Route, latest_ends: [Int] = []) -> Booking? {
+  reached = @follow(route, latest_ends)
+  end = try @end_if_booked(route, reached)
+  classes = @drafts[reached[route.steps.size]].classes.filter(class => class.course.weeks > 0)
+  Booking { classes, end }
+}
+
+fn Drafts.end_if_booked(self, route: Route, reached: [Size]) -> Int? {
+  if reached.size <= route.steps.size { return none }
+  reached.map(at => @drafts[at].end).max()
+}
+
+// Whether a step's trainee has the hours for its course between two weeks, whoever teaches it.
+pub fn Drafts.has_time(edit self, step: Step, from: Int, latest_end: Int) -> Bool {
+  @has_time_in(@start([step]), step, from, latest_end)
+}
+
+fn Drafts.has_time_in(edit self, at: Size, step: Step, from: Int, latest_end: Int) -> Bool {
+  edit draft = @drafts[at]
+  course = @hub.courses[step.course]
+  start = draft.spare.first_start(@hub, draft.classes, [step.trainee], course, from, latest_end)
+  @save_memory(at)
+  start is not none
+}
+
+// There can be thousands of drafts, so just the first, which is used most, keeps its rotas.
+fn Drafts.save_memory(edit self, at: Size) {
+  if at > 0 { @drafts[at].spare.drop_rotas() }
+}
+
+// The route's first draft, and the one after each of its steps until a step has no dates.
+fn Drafts.follow(edit self, route: Route, latest_ends: [Int]) -> List<Size> {
+  var reached: List<Size> = [@start(route.steps)]
+  for at, step in route.steps {
+    var latest_end = latest_ends.get(at) else @hub.week_count
+    if booking.slower_seat(@hub, @classes, step) is some(seat) {
+      latest_end = min(latest_end, @classes[seat.class].end() - 1)
+    }
+
+    next = @add_step(reached[at], step, latest_end) else break
+    if @drafts[next].end > latest_end { break }
+    reached.push(next)
+  }
+
+  reached
+}
+
+// Seats are given up before any step is booked, since they free hours.
+fn Drafts.start(edit self, steps: [Step]) -> Size {
+  moves = steps.filter(step => booking.slower_seat(@hub, @classes, step) is not none)
+  if @starts.get(moves) is some(known) { return known }
+  var classes = copy @classes
+  for step in moves { booking.give_up_seat(@hub, edit classes, step) }
+  @starts[moves] = @drafts.size
+  @drafts.push(Draft { classes })
+  @drafts.size - 1
+}
+
+// The draft after one more step. One that was found before may end after `latest_end`.
+fn Drafts.add_step(edit self, at: Size, step: Step, latest_end: Int) -> Size? {
+  (hub, number) = (@hub, @drafts.size)
+  edit draft = @drafts[at]
+  if draft.next.get(step) is some(known) { return known }
+  if draft.no_dates_until.get(step) is some(tried) and tried >= latest_end { return none }
+  var classes = copy draft.classes
+  end = booking.enroll(
+    hub,
+    edit classes,
+    edit draft.spare,
+    [step.trainee],
+    hub.courses[step.course],
+    latest_end,
+    @met_weeks,
+  )
+
+  if end is some(week) {
+    draft.next[step] = number
+    @drafts.push(Draft { classes, end: week })
+  } else {
+    draft.no_dates_until[step] = latest_end
+  }
+
+  @save_memory(at)
+  @drafts[at].next.get(step)
+}
