@@ -53,6 +53,8 @@
   but a new teacher's own new calls don't count as cover. If the worth is equal, training that seats an
   agent on long leave comes last, even as a teacher-to-be. After that, the shortest courses for
   prerequisites and teachers are preferred, and then the training that ends first.
+- A teacher is trained for someone only if that gives them the skill sooner than any course that they
+  could take anyway, for no more of their hours, or leaves a teacher for the call's other half.
 - Training for the plan's own weeks comes next. The most hours under the minimum saved for each
   trainee's hour in class comes first, counting prerequisites and any teacher's training, and part of
   a gap counts. If that makes room for more training for an ordinary week, it's booked too.

@@ -145,8 +145,8 @@ call:
 
 The planner takes the most useful training first, and its plan isn't always the cheapest. For an
 ordinary week and for the plan's own weeks alike, it can miss training that:
-- only helps if two agents both retrain;
-- only fits if another class is put off or first frees its teacher;
+- only helps if two agents both retrain or both move, even if one is listed as the other's teacher;
+- only fits if another class is put off, or first frees its teacher or its trainee;
 - needs a longer or a quicker course deep in a chain of prerequisites, or at two places in it;
 - only fits someone's limits if they first give up a seat in another skill, even one that the
   training would make needless.

@@ -125,7 +125,7 @@ fn fits_weekly_limits(
   })
 }
 
-fn fits_total_limits(hub: Hub, classes: [Class], trainees: [Size], course: Course) -> Bool {
+pub fn fits_total_limits(hub: Hub, classes: [Class], trainees: [Size], course: Course) -> Bool {
   trainees.all(trainee => {
     hours = staffing.hours_studied(classes, trainee) + course.total_hours()
     is_within(hours, hub.people[trainee].study.total)

@@ -42,6 +42,21 @@ pub fn Drafts.book(edit self, route: Route, latest_ends: [Int] = []) -> Booking?
   Booking { classes, end }
 }
 
+// When a route would end, if it has dates that end in time.
+pub fn Drafts.end_of(edit self, route: Route, latest_end: Int = Int.max_value()) -> Int? {
+  reached = @follow(route, route.steps.map(_ => min(latest_end, @hub.week_count)))
+  @end_if_booked(route, reached)
+}
+
+// The step at which a route stops, if its trainee has the hours and it only lacks a teacher.
+pub fn Drafts.untaught_step(edit self, route: Route) -> Step? {
+  reached = @follow(route, [])
+  (at, step) = (reached[reached.size - 1], try route.steps.get(reached.size - 1))
+  is_allowed =
+    booking.fits_total_limits(@hub, @drafts[at].classes, [step.trainee], @hub.courses[step.course])
+  if is_allowed and @has_time_in(at, step, 0, @hub.week_count) { step } else { none }
+}
+
 fn Drafts.end_if_booked(self, route: Route, reached: [Size]) -> Int? {
   if reached.size <= route.steps.size { return none }
   reached.map(at => @drafts[at].end).max()

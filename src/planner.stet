@@ -1,12 +1,14 @@
 // Chooses who learns what. It books, one at a time, the route that removes the most risk for each
 // hour in class, and then the one that saves the most hours under the minimum in the plan's own
 // weeks. That gives a good plan quickly, but not always the cheapest or the most complete.
+import parallel
 import ./absences { Gap, Outlook }
 import ./booking { Booking, max_ties }
 import ./calendar { Calendar }
 import ./drafts { Drafts }
 import ./hub { Hub }
-import ./routes { Route, Routes }
+import ./new_teachers { NewTeachers }
+import ./routes { Route, Routes, Vacancy }
 import ./seats { Seat }
 import ./short_weeks { hours_under }
 import ./staffing { Class }
@@ -111,74 +113,124 @@ fn add_classes(hub: Hub, edit classes: List<Class>) {
 // teacher, and so give another route more worth, or dates.
 fn best_booking(hub: Hub, classes: [Class]) -> Booking? {
   outlook = Outlook(hub, classes)
-  on_long_leave = hub.on_long_leave()
-  var queue = candidates(hub, classes, outlook, on_long_leave)
-    + candidates(hub, classes, outlook, on_long_leave, by_detours: true)
-  queue.sort_with((one, other) => one.best_rank > other.best_rank)
-  var best: Booking? = none, best_rank = Rank {}, ties = 0
-  var drafts = Drafts(hub, classes)
-  for candidate in queue {
-    is_worth_a_look =
-      candidate.best_rank > best_rank or (candidate.best_rank == best_rank and ties < max_ties)
-    if not is_worth_a_look { break }
-    relief = outlook.relief(candidate.agent, candidate.new_calls)
-    rank = Rank { ..candidate.best_rank, worth: worth(relief, candidate.route.hours(hub)) }
-    if rank.worth == worthless or rank < best_rank { continue }
-    ties = if rank == best_rank { ties + 1 } else { ties }
-    if rank == best_rank and ties > max_ties { continue }
-    booked = drafts.book(candidate.route) else continue
-    if rank > best_rank {
-      (best, best_rank, ties) = (booked, rank, 0)
-    } else if best is some(other) and booked.is_sooner_than(other) {
-      best = booked
-    }
+  ranking = Ranking { hub, classes, outlook, on_long_leave: hub.on_long_leave() }
+  routes = Routes(hub, classes, avoided: ranking.on_long_leave)
+  var choice = Choice { hub, outlook, drafts: Drafts(hub, classes) }
+  choice.consider(ranking.candidates(routes, with_detours: true))
+
+  // A new teacher only adds hours, so a route has to be worth more than the best without them.
+  var teachers = NewTeachers(hub, routes)
+  for (vacancy, unfilled) in ranking.vacancies(routes) {
+    if unfilled.best_rank.worth <= choice.rank.worth { break }
+    if choice.rank_of(unfilled).worth <= choice.rank.worth { continue }
+    filled = teachers.fill(edit choice.drafts, vacancy, hub.week_count)
+    choice.consider(filled.filter_map(route => ranking.candidate(unfilled.agent, route)))
   }
 
-  best
+  choice.best
 }
 
-// Every route, or every detour, that might relieve a bottleneck.
-pub fn candidates(
-  hub: Hub,
-  classes: [Class],
-  outlook: Outlook,
-  on_long_leave: Set<Size> = Set(),
-  by_detours: Bool = false,
-) -> List<Candidate> {
-  var short_calls = Set<Size>()
-  for shortage in outlook.shortages {
-    for bottleneck in shortage.bottlenecks { short_calls.extend(bottleneck.calls) }
-  }
+// The best booking so far, and its rank.
+type Choice {
+  hub: read Hub,
+  outlook: read Outlook,
+  drafts: Drafts,
+  reliefs: Map<(Size, List<Size>), Gap> = Map(),  // by agent and new calls
+  best: Booking? = none,
+  rank: Rank = Rank {},
+  ties: Int = 0,
+}
 
-  routes = Routes(hub, classes, avoided: on_long_leave)
-  var found = List<Candidate>()
-  for agent in 0..hub.people.size {
-    skills = staffing.final_skills(hub, classes, agent)
-    var seen = Set<Route>()
-    for call in short_calls {
-      ways = if by_detours {
-        routes.detours_to_call(hub, agent, hub.calls[call])
-      } else {
-        routes.to_call(hub, agent, hub.calls[call])
-      }
+fn Choice.rank_of(edit self, candidate: Candidate) -> Rank {
+  relief = @reliefs.get_or_insert_by(
+    (candidate.agent, copy candidate.new_calls),
+    () => @outlook.relief(candidate.agent, candidate.new_calls),
+  )
+  Rank { ..candidate.best_rank, worth: worth(relief, candidate.route.hours(@hub)) }
+}
 
-      for route in ways {
-        if not seen.add(route) { continue }
-        new_calls = calls_opened(hub, skills, route.skills_for(hub, agent))
-        most = outlook.most_relief(agent, new_calls)
-        if most == Gap {} { continue }
-        best_rank = Rank {
-          worth: worth(most, route.hours(hub)),
-          avoids_long_leave: not route.seats_any(on_long_leave),
-          is_direct: not by_detours,
-        }
-
-        found.push(Candidate { agent, route, new_calls, best_rank })
-      }
+fn Choice.consider(edit self, take queue: List<Candidate>) {
+  queue.sort_with((one, other) => one.best_rank > other.best_rank)
+  for candidate in queue {
+    is_worth_a_look =
+      candidate.best_rank > @rank or (candidate.best_rank == @rank and @ties < max_ties)
+    if not is_worth_a_look { break }
+    rank = @rank_of(candidate)
+    if rank.worth == worthless or rank < @rank { continue }
+    if rank == @rank { @ties += 1 }
+    if rank == @rank and @ties > max_ties { continue }
+    booked = @drafts.book(candidate.route) else continue
+    if rank > @rank {
+      (@best, @rank, @ties) = (booked, rank, 0)
+    } else if @best is some(other) and booked.is_sooner_than(other) {
+      @best = booked
     }
   }
+}
 
+// What it takes to give a route its best rank.
+type Ranking { hub: read Hub, classes: [Class], outlook: read Outlook, on_long_leave: Set<Size> }
+
+// Every direct route that might relieve a bottleneck.
+pub fn candidates(hub: Hub, classes: [Class], outlook: Outlook) -> List<Candidate> {
+  ranking = Ranking { hub, classes, outlook, on_long_leave: Set() }
+  ranking.candidates(Routes(hub, classes), with_detours: false)
+}
+
+fn Ranking.candidates(self, routes: Routes, with_detours: Bool) -> List<Candidate> {
+  calls = short_calls(@outlook)
+  by_agent = parallel.filled_by(@hub.people.size, agent => {
+    var direct = Set<Route>(), detours = Set<Route>()
+    for call in calls {
+      direct.extend(routes.to_call(@hub, agent, @hub.calls[call]))
+      if with_detours {
+        detours.extend(routes.detours_to_call(@hub, agent, @hub.calls[call]))
+      }
+    }
+
+    direct.union(detours)
+      .filter_map(route => @candidate(agent, route, is_direct: direct.has(route)))
+  })
+
+  by_agent.flat_map(found => copy found)
+}
+
+// Every vacancy that might relieve a bottleneck, with its unfilled route, and the best first.
+fn Ranking.vacancies(self, routes: Routes) -> List<(Vacancy, Candidate)> {
+  calls = short_calls(@outlook)
+  by_agent = parallel.filled_by(@hub.people.size, agent => {
+    routes.vacancies(@hub, agent, calls).filter_map(vacancy => {
+      (copy vacancy, try @candidate(agent, vacancy.unfilled(@hub)))
+    })
+  })
+
+  var found = by_agent.flat_map(of_agent => copy of_agent)
+  found.sort_with((one, other) => one.1.best_rank > other.1.best_rank)
   found
+}
+
+// Returns none if the route can't relieve a bottleneck.
+fn Ranking.candidate(self, agent: Size, route: Route, is_direct: Bool = false) -> Candidate? {
+  skills = staffing.final_skills(@hub, @classes, agent)
+  new_calls = calls_opened(@hub, skills, route.skills_for(@hub, agent))
+  most = @outlook.most_relief(agent, new_calls)
+  if most == Gap {} { return none }
+  best_rank = Rank {
+    worth: worth(most, route.hours(@hub)),
+    avoids_long_leave: not route.seats_any(@on_long_leave),
+    is_direct,
+  }
+
+  Candidate { agent, route, new_calls, best_rank }
+}
+
+fn short_calls(outlook: Outlook) -> Set<Size> {
+  var calls = Set<Size>()
+  for shortage in outlook.shortages {
+    for bottleneck in shortage.bottlenecks { calls.extend(bottleneck.calls) }
+  }
+
+  calls
 }
 
 fn calls_opened(hub: Hub, skills: List<Size>, new_skills: List<Size>) -> List<Size> {

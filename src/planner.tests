@@ -541,6 +541,25 @@ test "a teacher is trained if the only one has no time for both halves of a call
   ]
 }
 
+test "a teacher is trained for the half of a call that the other half builds on" {
+  var hub = hub_for_dirk()
+  hub.people[dirk].skills = []
+  hub.people[bram] = fixtures.agent("Bram", [german])
+  hub.people[bram].study.total = 10
+  hub.people[carla].skills = [dutch]
+  hub.people[carla].leave = [Leave { first_day: 7, last_day: 99 }]
+  hub.courses = [
+    Course { ..course("Dutch from German", dutch, 1, [carla]), prerequisites: [german] },
+    course("Dutch", dutch, 2, [carla, bram]),
+    Course { ..course("Billing", billing, 1, [anouk]), prerequisites: [dutch] },
+  ]
+  expect planned(hub) == [
+    "Dutch from German for Bram in week 0",
+    "Dutch for Dirk in week 1",
+    "Billing for Dirk in week 3",
+  ]
+}
+
 fn expect_best_first(hub: Hub) {
   var classes = plan_ordinary(hub).classes
   while week_planner.best_booking(hub, classes) is some(chosen) {

@@ -41,6 +41,21 @@ fn Route.extend(edit self, hub: Hub, steps: [Step]) {
   }
 }
 
+pub fn Route.followed_by(self, hub: Hub, next: Route) -> Route {
+  var route = copy self
+  route.extend(hub, next.steps)
+  route
+}
+
+// A way to a call in which one step is to be taught by someone who's first trained for it, and who
+// isn't chosen yet. `rest` is the way to the call's other half.
+pub data Vacancy { prerequisites: Route, step: Step, rest: Route }
+
+// The route without that teacher's training.
+pub fn Vacancy.unfilled(self, hub: Hub) -> Route {
+  Route { steps: @prerequisites.steps + [@step] }.followed_by(hub, @rest)
+}
+
 pub type Routes {
   // The shortest known route to each skill, by person and then by skill. It's empty for a skill
   // that's held already.
@@ -120,10 +135,9 @@ fn teachers_for(hub: Hub, trainee: Size, course: Course) -> List<Size> {
   course.teachers.filter(teacher => teacher != trainee and has_time_for(hub, teacher, course))
 }
 
-// The route that ends with a trainee taking this course. It begins with `start`, and takes the
-// shortest way to whatever else the course needs.
-fn Routes.through(self, hub: Hub, trainee: Size, number: Size, start: Route = Route {}) -> Route? {
-  course = hub.courses[number]
+// `start`, and then the shortest way to each of a course's other prerequisites. Returns none if the
+// trainee can't take the course, whoever teaches it.
+fn Routes.up_to(self, hub: Hub, trainee: Size, course: Course, start: Route = Route {}) -> Route? {
   if not hub.people[trainee].is_agent or not has_time_for(hub, trainee, course) { return none }
   if not may_study(hub, trainee, course) { return none }
   var route = copy start
@@ -132,6 +146,20 @@ fn Routes.through(self, hub: Hub, trainee: Size, number: Size, start: Route = Ro
     route.extend(hub, (try @shortest[trainee][skill]).steps)
   }
 
+  route
+}
+
+// The route that ends with a trainee taking this course. It begins with `start`, and takes the
+// shortest way to whatever else the course needs.
+pub fn Routes.through(
+  self,
+  hub: Hub,
+  trainee: Size,
+  number: Size,
+  start: Route = Route {},
+) -> Route? {
+  course = hub.courses[number]
+  var route = try @up_to(hub, trainee, course, start)
   teachers = teachers_for(hub, trainee, course)
   if not teachers.any(teacher => start.teaches(hub, teacher, course.skill)) {
     to_teach = teachers.filter_map(teacher => @shortest[teacher][course.skill])
@@ -143,7 +171,7 @@ fn Routes.through(self, hub: Hub, trainee: Size, number: Size, start: Route = Ro
 }
 
 // One route for each course that teaches the skill, since the shortest may not find dates.
-fn Routes.to_skill(self, hub: Hub, agent: Size, skill: Size) -> List<Route> {
+pub fn Routes.to_skill(self, hub: Hub, agent: Size, skill: Size) -> List<Route> {
   var routes = List<Route>()
   if @holds(agent, skill) { routes.push(Route {}) }
   if not @could_learn(hub, agent, skill) { return routes }
@@ -154,15 +182,14 @@ fn Routes.to_skill(self, hub: Hub, agent: Size, skill: Size) -> List<Route> {
   routes
 }
 
-// For each course that teaches the skill, one route for each way to get a prerequisite or to train
-// a teacher.
+// For each course that teaches the skill, a route for each way to get a prerequisite, and the
+// shortest.
 fn Routes.detours_to_skill(self, hub: Hub, agent: Size, skill: Size) -> List<Route> {
   if not @could_learn(hub, agent, skill) { return [] }
   var routes = List<Route>()
   for number, course in hub.courses {
     if course.skill != skill { continue }
-    starts = course.prerequisites.flat_map(needed => @to_skill(hub, agent, needed))
-      + teachers_for(hub, agent, course).flat_map(teacher => @to_skill(hub, teacher, skill))
+    starts = course.prerequisites.flat_map(needed => @to_skill(hub, agent, needed)) + [Route {}]
     for start in starts {
       if @through(hub, agent, number, start) is some(route) { routes.push_unique(route) }
     }
@@ -184,13 +211,42 @@ pub fn Routes.detours_to_call(self, hub: Hub, agent: Size, call: Call) -> List<R
   })
 }
 
+// The ways to any of these calls that begin with a course whose teachers aren't all qualified yet.
+pub fn Routes.vacancies(self, hub: Hub, agent: Size, calls: Set<Size>) -> Set<Vacancy> {
+  var found = Set<Vacancy>()
+  for number, course in hub.courses {
+    if not @could_learn(hub, agent, course.skill) { continue }
+    if not course.teachers.any(teacher => @could_learn(hub, teacher, course.skill)) { continue }
+    prerequisites = @up_to(hub, agent, course) else continue
+    if prerequisites.teaches(hub, agent, course.skill) { continue }
+    step = Step { trainee: agent, course: number }
+    for call in calls {
+      Call { language, product, .. } = hub.calls[call]
+      if course.skill != language and course.skill != product { continue }
+      for rest in @to_skill(hub, agent, if course.skill == language { product } else { language }) {
+        found.add(Vacancy { prerequisites: copy prerequisites, step, rest })
+      }
+    }
+  }
+
+  found
+}
+
+// Each way to qualify one of a course's teachers, or to qualify them sooner.
+pub fn Routes.to_teach(self, hub: Hub, number: Size) -> List<Route> {
+  course = hub.courses[number]
+  course.teachers
+    .filter(teacher => has_time_for(hub, teacher, course))
+    .flat_map(teacher => @to_skill(hub, teacher, course.skill))
+    .filter(route => not route.steps.is_empty())
+}
+
 // Each of the first routes, followed by each of the second.
-fn joined(hub: Hub, firsts: [Route], seconds: [Route]) -> List<Route> {
+pub fn joined(hub: Hub, firsts: [Route], seconds: [Route]) -> List<Route> {
   var routes = List<Route>()
   for first in firsts {
     for second in seconds {
-      var route = copy first
-      route.extend(hub, second.steps)
+      route = first.followed_by(hub, second)
       if not route.steps.is_empty() { routes.push(route) }
     }
   }

@@ -96,7 +96,8 @@ test "a detour trains one teacher, even if another would be quicker to train" {
     Course { ..course("Slow", billing, 3, [anouk]), prerequisites: [returns] },
   ]
   expect described(hub, dirk) == ["Bram: Quick, Dirk: Basic"]
-  detours = Routes(hub, []).detours_to_call(hub, dirk, hub.calls[0])
+  routes = Routes(hub, [])
+  detours = routes.to_teach(hub, 0).filter_map(start => routes.through(hub, dirk, 0, start))
   expect as_text(hub, detours).has("Carla: Slow, Dirk: Basic")
 }
 

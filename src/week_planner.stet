@@ -5,7 +5,8 @@ import parallel
 import ./booking { Booking, max_ties }
 import ./drafts { Drafts }
 import ./hub { Hub }
-import ./routes { Route, Routes }
+import ./new_teachers { NewTeachers }
+import ./routes { Route, Routes, Step, Vacancy }
 import ./short_weeks { Opening, ShortWeeks }
 import ./staffing { Class }
 
@@ -32,24 +33,52 @@ pub fn add_classes(hub: Hub, edit classes: List<Class>) -> Bool {
 // They all get a fresh look each time, since one booking often changes what another would save.
 pub fn best_booking(hub: Hub, classes: [Class]) -> Booking? {
   weeks = ShortWeeks(hub, classes)
-  queue = candidates(hub, classes, weeks).sorted_by(candidate => -candidate.most_worth)
-  var best: Booking? = none, best_worth = 0.0, ties = 0
-  var drafts = Drafts(hub, classes, weeks.met_weeks)
+  if weeks.calls().is_empty() { return none }
+  routes = Routes(hub, classes, has_moves: true)
+  var choice = Choice { drafts: Drafts(hub, classes, weeks.met_weeks) }
+  choice.consider(hub, weeks, candidates(hub, classes, weeks, routes))
+
+  // A new teacher's own training was among those, so the rest has to be worth more than the best.
+  var teachers = NewTeachers(hub, routes)
+  for (vacancy, unfilled) in vacancies(hub, classes, weeks, routes) {
+    least = choice.worth
+    if unfilled.most_worth <= least { break }
+    if not choice.drafts.has_time(vacancy.step, 0, hub.week_count) { continue }
+    ends = weeks.latest_ends(
+      hub,
+      unfilled.route,
+      vacancy.step,
+      saved => worth(saved, unfilled.hours) > least,
+    )
+    filled = teachers.fill(edit choice.drafts, vacancy, ends[vacancy.prerequisites.steps.size])
+    choice.consider(
+      hub,
+      weeks,
+      filled.filter_map(route => candidate_for(hub, classes, weeks, route)),
+    )
+  }
+
+  choice.best
+}
+
+// The best booking so far, and its worth.
+type Choice { drafts: Drafts, best: Booking? = none, worth: F64 = 0.0, ties: Int = 0 }
+
+fn Choice.consider(edit self, hub: Hub, weeks: ShortWeeks, take queue: List<Candidate>) {
+  queue.sort_by(candidate => -candidate.most_worth)
   for batch in queue.chunks(max_ties) {
     is_worth_a_look =
-      batch[0].most_worth > best_worth or (batch[0].most_worth == best_worth and ties < max_ties)
+      batch[0].most_worth > @worth or (batch[0].most_worth == @worth and @ties < max_ties)
     if not is_worth_a_look { break }
-    for (booked, its_worth) in try_out(hub, weeks, edit drafts, batch, best_worth) {
-      if its_worth > best_worth {
-        (best, best_worth, ties) = (booked, its_worth, 0)
-      } else if its_worth == best_worth and best is some(other) {
-        ties += 1
-        if booked.is_sooner_than(other) { best = booked }
+    for (booked, its_worth) in try_out(hub, weeks, edit @drafts, batch, @worth) {
+      if its_worth > @worth {
+        (@best, @worth, @ties) = (booked, its_worth, 0)
+      } else if its_worth == @worth and @best is some(other) {
+        @ties += 1
+        if booked.is_sooner_than(other) { @best = booked }
       }
     }
   }
-
-  best
 }
 
 // Books routes and says what each is worth. It gives up on those that can't be worth `least`.
@@ -67,6 +96,7 @@ fn try_out(
     weeks.latest_ends(
       hub,
       candidate.route,
+      none,
       saved => saved > 0 and worth(saved, candidate.hours) >= least,
     )
   })
@@ -87,10 +117,8 @@ fn try_out(
 
 // Every route that might save hours. Detours compete with the rest, since one that ends sooner can
 // be worth more.
-fn candidates(hub: Hub, classes: [Class], weeks: ShortWeeks) -> List<Candidate> {
+fn candidates(hub: Hub, classes: [Class], weeks: ShortWeeks, routes: Routes) -> List<Candidate> {
   short_calls = weeks.calls()
-  if short_calls.is_empty() { return [] }
-  routes = Routes(hub, classes, has_moves: true)
   by_agent = parallel.filled_by(hub.people.size, agent => {
     var ways = Set<Route>()
     for call in short_calls {
@@ -98,16 +126,45 @@ fn candidates(hub: Hub, classes: [Class], weeks: ShortWeeks) -> List<Candidate> 
       ways.extend(routes.detours_to_call(hub, agent, hub.calls[call]))
     }
 
-    ways.filter_map(route => {
-      openings = try weeks.soonest_openings(hub, route)
-      most = weeks.most_saved_by(openings)
-      if most == 0 { return none }
-      hours = route.new_hours(hub, classes)
-      Candidate { route, hours, openings, most_worth: worth(most, hours) }
-    })
+    ways.filter_map(route => candidate_for(hub, classes, weeks, route))
   })
 
   var found = List<Candidate>()
   for of_agent in take by_agent { found.append(of_agent) }
   found
+}
+
+// Every vacancy that might save hours, with its unfilled route, and the best first.
+fn vacancies(
+  hub: Hub,
+  classes: [Class],
+  weeks: ShortWeeks,
+  routes: Routes,
+) -> List<(Vacancy, Candidate)> {
+  short_calls = weeks.calls()
+  by_agent = parallel.filled_by(hub.people.size, agent => {
+    routes.vacancies(hub, agent, short_calls).filter_map(vacancy => {
+      (copy vacancy, try candidate_for(hub, classes, weeks, vacancy.unfilled(hub), vacancy.step))
+    })
+  })
+
+  var found = List<(Vacancy, Candidate)>()
+  for of_agent in take by_agent { found.append(of_agent) }
+  found.sort_by(((_, unfilled)) => -unfilled.most_worth)
+  found
+}
+
+// Returns none if the route can't save an hour.
+fn candidate_for(
+  hub: Hub,
+  classes: [Class],
+  weeks: ShortWeeks,
+  route: Route,
+  vacant: Step? = none,
+) -> Candidate? {
+  openings = try weeks.soonest_openings(hub, route, vacant)
+  most = weeks.most_saved_by(openings)
+  if most == 0 { return none }
+  hours = route.new_hours(hub, classes)
+  Candidate { route, hours, openings, most_worth: worth(most, hours) }
 }
