@@ -10,6 +10,7 @@ pub type SpareTime {
   needed: Map<(Size, Int), Int>,  // the hours that the minimum needs, by person and week
   rotas: Map<Int, Rota>,          // for the minimum, by week
 }
+  claim every _, rota in @rotas { rota.is_best() }
 
 pub fn SpareTime.new() -> SpareTime { SpareTime { needed: Map(), rotas: Map() } }
 
