@@ -1,17 +1,9 @@
 # Notes
 
 ## Open questions about the spec
-- **May a volunteer take hours that the minimum needs?** The ticket's conditions for a volunteer don't
-  mention the minimum, but rule 3 outranks them. So an agent is passed over if the class would add to
-  a week's hours under the minimum, or if their new skill would make someone needed in a later short
-  week when they're in class. The second can refuse a seat that would have left that week better off.
-- **May one volunteer count on another?** Rule 3 uses volunteers' new skills, since it isn't one of the
-  three things that ignore them. So if one drops out, a later volunteer's hours in class may take a
-  week under its minimum. The alternative is to seat only those who fit whoever else drops out.
-- **What does a move to a quicker course cost?** It's ranked by all the hours of the new course, with
-  no credit for the seat that's given up, just as a new seat gets none for one that it displaces. An
-  earlier class of the same course costs nothing. The alternative is to count only the extra hours,
-  which would favor moving someone over training someone else.
+- **Does a new teacher's own cover count toward the worth of training for an ordinary week?** It
+  doesn't, as before: their hours in class are a cost, and only the last trainee's new calls are cover.
+  The alternative is to count both, which would put some pairs of seats ahead of a single one.
 
 ## Rules that must always hold
 1. An agent's hours are never counted toward two kinds of call at once, or toward calls and a class.
@@ -60,6 +52,8 @@
   a gap counts. If that makes room for more training for an ordinary week, it's booked too.
 - An agent moves to another class only if it teaches the same skill sooner, as part of training that
   saves hours under the minimum. The seat that they give up no longer counts toward their limits.
+  A move is ranked by all the hours of the new course, with no credit for that seat, and one to an
+  earlier class of the same course costs nothing.
 - A seat is listed as one that an ordinary week doesn't need if, without it and all the seats that
   then lack a prerequisite or a qualified teacher, an ordinary week is covered just as well and the
   plan's weeks have more hours under the minimum. No other teacher steps in, and no class moves. So
@@ -70,6 +64,10 @@
 - Empty seats are offered once, class by class in the calendar's order, and to agents in the file's
   order. The order of an agent's `wants` gives no priority, and a seat isn't offered again to someone
   who was passed over. A volunteer's leave mustn't leave anyone too few days for their classes.
+- A volunteer is passed over if the class would add to a week's hours under the minimum, or if their
+  new skill would make someone needed in a later short week when they're in class.
+- One volunteer may count on another's new skill. So if one drops out, a later volunteer's hours in
+  class may take a week under its minimum.
 - The planner doesn't run again once volunteers are in. So a group can be left with "training would
   help" when it's only a volunteer's new skill that would make that training possible.
 - `"wants": null` is refused, and so is any `wants` on a trainer, even an empty one.

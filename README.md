@@ -135,6 +135,10 @@ program would stop and print no plan. The calendar is checked without and with i
 call:
 - A good file is accepted and a bad one refused.
 - The check accepts every calendar that keeps the rules.
+- At every choice for an ordinary week, no seat that has dates gives more cover for each hour in class
+  than the training that's chosen, and nor do two in a row. An agent on long leave is only seated if
+  no other is worth as much. An agent is trained to teach a class that would help and has no other
+  teacher.
 - Before volunteers join, no seat is needless, and no class could start sooner or join another. No
   further class or move would help, alone or after one that supplies its prerequisite, its teacher or
   the call's other skill. No single seat saves more hours under the minimum for its cost than the
