@@ -255,10 +255,6 @@ pub proof fn no_days_are_overfilled(
 
   prove classes.sum(class => if group.has(class) { Int(class.course.hours) } else { 0 })
     <= hours_within(hub, classes, person, week, days)
-
-  if any class in classes { attends(person, class, week) } {
-    prove fits_days(hub, classes, person, week)
-  }
 }
 
 // Rule 10 of NOTES.md, for anyone and any week.
