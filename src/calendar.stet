@@ -1,6 +1,5 @@
 // The rules that every training calendar has to keep. The planner only proposes classes, and
 // nothing is printed about them until they've become a Calendar here.
-import arrays
 import ./hub { Hours, Hub, hours_after_leave, is_on_leave, is_within, working_days }
 import ./rota { Rota }
 import ./staffing { Class, has_skill, is_planned }
@@ -396,9 +395,12 @@ fn shared_days(hub: Hub, class: Class, week: Int) -> Weekdays {
   claim are_shared_days(result, hub, class, week)
 
   people = class.trainees + [class.teacher]
-  arrays.map([0, 1, 2, 3, 4], weekday => {
-    people.all(person => hub.people[person].is_in_on(week * 7 + weekday))
-  })
+  var days = [false; 5]
+  for weekday in 0..working_days {
+    days[weekday] = people.all(person => hub.people[person].is_in_on(week * 7 + weekday))
+  }
+
+  days
 }
 
 spec fn are_shared_days(days: Weekdays, hub: Hub, class: Class, week: Int) -> Bool {
@@ -466,5 +468,7 @@ fn fit_together(meetings: [Meeting], hours: Hours) -> Bool {
   meetings.is_empty() or every_choice.all(days => fit_in(meetings, hours, days))
 }
 
-const every_choice: List<Weekdays> =
-  List.filled_by(32, number => arrays.map([1, 2, 4, 8, 16], digit => number / digit % 2 == 1))
+// Each of the 32 numbers has a binary digit for each weekday.
+const every_choice: List<Weekdays> = List.filled_by(32, number => {
+  [number % 2 == 1, number / 2 % 2 == 1, number / 4 % 2 == 1, number / 8 % 2 == 1, number / 16 == 1]
+})
