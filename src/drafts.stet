@@ -13,6 +13,7 @@ type Draft {
   spare: SpareTime = SpareTime(),
   next: Map<Step, Size> = Map(),           // a position in the list of drafts
   no_dates_until: Map<Step, Int> = Map(),  // the latest end that has been tried in vain
+  holdups: Map<Size, Set<Size>?> = Map(),  // by course
 }
 
 pub type Drafts {
@@ -36,6 +37,7 @@ pub fn Drafts.new(hub: Hub, classes: [Class], take met_weeks: Set<Int> = Set()) 
 //
 // A caller can save time by giving the last end that's any use for each step.
 pub fn Drafts.book(edit self, route: Route, latest_ends: [Int] = []) -> Booking? {
+  if @waits_for_busy_teachers(route) { return none }
   reached = @follow(route, latest_ends)
   end = try @end_if_booked(route, reached)
   classes = @drafts[reached[route.steps.size]].classes.filter(class => class.course.weeks > 0)
@@ -73,6 +75,52 @@ fn Drafts.has_time_in(edit self, at: Size, step: Step, from: Int, latest_end: In
   start = draft.spare.first_start(@hub, draft.classes, [step.trainee], course, from, latest_end)
   @save_memory(at)
   start is not none
+}
+
+// Whether a later step has no teacher with the hours, and those before it can't free one. Knowing
+// that saves booking them.
+fn Drafts.waits_for_busy_teachers(edit self, route: Route) -> Bool {
+  start = @start(route.steps)
+  for at in 1..route.steps.size {
+    calls = @holdup(start, route.steps[at].course) else continue
+    before = Route { steps: copy route.steps[..at] }
+    might_free = before.steps.any(step => {
+      new_skill = @hub.courses[step.course].skill
+      skills =
+        staffing.final_skills(@hub, @classes, step.trainee) + before.skills_for(@hub, step.trainee)
+      calls.any(number => {
+        halves = [@hub.calls[number].language, @hub.calls[number].product]
+        halves.has(new_skill) and halves.all(half => skills.has(half))
+      })
+    })
+
+    if not might_free { return true }
+  }
+
+  false
+}
+
+// Returns none if a course has a free seat, or a teacher with the hours. Otherwise it returns the
+// calls that someone would have to take over to free a teacher.
+fn Drafts.holdup(edit self, at: Size, number: Size) -> Set<Size>? {
+  (hub, course) = (@hub, @hub.courses[number])
+  edit draft = @drafts[at]
+  if draft.holdups.has(number) { return copy draft.holdups[number] }
+  has_room = draft.classes.any(
+    class => class.course == course and class.trainees.size < course.seats
+  )
+    or course.teachers.any(teacher => {
+      draft.spare.first_start(hub, draft.classes, [teacher], course, 0, hub.week_count) is not none
+    })
+
+  draft.holdups[number] = if has_room {
+    none
+  } else {
+    draft.spare.calls_that_need(hub, draft.classes, course.teachers)
+  }
+
+  @save_memory(at)
+  copy @drafts[at].holdups[number]
 }
 
 // There can be thousands of drafts, so just the first, which is used most, keeps its rotas.

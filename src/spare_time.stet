@@ -1,5 +1,7 @@
 // The hours that each person could give to one more class. In a busy hub most people have none, and
 // this shows that far sooner than trying each trainee with each teacher.
+import ./bottlenecks
+import ./cover
 import ./hub { Course, Hub }
 import ./rota { Rota }
 import ./staffing { Class }
@@ -68,6 +70,28 @@ pub fn SpareTime.first_start(
   }
 
   none
+}
+
+// The calls that are to blame for any week's hours under the minimum, with one of these people
+// away. If others only learn to take different calls, the minimum needs these people just as much.
+pub fn SpareTime.calls_that_need(
+  edit self,
+  hub: Hub,
+  classes: [Class],
+  people: [Size],
+) -> Set<Size> {
+  var calls = Set<Size>()
+  for week in 0..hub.week_count {
+    rota = @rotas.get_or_insert_by(week, () => staffing.week_rota(hub, classes, week, :minimum))
+    for person in people {
+      var without = copy rota
+      without.send_away(person)
+      cover.fill(edit without)
+      for bottleneck in bottlenecks.find(without) { calls.extend(bottleneck.calls) }
+    }
+  }
+
+  calls
 }
 
 // Frees most of the memory, and keeps the answers.
