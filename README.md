@@ -159,7 +159,9 @@ It also passes over dates on which a new skill would make its trainee needed in 
 when they're in another class, even if moving that class or training someone else would mend that.
 And a move isn't undone if later training would have let the cheaper course do.
 
-These are times to plan a year, on four cores. A hub of 25 agents takes a fraction of a second.
+These are times to plan a year, on four cores. A hub of 25 or 50 agents usually takes under a second,
+even if every agent is listed as a teacher of every course. With hardly an hour to spare, and several
+courses for a skill that have prerequisites, 25 agents can take 7 s and 50 can take 20 s.
 
 | Hub | `plan --ordinary` | `plan` |
 |-|-|-|
