@@ -32,7 +32,7 @@ pub fn fill_seats(hub: Hub, plan: Calendar) -> Calendar {
   claim calendar.keeps_rules(hub, result.classes)
   claim only_adds_volunteers(hub, result.classes, plan.classes)
 
-  // Rule 13 of NOTES.md.
+  // With no wishes, rule 12 leaves the calendar as it is.
   claim if every person in hub.people { person.wants.is_empty() } { result.classes == plan.classes }
 
   // These stay met, since a volunteer only adds skills, and takes no hour that the minimum needs.
