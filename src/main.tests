@@ -3,8 +3,8 @@ import server/scenarios { CommandResult, run_command }
 
 const lisbon: [u8] = embed "../examples/lisbon.json"
 
-// Each hub, NAME.json, has the plan that its owner expects in NAME.txt, and maybe the one for
-// --ordinary in NAME.ordinary.txt.
+// Each hub, NAME.json, has what its owner expects from one or more commands: NAME.txt from `plan`,
+// NAME.ordinary.txt from `plan --ordinary`, and NAME.risks.txt from `risks`.
 const golden = embed "../golden/"
 
 fn with_tool(scene: fn()) {
@@ -51,12 +51,18 @@ test "plan --ordinary leaves Lisbon under its minimum during Anouk's leave" with
   })
 }
 
-test "plan prints just what's expected for each golden hub" with scenarios {
-  plans = golden.filter(((name, _)) => name.ends_with(".txt"))
-  (name, expected) = plans[each(0..plans.size)]
+table command_for(extension: Str) -> Str {
+  "ordinary.txt" => "plan --ordinary"
+  "risks.txt"    => "risks"
+  else           => "plan"
+}
+
+test "each golden hub gets just the report that's expected" with scenarios {
+  reports = golden.filter(((name, _)) => name.ends_with(".txt"))
+  (name, expected) = reports[each(0..reports.size)]
+  (hub_name, some(extension)) = name.cut('.') else panic("{name} has no extension")
   scenarios.run(main, autostart: false, files: golden, () => {
-    flag = if name.ends_with(".ordinary.txt") { " --ordinary" } else { "" }
-    expect run_command("plan{flag} {name.cut('.').0}.json")
+    expect run_command("{command_for(extension)} {hub_name}.json")
       == CommandResult { exit_code: 0, stdout: expected.utf8_lossy() }
   })
 }
