@@ -4,7 +4,7 @@ import ./bottlenecks
 import ./calendar { Calendar, keeps_rules }
 import ./hub { Hub, Person, Study }
 import ./layout
-import ./planner { Candidate }
+import ./ordinary_search { Candidate }
 import ./risk_report { Group, names }
 import ./seats
 import ./short_weeks
@@ -289,7 +289,7 @@ fn describe_remaining(hub: Hub, classes: [Class]) -> Text {
   // These include the courses that are too long for the plan, or for someone's limits.
   people = hub.people.map(person => Person { ..person, study: Study {} })
   unlimited = Hub { ..hub, week_count: u32.max_value(), people }
-  candidates = planner.candidates(unlimited, classes, outlook)
+  candidates = ordinary_search.candidates(unlimited, classes, outlook)
   for group in groups {
     text.add(risk_report.describe_group(hub, group))
     text.add("    {obstacle(hub, outlook, group, candidates)}\n")

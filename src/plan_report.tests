@@ -1,5 +1,6 @@
 import ./fixtures { anouk, call, leave_in, peak_in, small_hub }
 import ./model
+import ./planner
 import ./printed
 
 fn lines_from(heading: Str, hub: Hub) -> List<Text> {

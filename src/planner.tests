@@ -103,7 +103,7 @@ test "a quick, partial fix is dropped once a full one is booked" {
   hub.people[bram] = fixtures.agent("Bram", [dutch])
   hub.people[bram].hours = 20
   hub.calls = [call(dutch, billing, 30, 0)]
-  expect best_booking(hub, [])?.classes
+  expect ordinary_search.best_booking(hub, [])?.classes
     == some([fixtures.class_of(hub.courses[0], 0, anouk, [bram])])
   expect planned(hub) == ["Dutch for Carla in week 0"]
 }
@@ -357,10 +357,10 @@ test "hours saved are counted from the dates that a class really gets" {
 
   // Bram's 20 h of billing would save 20 h, and Carla's Dutch saves 40 h.
   hub.courses[1].hours = 9
-  expect week_planner.best_booking(hub, [])?.classes
+  expect week_search.best_booking(hub, [])?.classes
     == some([fixtures.class_of(hub.courses[1], 0, anouk, [carla])])
   hub.courses[1].hours = 11
-  expect week_planner.best_booking(hub, [])?.classes
+  expect week_search.best_booking(hub, [])?.classes
     == some([fixtures.class_of(hub.courses[0], 3, carla, [bram])])
 }
 
@@ -562,7 +562,7 @@ test "a teacher is trained for the half of a call that the other half builds on"
 
 fn expect_best_first(hub: Hub) {
   var classes = plan_ordinary(hub).classes
-  while week_planner.best_booking(hub, classes) is some(chosen) {
+  while week_search.best_booking(hub, classes) is some(chosen) {
     under = model.hours_under(hub, classes)
     saved = under - model.hours_under(hub, chosen.classes)
     hours = hours_added(classes, chosen.classes)
@@ -652,7 +652,7 @@ test "an agent on long leave isn't trained to teach if another would do as well"
 
 fn expect_most_cover_first(hub: Hub, in_pairs: Bool) {
   var classes = List<Class>()
-  while best_booking(hub, classes) is some(chosen) {
+  while ordinary_search.best_booking(hub, classes) is some(chosen) {
     best = model_rank(hub, classes, chosen.classes, chosen.classes)
     steps = new_steps(hub, classes)
     for first in steps {
@@ -747,7 +747,7 @@ test "a trainee moves to an earlier class of their course before anyone else is 
   hub.people.push(fixtures.agent("Femke", [dutch]))
   hub.people[dirk].leave = [Leave { first_day: 0, last_day: 41 }]
   shared = fixtures.class_of(hub.courses[0], 6, carla, [dirk, 5])
-  expect week_planner.best_booking(hub, [shared])?.classes
+  expect week_search.best_booking(hub, [shared])?.classes
       .map(class => (class.first_week, copy class.trainees))
     == some([(6, [dirk]), (0, [5])])
 }

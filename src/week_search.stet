@@ -1,6 +1,6 @@
-// Chooses training for the plan's own weeks. It books, one at a time, the route that saves the most
-// hours under the minimum for each hour in class. What a route saves depends on its dates, so each
-// is bounded, then measured on the best dates that it could hope for, and only then booked.
+// Finds the next training for the plan's own weeks: the route that saves the most hours under the
+// minimum for each hour in class. What a route saves depends on its dates, so each is bounded, then
+// measured on the best dates that it could hope for, and only then booked.
 import parallel
 import ./booking { Booking, max_ties }
 import ./drafts { Drafts }
@@ -18,19 +18,7 @@ fn worth(saved: Int, hours: Int) -> F64 {
   if saved == 0 { 0.0 } else { F64(saved) / F64(hours) }
 }
 
-// Books routes until none is left that saves an hour. Returns whether there were any.
-pub fn add_classes(hub: Hub, edit classes: List<Class>) -> Bool {
-  var has_booked = false
-  while best_booking(hub, classes) is some(booked) {
-    classes = booked.classes
-    has_booked = true
-  }
-
-  has_booked
-}
-
 // Of the routes that are worth most, this takes the one that ends first, with the fewest classes.
-// They all get a fresh look each time, since one booking often changes what another would save.
 pub fn best_booking(hub: Hub, classes: [Class]) -> Booking? {
   weeks = ShortWeeks(hub, classes)
   if weeks.calls().is_empty() { return none }
