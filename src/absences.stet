@@ -257,6 +257,16 @@ pub fn Outlook.risk(self) -> Gap {
   risk
 }
 
+// The calls that are to blame for any of the gaps.
+pub fn Outlook.short_calls(self) -> Set<Size> {
+  var calls = Set<Size>()
+  for shortage in @shortages {
+    for bottleneck in shortage.bottlenecks { calls.extend(bottleneck.calls) }
+  }
+
+  calls
+}
+
 // How far the risk would fall if an agent could take these calls too.
 pub fn Outlook.relief(self, agent: Size, new_calls: [Size]) -> Gap {
   var relief = Gap {}

@@ -20,11 +20,11 @@ fn worth(relief: Gap, hours: Int) -> Worth {
 
 // The highest comes first. Of routes that are worth as much, any that seats an agent on long leave
 // comes last, and a detour comes after a direct route.
-pub data Rank { worth: Worth = worthless, avoids_long_leave: Bool = false, is_direct: Bool = false }
+data Rank { worth: Worth = worthless, avoids_long_leave: Bool = false, is_direct: Bool = false }
 Rank is Ordered
 
 // `best_rank` is by a bound on the route's relief, since measuring that is slow.
-pub data Candidate { agent: Size, route: Route, new_calls: List<Size>, best_rank: Rank }
+data Candidate { agent: Size, route: Route, new_calls: List<Size>, best_rank: Rank }
 
 // Of the routes that rank highest, this takes the one that ends first, with the fewest classes.
 pub fn best_booking(hub: Hub, classes: [Class]) -> Booking? {
@@ -32,7 +32,7 @@ pub fn best_booking(hub: Hub, classes: [Class]) -> Booking? {
   ranking = Ranking { hub, classes, outlook, on_long_leave: hub.on_long_leave() }
   routes = Routes(hub, classes, avoided: ranking.on_long_leave)
   var choice = Choice { hub, outlook, drafts: Drafts(hub, classes) }
-  choice.consider(ranking.candidates(routes, with_detours: true))
+  choice.consider(ranking.candidates(routes))
 
   // A new teacher only adds hours, so a route has to be worth more than the best without them.
   var teachers = NewTeachers(hub, routes)
@@ -87,21 +87,14 @@ fn Choice.consider(edit self, take queue: List<Candidate>) {
 // What it takes to give a route its best rank.
 type Ranking { hub: read Hub, classes: [Class], outlook: read Outlook, on_long_leave: Set<Size> }
 
-// Every direct route that might relieve a bottleneck.
-pub fn candidates(hub: Hub, classes: [Class], outlook: Outlook) -> List<Candidate> {
-  ranking = Ranking { hub, classes, outlook, on_long_leave: Set() }
-  ranking.candidates(Routes(hub, classes), with_detours: false)
-}
-
-fn Ranking.candidates(self, routes: Routes, with_detours: Bool) -> List<Candidate> {
-  calls = short_calls(@outlook)
+// Every route that might relieve a bottleneck.
+fn Ranking.candidates(self, routes: Routes) -> List<Candidate> {
+  calls = @outlook.short_calls()
   by_agent = parallel.filled_by(@hub.people.size, agent => {
     var direct = Set<Route>(), detours = Set<Route>()
     for call in calls {
       direct.extend(routes.to_call(@hub, agent, @hub.calls[call]))
-      if with_detours {
-        detours.extend(routes.detours_to_call(@hub, agent, @hub.calls[call]))
-      }
+      detours.extend(routes.detours_to_call(@hub, agent, @hub.calls[call]))
     }
 
     direct.union(detours)
@@ -113,7 +106,7 @@ fn Ranking.candidates(self, routes: Routes, with_detours: Bool) -> List<Candidat
 
 // Every vacancy that might relieve a bottleneck, with its unfilled route, and the best first.
 fn Ranking.vacancies(self, routes: Routes) -> List<(Vacancy, Candidate)> {
-  calls = short_calls(@outlook)
+  calls = @outlook.short_calls()
   by_agent = parallel.filled_by(@hub.people.size, agent => {
     routes.vacancies(@hub, agent, calls).filter_map(vacancy => {
       (copy vacancy, try @candidate(agent, vacancy.unfilled(@hub)))
@@ -127,8 +120,7 @@ fn Ranking.vacancies(self, routes: Routes) -> List<(Vacancy, Candidate)> {
 
 // Returns none if the route can't relieve a bottleneck.
 fn Ranking.candidate(self, agent: Size, route: Route, is_direct: Bool = false) -> Candidate? {
-  skills = staffing.final_skills(@hub, @classes, agent)
-  new_calls = calls_opened(@hub, skills, route.skills_for(@hub, agent))
+  new_calls = route.calls_opened(@hub, @classes, agent)
   most = @outlook.most_relief(agent, new_calls)
   if most == Gap {} { return none }
   best_rank = Rank {
@@ -138,24 +130,4 @@ fn Ranking.candidate(self, agent: Size, route: Route, is_direct: Bool = false) -
   }
 
   Candidate { agent, route, new_calls, best_rank }
-}
-
-fn short_calls(outlook: Outlook) -> Set<Size> {
-  var calls = Set<Size>()
-  for shortage in outlook.shortages {
-    for bottleneck in shortage.bottlenecks { calls.extend(bottleneck.calls) }
-  }
-
-  calls
-}
-
-fn calls_opened(hub: Hub, skills: List<Size>, new_skills: List<Size>) -> List<Size> {
-  before = staffing.calls_taken_with(hub.calls, skills)
-  after = staffing.calls_taken_with(hub.calls, skills + new_skills)
-  var opened = List<Size>()
-  for call in 0..hub.calls.size {
-    if after[call] and not before[call] { opened.push(call) }
-  }
-
-  opened
 }

@@ -2,10 +2,10 @@
 import ./absences { Outlook }
 import ./bottlenecks
 import ./calendar { Calendar, keeps_rules }
-import ./hub { Hub, Person, Study }
+import ./hub { Hub }
 import ./layout
-import ./ordinary_search { Candidate }
-import ./risk_report { Group, names }
+import ./obstacles { Obstacle }
+import ./risk_report { names }
 import ./seats
 import ./short_weeks
 import ./staffing { Class, finished_by }
@@ -286,40 +286,22 @@ fn describe_remaining(hub: Hub, classes: [Class]) -> Text {
     return "{text}  Every kind of call has cover when any one agent is away.\n"
   }
 
-  // These include the courses that are too long for the plan, or for someone's limits.
-  people = hub.people.map(person => Person { ..person, study: Study {} })
-  unlimited = Hub { ..hub, week_count: u32.max_value(), people }
-  candidates = ordinary_search.candidates(unlimited, classes, outlook)
-  for group in groups {
-    text.add(risk_report.describe_group(hub, group))
-    text.add("    {obstacle(hub, outlook, group, candidates)}\n")
+  for at, obstacle in obstacles.find(hub, classes, outlook, groups) {
+    text.add(risk_report.describe_group(hub, groups[at]))
+    text.add("    {describe_obstacle(obstacle)}\n")
   }
 
   text
+}
+
+table describe_obstacle(obstacle: Obstacle) -> Str {
+  :courses         => "No course on offer would bring in an agent who has hours to spare."
+  :dates           => "Training would help, but the planner found no dates with enough weeks, hours and minimum cover."
+  :dates_or_limits => "Training would help, but the planner found none that fits the dates, cover and limits on study."
 }
 
 fn describe_hours_under(hub: Hub, classes: [Class]) -> Text {
   short = short_weeks.hours_under(hub, classes).filter(hours => hours > 0)
   if short.is_empty() { return "" }
   "  Weeks still under the minimum: {short.size} ({short.sum()} h in all)\n"
-}
-
-// Says why the plan leaves a group as it is.
-fn obstacle(hub: Hub, outlook: Outlook, group: Group, candidates: [Candidate]) -> Str {
-  shortages = outlook.shortages.filter(shortage => {
-    shortage.level is :full and group.shortfalls.any(((away, _)) => away == shortage.away)
-  })
-
-  would_help = candidates.any(candidate => {
-    new_calls = candidate.new_calls.filter(call => group.calls.has(call))
-    shortages.any(shortage => shortage.relief(candidate.agent, new_calls) > 0)
-  })
-
-  if not would_help {
-    "No course on offer would bring in an agent who has hours to spare."
-  } else if hub.people.any(person => person.study != Study {}) {
-    "Training would help, but the planner found none that fits the dates, cover and limits on study."
-  } else {
-    "Training would help, but the planner found no dates with enough weeks, hours and minimum cover."
-  }
 }

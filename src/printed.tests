@@ -2,7 +2,15 @@
 import time
 import ./hub { Hub }
 import ./model
+import ./plan_report
+import ./planner
 import ./staffing { Class }
+
+// The report on a hub's plan, from a heading to its end.
+pub fn lines_from(heading: Str, hub: Hub) -> List<Text> {
+  lines = plan_report.report(hub, planner.plan(hub)).lines().map(line => "{line}")
+  copy lines[lines.find_where(line => line.starts_with(heading)) else panic("no {heading}")..]
+}
 
 // The lines below a heading, with each wrapped list on one line again.
 pub fn section(report: Str, heading: Str) -> List<Text> {

@@ -26,6 +26,19 @@ pub fn Route.skills_for(self, hub: Hub, person: Size) -> List<Size> {
   @steps.filter(step => step.trainee == person).map(step => hub.courses[step.course].skill)
 }
 
+// The calls that one of its trainees couldn't take after these classes, and could with the route.
+pub fn Route.calls_opened(self, hub: Hub, classes: [Class], person: Size) -> List<Size> {
+  skills = staffing.final_skills(hub, classes, person)
+  before = staffing.calls_taken_with(hub.calls, skills)
+  after = staffing.calls_taken_with(hub.calls, skills + @skills_for(hub, person))
+  var opened = List<Size>()
+  for call in 0..hub.calls.size {
+    if after[call] and not before[call] { opened.push(call) }
+  }
+
+  opened
+}
+
 pub fn Route.seats_any(self, people: Set<Size>) -> Bool {
   @steps.any(step => people.has(step.trainee))
 }
