@@ -58,7 +58,8 @@ spec fn has_level(outlook: Outlook, hub: Hub, classes: [Class], level: Level, en
   }
 }
 
-// An ordinary week that falls short, with one agent away or with nobody away.
+// A week that falls short, with one agent away or with nobody away. An Outlook has these for an
+// ordinary week, and ShortWeeks for the plan's own.
 pub type Shortage {
   pub readonly away: Size?,
   pub readonly level: Level,

@@ -4,13 +4,13 @@ import ./hub { Hours, Hub, hours_after_leave, is_on_leave, is_within, working_da
 import ./rota { Rota }
 import ./staffing { Class, has_skill, is_planned }
 
-pub table Fault | message: Str {
-  not_offered   | "a class isn't one that the hub can offer"
-  unqualified   | "someone teaches or builds on a skill that they don't have yet"
-  overbooked    | "someone has more hours of class than of work"
-  apart         | "someone's classes don't fit in the days on which they can be held"
-  over_limit    | "someone studies for more hours than their limit"
-  below_minimum | "classes add to the hours that a week is under its minimum"
+pub table Fault   | message: Str {
+  not_offered     | "a class isn't one that the hub can offer"
+  unqualified     | "someone teaches or builds on a skill that they don't have yet"
+  overbooked      | "someone has more hours of class than of work"
+  overfilled_days | "someone's classes don't fit in the days on which they can be held"
+  over_limit      | "someone studies for more hours than their limit"
+  below_minimum   | "classes add to the hours that a week is under its minimum"
 }
 
 pub type Calendar { pub readonly classes: List<Class> }
@@ -339,7 +339,7 @@ pub fn week_fault(hub: Hub, classes: [Class], week: Int) -> Fault? {
     if staffing.free_hours(hub, classes, person, week) < 0 { return :overbooked }
   }
 
-  if not has_enough_days(hub, classes, week) { return :apart }
+  if not has_enough_days(hub, classes, week) { return :overfilled_days }
   if classes.any(
     class => class.runs_in(week) and not keeps_weekly_limits(hub, classes, class, week)
   ) {

@@ -128,7 +128,7 @@ test "a class's hours have to fit in the days that its teacher and every trainee
   hub.people[dirk].hours = 25
   expect Calendar(hub, [class]).classes == [class]
   hub.people[dirk].hours = 24
-  expect Calendar(hub, [class]) fails :apart
+  expect Calendar(hub, [class]) fails :overfilled_days
 }
 
 test "classes that can be held only on the same days have to fit in them together, unrounded" {
@@ -140,7 +140,7 @@ test "classes that can be held only on the same days have to fit in them togethe
   hub.people[anouk].hours = 34
   expect Calendar(hub, classes).classes == classes
   hub.people[anouk].hours = 33
-  expect Calendar(hub, classes) fails :apart
+  expect Calendar(hub, classes) fails :overfilled_days
 }
 
 test "a trainee's classes count together toward their limits, to the hour, and teaching doesn't" {

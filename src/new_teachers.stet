@@ -2,7 +2,7 @@
 // many ways to pair each with each trainee, so a pair is only made if it brings a class forward.
 import ./drafts { Drafts }
 import ./hub { Hub }
-import ./routes { Route, Routes, Step, Vacancy }
+import ./routes { Route, Routes, Step, UntaughtRoute }
 
 // Each answer is worked out when it's first needed, so every call has to be for the same calendar.
 pub type NewTeachers {
@@ -16,43 +16,43 @@ pub fn NewTeachers.new(hub: Hub, routes: Routes) -> NewTeachers {
   NewTeachers { hub, routes, to_teach: Map(), taught: Map() }
 }
 
-// The whole route for each new teacher with whom the vacancy's step ends by `latest_end`, and
+// The whole route for each new teacher with whom the untaught step ends by `latest_end`, and
 // sooner than its trainee could have the skill without them.
-pub fn NewTeachers.fill(
+pub fn NewTeachers.supply(
   edit self,
   edit drafts: Drafts,
-  vacancy: Vacancy,
+  untaught: UntaughtRoute,
   latest_end: Int,
 ) -> List<Route> {
-  if not drafts.has_time(vacancy.step, 0, latest_end) { return [] }
-  if @is_stuck_anyway(edit drafts, vacancy) { return [] }
-  end = @end_to_beat(edit drafts, vacancy, latest_end + 1) - 1
-  if not @taught.has((vacancy.step, end)) {
-    @taught[(vacancy.step, end)] = @taught_by(edit drafts, vacancy.step, end)
+  if not drafts.has_time(untaught.step, 0, latest_end) { return [] }
+  if @is_stuck_anyway(edit drafts, untaught) { return [] }
+  end = @end_to_beat(edit drafts, untaught, latest_end + 1) - 1
+  if not @taught.has((untaught.step, end)) {
+    @taught[(untaught.step, end)] = @taught_by(edit drafts, untaught.step, end)
   }
 
-  routes.joined(@hub, @taught[(vacancy.step, end)], [vacancy.rest])
+  routes.joined(@hub, @taught[(untaught.step, end)], [untaught.rest])
 }
 
 // Whether the prerequisites or the rest have no dates, and not for want of a teacher whom the
-// vacancy could supply. A new teacher learns the prerequisites too, and so may teach those.
-fn NewTeachers.is_stuck_anyway(self, edit drafts: Drafts, vacancy: Vacancy) -> Bool {
-  before = vacancy.prerequisites
+// route could supply. A new teacher learns the prerequisites too, and so may teach those.
+fn NewTeachers.is_stuck_anyway(self, edit drafts: Drafts, untaught: UntaughtRoute) -> Bool {
+  before = untaught.prerequisites
   if drafts.end_of(before) is none and drafts.untaught_step(before) is none { return true }
-  step = drafts.untaught_step(vacancy.rest) else return drafts.end_of(vacancy.rest) is none
-  @hub.courses[step.course].skill != @hub.courses[vacancy.step.course].skill
+  step = drafts.untaught_step(untaught.rest) else return drafts.end_of(untaught.rest) is none
+  @hub.courses[step.course].skill != @hub.courses[untaught.step.course].skill
 }
 
 // When the trainee could have the skill anyway, for no more hours in class, if that's before
 // `most`. A way doesn't count if it leaves no teacher for the rest of the route.
-fn NewTeachers.end_to_beat(self, edit drafts: Drafts, vacancy: Vacancy, most: Int) -> Int {
-  course = @hub.courses[vacancy.step.course]
-  hours = vacancy.prerequisites.hours(@hub) + course.total_hours()
+fn NewTeachers.end_to_beat(self, edit drafts: Drafts, untaught: UntaughtRoute, most: Int) -> Int {
+  course = @hub.courses[untaught.step.course]
+  hours = untaught.prerequisites.hours(@hub) + course.total_hours()
   var soonest = most
-  for route in @routes.to_skill(@hub, vacancy.step.trainee, course.skill) {
+  for route in @routes.to_skill(@hub, untaught.step.trainee, course.skill) {
     if route.steps.is_empty() or route.hours(@hub) > hours { continue }
     end = drafts.end_of(route, soonest - 1) else continue
-    if drafts.untaught_step(route.followed_by(@hub, vacancy.rest)) is none { soonest = end }
+    if drafts.untaught_step(route.followed_by(@hub, untaught.rest)) is none { soonest = end }
   }
 
   soonest

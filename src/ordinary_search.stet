@@ -6,7 +6,7 @@ import ./booking { Booking, max_ties }
 import ./drafts { Drafts }
 import ./hub { Hub }
 import ./new_teachers { NewTeachers }
-import ./routes { Route, Routes, Vacancy }
+import ./routes { Route, Routes, UntaughtRoute }
 import ./staffing { Class }
 
 // Relief for each hour in class: of the minimum cover first, and then of the full demand.
@@ -36,11 +36,11 @@ pub fn best_booking(hub: Hub, classes: [Class]) -> Booking? {
 
   // A new teacher only adds hours, so a route has to be worth more than the best without them.
   var teachers = NewTeachers(hub, routes)
-  for (vacancy, unfilled) in ranking.vacancies(routes) {
-    if unfilled.best_rank.worth <= choice.rank.worth { break }
-    if choice.rank_of(unfilled).worth <= choice.rank.worth { continue }
-    filled = teachers.fill(edit choice.drafts, vacancy, hub.week_count)
-    choice.consider(filled.filter_map(route => ranking.candidate(unfilled.agent, route)))
+  for (untaught, at_best) in ranking.untaught_candidates(routes) {
+    if at_best.best_rank.worth <= choice.rank.worth { break }
+    if choice.rank_of(at_best).worth <= choice.rank.worth { continue }
+    taught = teachers.supply(edit choice.drafts, untaught, hub.week_count)
+    choice.consider(taught.filter_map(route => ranking.candidate(at_best.agent, route)))
   }
 
   choice.best
@@ -104,12 +104,12 @@ fn Ranking.candidates(self, routes: Routes) -> List<Candidate> {
   by_agent.flat_map(found => copy found)
 }
 
-// Every vacancy that might relieve a bottleneck, with its unfilled route, and the best first.
-fn Ranking.vacancies(self, routes: Routes) -> List<(Vacancy, Candidate)> {
+// Every untaught route that might relieve a bottleneck, and the best first.
+fn Ranking.untaught_candidates(self, routes: Routes) -> List<(UntaughtRoute, Candidate)> {
   calls = @outlook.short_calls()
   by_agent = parallel.filled_by(@hub.people.size, agent => {
-    routes.vacancies(@hub, agent, calls).filter_map(vacancy => {
-      (copy vacancy, try @candidate(agent, vacancy.unfilled(@hub)))
+    routes.untaught_routes(@hub, agent, calls).filter_map(untaught => {
+      (copy untaught, try @candidate(agent, untaught.without_teacher(@hub)))
     })
   })
 

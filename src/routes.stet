@@ -62,10 +62,10 @@ pub fn Route.followed_by(self, hub: Hub, next: Route) -> Route {
 
 // A way to a call in which one step is to be taught by someone who's first trained for it, and who
 // isn't chosen yet. `rest` is the way to the call's other half.
-pub data Vacancy { prerequisites: Route, step: Step, rest: Route }
+pub data UntaughtRoute { prerequisites: Route, step: Step, rest: Route }
 
 // The route without that teacher's training.
-pub fn Vacancy.unfilled(self, hub: Hub) -> Route {
+pub fn UntaughtRoute.without_teacher(self, hub: Hub) -> Route {
   Route { steps: @prerequisites.steps + [@step] }.followed_by(hub, @rest)
 }
 
@@ -195,8 +195,8 @@ pub fn Routes.to_skill(self, hub: Hub, agent: Size, skill: Size) -> List<Route> 
   routes
 }
 
-// For each course that teaches the skill, a route for each way to get a prerequisite, and the
-// shortest.
+// For each course that teaches the skill, the shortest route, and one for each way to get any one
+// of its prerequisites.
 fn Routes.detours_to_skill(self, hub: Hub, agent: Size, skill: Size) -> List<Route> {
   if not @could_learn(hub, agent, skill) { return [] }
   var routes = List<Route>()
@@ -216,8 +216,9 @@ pub fn Routes.to_call(self, hub: Hub, agent: Size, call: Call) -> List<Route> {
   joined(hub, @to_skill(hub, agent, call.language), @to_skill(hub, agent, call.product))
 }
 
-// More routes, since those of `to_call` may find no dates. Either half of the call may come first,
-// and may take a detour.
+// The other routes that compete with those of `to_call`, which they may repeat. Either half of the
+// call may come first, and that half may reach one prerequisite by any course, not just the
+// shortest.
 pub fn Routes.detours_to_call(self, hub: Hub, agent: Size, call: Call) -> List<Route> {
   [(call.language, call.product), (call.product, call.language)].flat_map(((first, second)) => {
     joined(hub, @detours_to_skill(hub, agent, first), @to_skill(hub, agent, second))
@@ -225,8 +226,8 @@ pub fn Routes.detours_to_call(self, hub: Hub, agent: Size, call: Call) -> List<R
 }
 
 // The ways to any of these calls that begin with a course whose teachers aren't all qualified yet.
-pub fn Routes.vacancies(self, hub: Hub, agent: Size, calls: Set<Size>) -> Set<Vacancy> {
-  var found = Set<Vacancy>()
+pub fn Routes.untaught_routes(self, hub: Hub, agent: Size, calls: Set<Size>) -> Set<UntaughtRoute> {
+  var found = Set<UntaughtRoute>()
   for number, course in hub.courses {
     if not @could_learn(hub, agent, course.skill) { continue }
     if not course.teachers.any(teacher => @could_learn(hub, teacher, course.skill)) { continue }
@@ -237,7 +238,7 @@ pub fn Routes.vacancies(self, hub: Hub, agent: Size, calls: Set<Size>) -> Set<Va
       Call { language, product, .. } = hub.calls[call]
       if course.skill != language and course.skill != product { continue }
       for rest in @to_skill(hub, agent, if course.skill == language { product } else { language }) {
-        found.add(Vacancy { prerequisites: copy prerequisites, step, rest })
+        found.add(UntaughtRoute { prerequisites: copy prerequisites, step, rest })
       }
     }
   }

@@ -80,12 +80,12 @@ fn ShortWeeks.first_week_with(self, gains: [Gain], person: Size, skill: Size) ->
 
 // The calls that a route would open, if each step only had to wait for its prerequisites and a
 // teacher. Returns none if one would wait forever, or wouldn't beat a seat that's booked.
-// `not_before` can hold the end of one step back, and a `vacant` step waits for no teacher.
+// `not_before` can hold the end of one step back, and an `untaught` step waits for no teacher.
 pub fn ShortWeeks.soonest_openings(
   self,
   hub: Hub,
   route: Route,
-  vacant: Step? = none,
+  untaught: Step? = none,
   not_before: (Step, Int)? = none,
 ) -> List<Opening>? {
   var gains = List<Gain>()
@@ -93,7 +93,7 @@ pub fn ShortWeeks.soonest_openings(
     course = hub.courses[step.course]
     qualified =
       course.teachers.filter_map(teacher => @first_week_with(gains, teacher, course.skill))
-    var start = if vacant == step { 0 } else { try qualified.min() }
+    var start = if untaught == step { 0 } else { try qualified.min() }
     for skill in course.prerequisites {
       start = max(start, try @first_week_with(gains, step.trainee, skill))
     }
@@ -112,13 +112,13 @@ pub fn ShortWeeks.latest_ends(
   self,
   hub: Hub,
   route: Route,
-  vacant: Step?,
+  untaught: Step?,
   is_enough: fn(Int) -> Bool,
 ) -> List<Int> {
   ends = List.filled_by(hub.week_count, week => week + 1)
   route.steps.map(step => {
     ends.partition_point(end => {
-      @soonest_openings(hub, route, vacant, (step, end)) is some(openings)
+      @soonest_openings(hub, route, untaught, (step, end)) is some(openings)
         and is_enough(@most_saved_by(openings))
     })
   })

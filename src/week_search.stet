@@ -6,7 +6,7 @@ import ./booking { Booking, max_ties }
 import ./drafts { Drafts }
 import ./hub { Hub }
 import ./new_teachers { NewTeachers }
-import ./routes { Route, Routes, Step, Vacancy }
+import ./routes { Route, Routes, Step, UntaughtRoute }
 import ./short_weeks { Opening, ShortWeeks }
 import ./staffing { Class }
 
@@ -28,21 +28,21 @@ pub fn best_booking(hub: Hub, classes: [Class]) -> Booking? {
 
   // A new teacher's own training was among those, so the rest has to be worth more than the best.
   var teachers = NewTeachers(hub, routes)
-  for (vacancy, unfilled) in vacancies(hub, classes, weeks, routes) {
+  for (untaught, at_best) in untaught_candidates(hub, classes, weeks, routes) {
     least = choice.worth
-    if unfilled.most_worth <= least { break }
-    if not choice.drafts.has_time(vacancy.step, 0, hub.week_count) { continue }
+    if at_best.most_worth <= least { break }
+    if not choice.drafts.has_time(untaught.step, 0, hub.week_count) { continue }
     ends = weeks.latest_ends(
       hub,
-      unfilled.route,
-      vacancy.step,
-      saved => worth(saved, unfilled.hours) > least,
+      at_best.route,
+      untaught.step,
+      saved => worth(saved, at_best.hours) > least,
     )
-    filled = teachers.fill(edit choice.drafts, vacancy, ends[vacancy.prerequisites.steps.size])
+    taught = teachers.supply(edit choice.drafts, untaught, ends[untaught.prerequisites.steps.size])
     choice.consider(
       hub,
       weeks,
-      filled.filter_map(route => candidate_for(hub, classes, weeks, route)),
+      taught.filter_map(route => candidate_for(hub, classes, weeks, route)),
     )
   }
 
@@ -122,23 +122,26 @@ fn candidates(hub: Hub, classes: [Class], weeks: ShortWeeks, routes: Routes) -> 
   found
 }
 
-// Every vacancy that might save hours, with its unfilled route, and the best first.
-fn vacancies(
+// Every untaught route that might save hours, and the best first.
+fn untaught_candidates(
   hub: Hub,
   classes: [Class],
   weeks: ShortWeeks,
   routes: Routes,
-) -> List<(Vacancy, Candidate)> {
+) -> List<(UntaughtRoute, Candidate)> {
   short_calls = weeks.calls()
   by_agent = parallel.filled_by(hub.people.size, agent => {
-    routes.vacancies(hub, agent, short_calls).filter_map(vacancy => {
-      (copy vacancy, try candidate_for(hub, classes, weeks, vacancy.unfilled(hub), vacancy.step))
+    routes.untaught_routes(hub, agent, short_calls).filter_map(untaught => {
+      (
+        copy untaught,
+        try candidate_for(hub, classes, weeks, untaught.without_teacher(hub), untaught.step),
+      )
     })
   })
 
-  var found = List<(Vacancy, Candidate)>()
+  var found = List<(UntaughtRoute, Candidate)>()
   for of_agent in take by_agent { found.append(of_agent) }
-  found.sort_by(((_, unfilled)) => -unfilled.most_worth)
+  found.sort_by(((_, at_best)) => -at_best.most_worth)
   found
 }
 
@@ -148,9 +151,9 @@ fn candidate_for(
   classes: [Class],
   weeks: ShortWeeks,
   route: Route,
-  vacant: Step? = none,
+  untaught: Step? = none,
 ) -> Candidate? {
-  openings = try weeks.soonest_openings(hub, route, vacant)
+  openings = try weeks.soonest_openings(hub, route, untaught)
   most = weeks.most_saved_by(openings)
   if most == 0 { return none }
   hours = route.new_hours(hub, classes)
