@@ -12,14 +12,6 @@ import ./staffing { Class }
 // `end` is the first week in which the whole route is finished.
 pub data Booking { classes: List<Class>, end: Int }
 
-// How many routes of equal worth are given dates, to see which ends first. A large hub can have
-// hundreds.
-pub const max_ties = 8
-
-pub fn Booking.is_sooner_than(self, other: Booking) -> Bool {
-  (@end, @classes.size) < (other.end, other.classes.size)
-}
-
 // The seat that a step would replace.
 pub fn slower_seat(hub: Hub, classes: [Class], step: Step) -> Seat? {
   class = try classes.find_where(class => {

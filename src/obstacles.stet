@@ -1,9 +1,9 @@
 // Works out why a plan leaves a group of demand fragile.
-import parallel
 import ./absences { Gap, Outlook }
 import ./hub { Hub, Person, Study }
 import ./risk_report { Group }
 import ./routes { Route, Routes }
+import ./search
 import ./staffing { Class }
 
 pub type Obstacle =
@@ -34,15 +34,13 @@ fn without_limits(hub: Hub) -> Hub {
 fn find_prospects(hub: Hub, classes: [Class], outlook: Outlook) -> List<Prospect> {
   routes = Routes(hub, classes)
   calls = outlook.short_calls()
-  by_agent = parallel.filled_by(hub.people.size, agent => {
+  search.gather(hub, agent => {
     var ways = Set<Route>()
     for call in calls { ways.extend(routes.to_call(hub, agent, hub.calls[call])) }
     ways
       .map(route => Prospect { agent, new_calls: route.calls_opened(hub, classes, agent) })
       .filter(prospect => outlook.most_relief(agent, prospect.new_calls) != Gap {})
   })
-
-  by_agent.join([])
 }
 
 // Whether any of them would shrink a gap that's listed under the group, by taking its calls.
