@@ -4,37 +4,11 @@
 import parallel
 import ./calendar
 import ./hub { Course, Hub, is_within }
-import ./routes { Step }
-import ./seats { Seat }
 import ./spare_time { SpareTime }
 import ./staffing { Class }
 
 // `end` is the first week in which the whole route is finished.
 pub data Booking { classes: List<Class>, end: Int }
-
-// The seat that a step would replace.
-pub fn slower_seat(hub: Hub, classes: [Class], step: Step) -> Seat? {
-  class = try classes.find_where(class => {
-    class.course.skill == hub.courses[step.course].skill and class.trainees.has(step.trainee)
-  })
-
-  Seat { class, trainee: step.trainee }
-}
-
-// Frees the hours of the seat that a step replaces, if any. Later classes may count on the skill,
-// so a class of no weeks stands in while the route is being booked.
-pub fn give_up_seat(hub: Hub, edit classes: List<Class>, step: Step) {
-  seat = slower_seat(hub, classes, step) else return
-  slower = copy classes[seat.class]
-  classes = seats.without(classes, seat)
-  course = Course { ..slower.course, weeks: 0 }
-  classes.push(Class {
-    course,
-    first_week: slower.end(),
-    teacher: slower.teacher,
-    trainees: [step.trainee],
-  })
-}
 
 // Books each class again, if that makes it sooner or lets it join another. Its trainees have their
 // skill no later, so the other classes are still qualified. Returns whether any class moved.

@@ -2,7 +2,7 @@ import ./drafts { Drafts }
 import ./fixtures { anouk, billing, bram, carla, class_of, dirk, leave_in, peak_in, small_hub }
 import ./hub { Leave }
 import ./model
-import ./routes { Route, Routes }
+import ./routes { Route, Routes, Step }
 
 fn route_of(steps: [(Size, Size)]) -> Route {
   Route { steps: steps.map(((trainee, course)) => Step { trainee, course }) }

@@ -2,6 +2,7 @@
 // booked just once.
 import ./booking { Booking }
 import ./hub { Hub }
+import ./moves
 import ./routes { Route, Step }
 import ./spare_time { SpareTime }
 import ./staffing { Class }
@@ -40,7 +41,7 @@ pub fn Drafts.book(edit self, route: Route, latest_ends: [Int] = []) -> Booking?
   if @waits_for_busy_teachers(route) { return none }
   reached = @follow(route, latest_ends)
   end = try @end_if_booked(route, reached)
-  classes = @drafts[reached[route.steps.size]].classes.filter(class => class.course.weeks > 0)
+  classes = moves.without_placeholders(@drafts[reached[route.steps.size]].classes)
   Booking { classes, end }
 }
 
@@ -133,7 +134,7 @@ fn Drafts.follow(edit self, route: Route, latest_ends: [Int]) -> List<Size> {
   var reached: List<Size> = [@start(route.steps)]
   for at, step in route.steps {
     var latest_end = latest_ends.get(at) else @hub.week_count
-    if booking.slower_seat(@hub, @classes, step) is some(seat) {
+    if moves.slower_seat(@hub, @classes, step) is some(seat) {
       latest_end = min(latest_end, @classes[seat.class].end() - 1)
     }
 
@@ -147,11 +148,11 @@ fn Drafts.follow(edit self, route: Route, latest_ends: [Int]) -> List<Size> {
 
 // Seats are given up before any step is booked, since they free hours.
 fn Drafts.start(edit self, steps: [Step]) -> Size {
-  moves = steps.filter(step => booking.slower_seat(@hub, @classes, step) is not none)
-  if @starts.get(moves) is some(known) { return known }
+  moving = steps.filter(step => moves.slower_seat(@hub, @classes, step) is not none)
+  if @starts.get(moving) is some(known) { return known }
   var classes = copy @classes
-  for step in moves { booking.give_up_seat(@hub, edit classes, step) }
-  @starts[moves] = @drafts.size
+  for step in moving { moves.give_up_seat(@hub, edit classes, step) }
+  @starts[moving] = @drafts.size
   @drafts.push(Draft { classes })
   @drafts.size - 1
 }
