@@ -12,10 +12,19 @@ type Draft {
   classes: List<Class>,
   end: Int = 0,  // of its last step
   spare: SpareTime = SpareTime(),
-  next: Map<Step, Size> = Map(),           // a position in the list of drafts
-  no_dates_until: Map<Step, Int> = Map(),  // the latest end that has been tried in vain
-  holdups: Map<Size, Set<Size>?> = Map(),  // by course
+  next: Map<Step, Size> = Map(),                  // a position in the list of drafts
+  no_dates_until: Map<Step, Int> = Map(),         // the latest end that has been tried in vain
+  availability: Map<Size, Availability> = Map(),  // by course
 }
+
+type Availability =
+  | available           // A course has a free seat, or a teacher with the hours.
+  | tied_up(Set<Size>)  // Someone would have to take over one of these calls to free a teacher.
+
+// How far a route got. `draft` is the position of the last draft that it reached.
+type Progress =
+  | booked(draft: Size, end: Int)
+  | stuck(draft: Size, step: Step)  // This step has no dates that end in time.
 
 pub type Drafts {
   hub: read Hub,
@@ -39,30 +48,23 @@ pub fn Drafts.new(hub: Hub, classes: [Class], take met_weeks: Set<Int> = Set()) 
 // A caller can save time by giving the last end that's any use for each step.
 pub fn Drafts.book(edit self, route: Route, latest_ends: [Int] = []) -> Booking? {
   if @waits_for_busy_teachers(route) { return none }
-  reached = @follow(route, latest_ends)
-  end = try @end_if_booked(route, reached)
-  classes = moves.without_placeholders(@drafts[reached[route.steps.size]].classes)
-  Booking { classes, end }
+  :booked(draft, end) = @follow(route, latest_ends) else return none
+  Booking { classes: moves.without_placeholders(@drafts[draft].classes), end }
 }
 
 // When a route would end, if it has dates that end in time.
 pub fn Drafts.end_of(edit self, route: Route, latest_end: Int = Int.max_value()) -> Int? {
-  reached = @follow(route, route.steps.map(_ => min(latest_end, @hub.week_count)))
-  @end_if_booked(route, reached)
+  latest_ends = route.steps.map(_ => min(latest_end, @hub.week_count))
+  :booked(_, end) = @follow(route, latest_ends) else return none
+  end
 }
 
 // The step at which a route stops, if its trainee has the hours and it only lacks a teacher.
 pub fn Drafts.untaught_step(edit self, route: Route) -> Step? {
-  reached = @follow(route, [])
-  (at, step) = (reached[reached.size - 1], try route.steps.get(reached.size - 1))
+  :stuck(at, step) = @follow(route, []) else return none
   is_allowed =
     booking.fits_total_limits(@hub, @drafts[at].classes, [step.trainee], @hub.courses[step.course])
   if is_allowed and @has_time_in(at, step, 0, @hub.week_count) { step } else { none }
-}
-
-fn Drafts.end_if_booked(self, route: Route, reached: [Size]) -> Int? {
-  if reached.size <= route.steps.size { return none }
-  reached.map(at => @drafts[at].end).max()
 }
 
 // Whether a step's trainee has the hours for its course between two weeks, whoever teaches it.
@@ -83,7 +85,7 @@ fn Drafts.has_time_in(edit self, at: Size, step: Step, from: Int, latest_end: In
 fn Drafts.waits_for_busy_teachers(edit self, route: Route) -> Bool {
   start = @start(route.steps)
   for at in 1..route.steps.size {
-    calls = @holdup(start, route.steps[at].course) else continue
+    :tied_up(calls) = @availability(start, route.steps[at].course) else continue
     before = Route { steps: copy route.steps[..at] }
     might_free = before.steps.any(step => {
       new_skill = @hub.courses[step.course].skill
@@ -101,27 +103,25 @@ fn Drafts.waits_for_busy_teachers(edit self, route: Route) -> Bool {
   false
 }
 
-// Returns none if a course has a free seat, or a teacher with the hours. Otherwise it returns the
-// calls that someone would have to take over to free a teacher.
-fn Drafts.holdup(edit self, at: Size, number: Size) -> Set<Size>? {
+fn Drafts.availability(edit self, at: Size, number: Size) -> Availability {
   (hub, course) = (@hub, @hub.courses[number])
   edit draft = @drafts[at]
-  if draft.holdups.has(number) { return copy draft.holdups[number] }
-  has_room = draft.classes.any(
-    class => class.course == course and class.trainees.size < course.seats
-  )
-    or course.teachers.any(teacher => {
-      draft.spare.first_start(hub, draft.classes, [teacher], course, 0, hub.week_count) is not none
-    })
+  if draft.availability.get(number) is some(known) { return known }
+  has_free_seat =
+    draft.classes.any(class => class.course == course and class.trainees.size < course.seats)
+  is_available = has_free_seat or course.teachers.any(teacher => {
+    draft.spare.first_start(hub, draft.classes, [teacher], course, 0, hub.week_count) is not none
+  })
 
-  draft.holdups[number] = if has_room {
-    none
+  found: Availability = if is_available {
+    :available
   } else {
-    draft.spare.calls_that_need(hub, draft.classes, course.teachers)
+    :tied_up(draft.spare.calls_that_need(hub, draft.classes, course.teachers))
   }
 
+  draft.availability[number] = found
   @save_memory(at)
-  copy @drafts[at].holdups[number]
+  found
 }
 
 // There can be thousands of drafts, so just the first, which is used most, keeps its rotas.
@@ -129,21 +129,21 @@ fn Drafts.save_memory(edit self, at: Size) {
   if at > 0 { @drafts[at].spare.drop_rotas() }
 }
 
-// The route's first draft, and the one after each of its steps until a step has no dates.
-fn Drafts.follow(edit self, route: Route, latest_ends: [Int]) -> List<Size> {
-  var reached: List<Size> = [@start(route.steps)]
+// Books a route's steps in order, until one has no dates.
+fn Drafts.follow(edit self, route: Route, latest_ends: [Int]) -> Progress {
+  var draft = @start(route.steps), end = 0
   for at, step in route.steps {
     var latest_end = latest_ends.get(at) else @hub.week_count
     if moves.slower_seat(@hub, @classes, step) is some(seat) {
       latest_end = min(latest_end, @classes[seat.class].end() - 1)
     }
 
-    next = @add_step(reached[at], step, latest_end) else break
-    if @drafts[next].end > latest_end { break }
-    reached.push(next)
+    next = @add_step(draft, step, latest_end) else return :stuck(draft, step)
+    if @drafts[next].end > latest_end { return :stuck(draft, step) }
+    (draft, end) = (next, max(end, @drafts[next].end))
   }
 
-  reached
+  :booked(draft, end)
 }
 
 // Seats are given up before any step is booked, since they free hours.
