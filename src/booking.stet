@@ -30,7 +30,8 @@ pub fn bring_forward(hub: Hub, edit classes: List<Class>) -> Bool {
 }
 
 // Puts trainees in one class, and returns its end. Free seats are preferred to a new class on the
-// same dates, since they take no more of a teacher's time.
+// same dates, since they take no more of a teacher's time. A caller can save time by giving any
+// weeks that are known to meet their minimum.
 pub fn enroll(
   hub: Hub,
   edit classes: List<Class>,
@@ -41,25 +42,15 @@ pub fn enroll(
   met_weeks: Set<Int> = Set(),
 ) -> Int? {
   if not fits_total_limits(hub, classes, trainees, course) { return none }
-  var free_from =
-    course.teachers.map(teacher => qualified_from(hub, classes, teacher, course.skill))
-  var from = 0
+  free_from = course.teachers.map(teacher => qualified_from(hub, classes, teacher, course.skill))
+  var wanted = NewClass { hub, course, trainees, met_weeks, free_from }, from = 0
   while spare.first_start(hub, classes, trainees, course, from, latest_end) is some(week) {
     from = week + 1
     if not fits_weekly_limits(hub, classes, trainees, course, week) { continue }
-    if join_class(hub, edit classes, trainees, course, week, met_weeks)
-        or open_class(
-          hub,
-          edit classes,
-          edit spare,
-          trainees,
-          course,
-          week,
-          met_weeks,
-          edit free_from,
-        ) {
-      return week + course.weeks
-    }
+    end = week + course.weeks
+    if join_class(hub, edit classes, trainees, course, week, met_weeks) { return end }
+    options = wanted.options_in(week, edit classes, edit spare)
+    if wanted.open(edit classes, options) { return end }
   }
 
   none
@@ -143,45 +134,63 @@ pub fn take_seats(
   false
 }
 
-// Of the teachers who could start that week, this picks the one whom the phones miss least.
-// `free_from` remembers, for each teacher, the first start that hasn't been found not to work.
-fn open_class(
-  hub: Hub,
+// A class that's wanted, and has no teacher or dates yet. Its weeks are tried in order.
+type NewClass {
+  hub: read Hub,
+  course: read Course,
+  trainees: [Size],
+
+  // These two only save time.
+  met_weeks: read Set<Int>,  // some weeks that are known to meet their minimum
+  free_from: List<Int>,      // for each of the course's teachers, the first start that might work
+}
+
+// The class with one of the course's teachers, who is at `position` in its list. `shortfall` is the
+// hours of calls that would go unanswered in its first week.
+data Option { class: Class, position: Size, shortfall: Int }
+
+// The class with each teacher who could start that week, and first the one whom the phones miss
+// least. `classes` ends as it began.
+fn NewClass.options_in(
+  edit self,
+  week: Size,
   edit classes: List<Class>,
   edit spare: SpareTime,
-  trainees: [Size],
-  course: Course,
-  week: Size,
-  met_weeks: Set<Int>,
-  edit free_from: [Int],
-) -> Bool {
-  var possible = List<(Size, Class, Int)>()
-  for at, teacher in course.teachers {
-    if trainees.has(teacher) or week < free_from[at] { continue }
-    class = Class { course, first_week: week, teacher, trainees: copy trainees }
-    if not calendar.is_qualified(hub, classes, class) { continue }
-    if spare.last_busy_week(hub, classes, [teacher], course, week) is some(busy_week) {
-      free_from[at] = busy_week + 1
+) -> List<Option> {
+  var options = List<Option>()
+  for position, teacher in @course.teachers {
+    if @trainees.has(teacher) or week < @free_from[position] { continue }
+    class = Class { course: @course, first_week: week, teacher, trainees: copy @trainees }
+    if not calendar.is_qualified(@hub, classes, class) { continue }
+    if spare.last_busy_week(@hub, classes, [teacher], @course, week) is some(busy_week) {
+      @free_from[position] = busy_week + 1
       continue
     }
 
     classes.push(copy class)
-    possible.push((at, class, staffing.week_rota(hub, classes, week, :full).shortfall()))
+    shortfall = staffing.week_rota(@hub, classes, week, :full).shortfall()
     _ = classes.pop()
+    options.push(Option { class, position, shortfall })
   }
 
-  for (at, class, _) in possible.sorted_by(((_, _, shortfall)) => shortfall) {
-    classes.push(copy class)
-    if last_bad_week(hub, classes, class) is some(bad_week) {
-      free_from[at] = bad_week + 1
+  options.sort_by(option => option.shortfall)
+  options
+}
+
+// Adds the first option that keeps the rules, or returns false if none does.
+fn NewClass.open(edit self, edit classes: List<Class>, options: [Option]) -> Bool {
+  for option in options {
+    classes.push(copy option.class)
+    if last_bad_week(@hub, classes, option.class) is some(bad_week) {
+      @free_from[option.position] = bad_week + 1
       _ = classes.pop()
       continue
     }
 
-    spoiled_week = last_spoiled_week(hub, classes, class, met_weeks) else return true
+    spoiled_week = last_spoiled_week(@hub, classes, option.class, @met_weeks) else return true
 
     // Whoever teaches it, the class can't be over before that week.
-    for edit start in free_from { start = max(start, spoiled_week + 1 - course.weeks) }
+    for edit start in @free_from { start = max(start, spoiled_week + 1 - @course.weeks) }
     _ = classes.pop()
     break
   }
