@@ -8,6 +8,7 @@ import ./hub_file
 import ./plan_report
 import ./planner
 import ./risk_report
+import ./volunteers
 
 // Plans training for a support hub, so that every kind of call has cover when someone is away.
 data Options { command: Command }
@@ -33,8 +34,8 @@ fn run(command: Command) -> Text {
   match command {
     :plan(file, options) => {
       hub = read_hub(file)
-      calendar = if options.ordinary { planner.plan_ordinary(hub) } else { planner.plan(hub) }
-      plan_report.report(hub, calendar)
+      plan = if options.ordinary { planner.plan_ordinary(hub) } else { planner.plan(hub) }
+      plan_report.report(hub, plan, volunteers.fill_seats(hub, plan))
     }
     :risks(file) => {
       hub = read_hub(file)

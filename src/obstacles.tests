@@ -1,9 +1,8 @@
 // These tests read each obstacle from the report that prints it.
 import ./fixtures { anouk, billing, call, carla, dutch, german, peak_in, returns, small_hub }
 import ./model
-import ./plan_report
 import ./planner
-import ./printed { lines_from }
+import ./printed { lines_from, report_on }
 
 test "a group that's left fragile for want of dates says so" {
   var hub = small_hub()
@@ -117,7 +116,7 @@ fn expect_true_reasons(seed: u64) {
   if each(false, true) { hub = model.with_limits(hub, seed) }
   plan = planner.plan(hub)
   trained = with_all_training(hub, plan.classes)
-  reasons = printed.section(plan_report.report(hub, plan), "AT THE END")
+  reasons = printed.section(report_on(hub, plan), "AT THE END")
     .filter(line => line.starts_with("    ") and line.ends_with("."))
   groups = risk_report.fragile_groups(Outlook(hub, plan.classes))
   expect reasons.size == groups.size

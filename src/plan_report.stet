@@ -12,13 +12,13 @@ import ./staffing { Class, finished_by }
 import ./volunteers
 import ./week_absences { Absence, can_absorb_in, is_listed }
 
-// `plan` is the planner's calendar. The report is of that with volunteers in its empty seats, but
-// they may drop out, so what a seat is needed for is judged without them.
-pub fn report(hub: Hub, plan: Calendar) -> Text {
-  // The calendar was checked against this hub, and not some other.
-  proved require keeps_rules(hub, plan.classes)
+// `plan` is the planner's calendar, and `calendar` is that with volunteers in its empty seats. They
+// may drop out, so what a seat is needed for is judged without them.
+pub fn report(hub: Hub, plan: Calendar, calendar: Calendar) -> Text {
+  // The calendars were checked against this hub, and not some other.
+  proved require keeps_rules(hub, plan.classes) and keeps_rules(hub, calendar.classes)
+  proved require volunteers.only_adds_volunteers(hub, calendar.classes, plan.classes)
 
-  calendar = volunteers.fill_seats(hub, plan)
   classes = calendar.classes
   sections = [
     risk_report.report(hub, Outlook(hub, [])),

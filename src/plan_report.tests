@@ -1,7 +1,7 @@
 import ./fixtures { anouk, call, leave_in, peak_in, small_hub }
 import ./model
 import ./planner
-import ./printed { lines_from }
+import ./printed { lines_from, report_on }
 
 // Each week that comes straight after a class, in order.
 fn end_weeks(classes: [Class]) -> List<Int> {
@@ -60,7 +60,7 @@ test "a plan promises full cover exactly when the model finds no gap" (seed: u64
     if model.ordinary_gap(hub, plan.classes, person) != (0, 0) { has_gap = true }
   }
 
-  expect report(hub, plan).contains("Every kind of call has cover") == not has_gap
+  expect report_on(hub, plan).contains("Every kind of call has cover") == not has_gap
 }
 
 test "after each course, the absences called absorbed are those that the model can absorb" (
@@ -68,7 +68,7 @@ test "after each course, the absences called absorbed are those that the model c
 ) {
   hub = model.random_hub(seed)
   plan = planner.plan(hub)
-  lines = report(hub, plan)
+  lines = report_on(hub, plan)
     .lines()
     .map(line => "{line.trim()}")
     .filter(line => line.starts_with("Absorbed:"))
@@ -103,14 +103,14 @@ test "a long class that starts first isn't counted after a short one that ends f
 test "the groups that a plan says it leaves fragile are the model's" (seed: u64) {
   hub = model.random_hub(seed)
   plan = planner.plan(hub)
-  findings = printed.findings_in(printed.section(report(hub, plan), "AT THE END"))
+  findings = printed.findings_in(printed.section(report_on(hub, plan), "AT THE END"))
   expect findings.sorted() == printed.model_findings(hub, plan.classes).sorted()
 }
 
 test "the calendar that's printed is the plan's, and keeps the rules" (seed: u64) {
   hub = model.random_hub(seed)
   plan = planner.plan(hub)
-  classes = printed.classes_in(hub, report(hub, plan))
+  classes = printed.classes_in(hub, report_on(hub, plan))
   expect classes == plan.classes.map(class => Class { ..class, trainees: class.trainees.sorted() })
   expect model.is_allowed(hub, classes)
   var hours = 0
@@ -118,12 +118,12 @@ test "the calendar that's printed is the plan's, and keeps the rules" (seed: u64
     for _ in class.trainees { hours += Int(class.course.weeks) * class.course.hours }
   }
 
-  expect classes.is_empty() or report(hub, plan).contains("Trainees spend {hours} h in class")
+  expect classes.is_empty() or report_on(hub, plan).contains("Trainees spend {hours} h in class")
 }
 
 test "every line on absences is the model's, and counts the classes that are over" (seed: u64) {
   hub = model.random_hub(seed)
-  text = report(hub, planner.plan(hub))
+  text = report_on(hub, planner.plan(hub))
   classes = printed.classes_in(hub, text)
   expect printed.section(text, "ABSENCES TODAY").map(line => "{line.trim()}")
     == printed.model_absences(hub, [])
@@ -150,7 +150,7 @@ test "a week is listed as short exactly when the model says so, and by as much" 
   hub = model.each_hub(seed)
   plan = planner.plan(hub)
   var notes = List<Text>.filled(hub.week_count, "")
-  for line in printed.section(report(hub, plan), "WEEKS") {
+  for line in printed.section(report_on(hub, plan), "WEEKS") {
     (from, to) = (printed.day_of(hub, line[2..]), printed.day_of(hub, line[16..]))
     for week in from / 7..=to / 7 { notes[week] += line[28..] }
   }
@@ -181,7 +181,7 @@ test "an agent is listed for a week exactly when it lacks the cover that they're
   hub = model.each_hub(seed)
   plan = planner.plan(hub)
   var listed = List<Text>.filled(hub.week_count, "")
-  for line in printed.section(report(hub, plan), "ABSENCES THAT") {
+  for line in printed.section(report_on(hub, plan), "ABSENCES THAT") {
     (from, to) = (printed.day_of(hub, line[2..]), printed.day_of(hub, line[16..]))
     expect from % 7 == 0 and to % 7 == 4
     expect from == 0 or listed[from / 7 - 1] != line[28..]
@@ -212,7 +212,7 @@ test "an agent is listed for a week exactly when it lacks the cover that they're
 test "the last line counts the weeks that the model finds under their minimum" (seed: u64) {
   hub = model.each_hub(seed)
   plan = planner.plan(hub)
-  text = report(hub, plan)
+  text = report_on(hub, plan)
   weeks = List.filled_by(hub.week_count, week => model.week_gap(hub, plan.classes, week).0)
   if weeks.sum() == 0 {
     expect not text.contains("Weeks still")
@@ -277,7 +277,7 @@ test "a seat is listed exactly when the model finds that only the plan's weeks n
   seed: u64,
 ) {
   hub = model.each_hub(seed)
-  text = report(hub, planner.plan(hub))
+  text = report_on(hub, planner.plan(hub))
   classes = printed.classes_in(hub, text)
   (gaps, under) = (model.ordinary_gaps(hub, classes), model.hours_under(hub, classes))
   var lines = List<Text>()
@@ -298,7 +298,7 @@ test "a seat is listed exactly when the model finds that only the plan's weeks n
 test "volunteers are marked, and follow the planner's trainees in the file's order" (seed: u64) {
   hub = model.with_wishes(model.each_hub(seed), seed)
   plan = planner.plan(hub)
-  text = report(hub, plan)
+  text = report_on(hub, plan)
   classes = model.with_volunteers(hub, plan.classes)
   for at, class in classes {
     chosen = plan.classes[at].trainees.sorted()
@@ -316,9 +316,9 @@ test "the section on seats ignores volunteers, and the rest count them like anyo
   hub = model.each_hub(seed)
   keen = model.with_wishes(hub, seed)
   plan = planner.plan(keen)
-  text = report(keen, plan)
-  expect printed.section(text, "SEATS") == printed.section(report(hub, plan), "SEATS")
-  as_trainees = report(hub, Calendar(hub, model.with_volunteers(keen, plan.classes)))
+  text = report_on(keen, plan)
+  expect printed.section(text, "SEATS") == printed.section(report_on(hub, plan), "SEATS")
+  as_trainees = report_on(hub, Calendar(hub, model.with_volunteers(keen, plan.classes)))
   for heading in [
     "DEMAND", "ABSENCES TODAY", "ABSENCES AFTER", "WEEKS", "ABSENCES THAT", "AT THE",
   ] {
@@ -328,7 +328,7 @@ test "the section on seats ignores volunteers, and the rest count them like anyo
 
 test "the calendar ends with just the wishes that the model leaves unmet" (seed: u64) {
   hub = model.with_wishes(model.each_hub(seed), seed)
-  text = report(hub, planner.plan(hub))
+  text = report_on(hub, planner.plan(hub))
   classes = printed.classes_in(hub, text)
   var unmet = List<Text>()
   for number, person in hub.people {

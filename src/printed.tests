@@ -1,14 +1,21 @@
 // Reads a report's text back, and compares it with the model.
 import time
+import ./calendar { Calendar }
 import ./hub { Hub }
 import ./model
 import ./plan_report
 import ./planner
 import ./staffing { Class }
+import ./volunteers
+
+// The report on a plan, once its volunteers are seated.
+pub fn report_on(hub: Hub, plan: Calendar) -> Text {
+  plan_report.report(hub, plan, volunteers.fill_seats(hub, plan))
+}
 
 // The report on a hub's plan, from a heading to its end.
 pub fn lines_from(heading: Str, hub: Hub) -> List<Text> {
-  lines = plan_report.report(hub, planner.plan(hub)).lines().map(line => "{line}")
+  lines = report_on(hub, planner.plan(hub)).lines().map(line => "{line}")
   copy lines[lines.find_where(line => line.starts_with(heading)) else panic("no {heading}")..]
 }
 

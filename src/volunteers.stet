@@ -6,7 +6,7 @@ import ./short_weeks { ShortWeeks }
 import ./staffing { Class, has_final_skill }
 
 // Rule 12 of NOTES.md.
-spec fn only_adds_volunteers(hub: Hub, classes: [Class], planned: [Class]) -> Bool {
+pub spec fn only_adds_volunteers(hub: Hub, classes: [Class], planned: [Class]) -> Bool {
   calendar.are_same_classes(classes, planned) and every at, class in classes {
     class.trainees.starts_with(planned[at].trainees)
       and every seat in planned[at].trainees.size..class.trainees.size {
