@@ -3,7 +3,7 @@ import ./bottlenecks { Bottleneck }
 import ./cover
 import ./hub { Hub, Level }
 import ./rota { Rota }
-import ./staffing { Class, is_ordinary }
+import ./staffing { Class, finished_by, is_ordinary }
 
 // Hours of calls that go unanswered, out of the minimum and out of the full demand. The minimum
 // comes first in the order, as it matters more.
@@ -142,6 +142,13 @@ pub fn Outlook.new(hub: Hub, classes: [Class]) -> Outlook {
   }
 
   outlook
+}
+
+// Where the hub stands from the start of a week.
+pub fn outlook_from(hub: Hub, classes: [Class], week: Int) -> Outlook {
+  claim is_outlook(result, hub, finished_by(classes, week))
+
+  Outlook(hub, finished_by(classes, week))
 }
 
 proof fn best_is_least(rota: Rota, hub: Hub, classes: [Class], level: Level, away: Size?) {

@@ -9,8 +9,9 @@ import ./risk_report { names }
 import ./seats
 import ./short_weeks
 import ./staffing { Class, finished_by }
+import ./standings { Standings }
 import ./volunteers
-import ./week_absences { Absence, can_absorb_in, is_listed }
+import ./week_absences
 
 // `plan` is the planner's calendar, and `calendar` is that with volunteers in its empty seats. They
 // may drop out, so what a seat is needed for is judged without them.
@@ -26,7 +27,7 @@ pub fn report(hub: Hub, plan: Calendar, calendar: Calendar) -> Text {
     describe_extra_seats(hub, plan),
     describe_progress(hub, calendar),
     describe_short_weeks(hub, classes),
-    describe_unabsorbed(hub, classes),
+    describe_exceptions(hub, classes),
     describe_remaining(hub, classes) + describe_hours_under(hub, classes),
   ]
   sections.filter(section => not section.is_empty()).join("\n")
@@ -82,26 +83,19 @@ fn describe_extra_seats(hub: Hub, calendar: Calendar) -> Text {
   if text.is_empty() { "" } else { "SEATS THAT AN ORDINARY WEEK DOESN'T NEED\n{text}" }
 }
 
-// Where the hub stands from the start of a week.
-fn outlook_from(hub: Hub, classes: [Class], week: Int) -> Outlook {
-  claim absences.is_outlook(result, hub, finished_by(classes, week))
-
-  Outlook(hub, finished_by(classes, week))
-}
-
 fn describe_progress(hub: Hub, calendar: Calendar) -> Text {
   classes = calendar.classes
   if classes.is_empty() { return "" }
   var text = "ABSENCES AFTER EACH COURSE (in an ordinary week, with nobody in class or on leave)\n"
-  var before = absorbed_agents(hub, Outlook(hub, [])), first = 0
+  var before = Standings(hub, Outlook(hub, [])).absorbed, first = 0
   for ending in classes.chunks_by(class => class.end()) {
     week = ending[0].end()
     titles = List.filled_by(ending.size, at => "#{first + at + 1} {ending[at].course.name}")
     text.add(layout.list(2, "From {hub.monday(week)}, after", titles))
     first += ending.size
 
-    outlook = outlook_from(hub, classes, week)
-    after = absorbed_agents(hub, outlook)
+    outlook = absences.outlook_from(hub, classes, week)
+    after = Standings(hub, outlook).absorbed
     newly_absorbed = after.filter(agent => not before.has(agent))
     if not newly_absorbed.is_empty() {
       text.add(layout.list(4, "Newly absorbed:", names(hub, newly_absorbed)))
@@ -112,38 +106,6 @@ fn describe_progress(hub: Hub, calendar: Calendar) -> Text {
   }
 
   text
-}
-
-fn absorbed_agents(hub: Hub, outlook: Outlook) -> List<Size> {
-  claim every finished: List<Class> {
-    if absences.is_outlook(outlook, hub, finished) {
-      every agent: Size { result.has(agent) == is_absorbed(hub, finished, agent) }
-    }
-  }
-
-  var agents = List<Size>()
-  for number, person in hub.people {
-    invariant every finished: List<Class> {
-      if absences.is_outlook(outlook, hub, finished) {
-        every agent: Size {
-          agents.has(agent) == (agent < number and is_absorbed(hub, finished, agent))
-        }
-      }
-    }
-
-    is_spared = person.is_agent and outlook.absorbs(number)
-    prove every finished: List<Class> {
-      if person.is_agent and absences.is_outlook(outlook, hub, finished) {
-        is_spared == is_absorbed(hub, finished, number)
-      }
-    } by {
-      absences.absorbs_just_what_it_can(outlook, hub, finished, number)
-    }
-
-    if is_spared { agents.push(number) }
-  }
-
-  agents
 }
 
 // A class may use hours above the minimum, so the manager should see what that costs.
@@ -167,97 +129,9 @@ fn describe_week(hub: Hub, classes: [Class], week: Int) -> Text {
   "{full} h short{cause}, and {minimum} h under the minimum for {title}"
 }
 
-spec fn ended_by(classes: [Class], week: Int) -> [Class] {
-  classes.filter(class => class.first_week + class.course.weeks <= week)
-}
-
-spec fn is_absorbed(hub: Hub, finished: [Class], agent: Size) -> Bool {
-  agent < hub.people.size
-    and hub.people[agent].is_agent
-    and absences.can_absorb(hub, finished, agent)
-}
-
-// The agent is under "Absorbed" or "Minimum cover only".
-spec fn keeps_minimum(hub: Hub, finished: [Class], agent: Size) -> Bool {
-  agent < hub.people.size
-    and hub.people[agent].is_agent
-    and absences.can_spare(hub, finished, :minimum, agent)
-}
-
-// Rule 9 of NOTES.md.
-spec fn lists_just_the_unabsorbed(found: [Absence], hub: Hub, classes: [Class], week: Int) -> Bool {
-  every agent: Size {
-    is_listed(found, agent)
-      == if is_absorbed(hub, ended_by(classes, week), agent) {
-        not can_absorb_in(hub, classes, week, agent)
-      } else {
-        keeps_minimum(hub, ended_by(classes, week), agent)
-          and not week_absences.can_spare(hub, classes, week, :minimum, agent)
-      }
-  }
-}
-
-// The agents whom an ordinary week's minimum can spare, and those of them who aren't absorbed.
-data Spared { agents: List<Size> = [], minimum_only: List<Size> = [] }
-
-spec fn are_spared(spared: Spared, hub: Hub, finished: [Class], end: Int) -> Bool {
-  every agent: Size {
-    spared.agents.has(agent) == (agent < end and keeps_minimum(hub, finished, agent))
-      and spared.minimum_only.has(agent)
-        == (spared.agents.has(agent) and not is_absorbed(hub, finished, agent))
-  }
-}
-
-fn spared_from(hub: Hub, classes: [Class], week: Int) -> Spared {
-  claim are_spared(result, hub, ended_by(classes, week), hub.people.size)
-
-  finished = finished_by(classes, week)
-  prove finished == ended_by(classes, week)
-  outlook = Outlook(hub, finished)
-  var spared = Spared {}
-  for number, person in hub.people {
-    invariant are_spared(spared, hub, finished, number)
-
-    if not person.is_agent { continue }
-    (is_spared, is_fully_spared) = (outlook.keeps_minimum_without(number), outlook.absorbs(number))
-    proof absences.absorbs_just_what_it_can(outlook, hub, finished, number)
-    if is_spared { spared.agents.push(number) }
-    if is_spared and not is_fully_spared { spared.minimum_only.push(number) }
-  }
-
-  spared
-}
-
-// For each week, the agents for whom it lacks the cover that the list by then says they have.
-fn unabsorbed_by_week(hub: Hub, classes: [Class]) -> List<List<Absence>> {
-  claim result.size == hub.week_count
-  claim every week, found in result { lists_just_the_unabsorbed(found, hub, classes, week) }
-
-  var weeks = List<List<Absence>>(), spared = Spared {}
-  for week in 0..hub.week_count {
-    invariant weeks.size == week
-    invariant every earlier, found in weeks {
-      lists_just_the_unabsorbed(found, hub, classes, earlier)
-    }
-
-    invariant week == 0 or are_spared(spared, hub, ended_by(classes, week - 1), hub.people.size)
-
-    // The list only changes when a class ends.
-    if week == 0 or classes.any(class => class.end() == week) {
-      spared = spared_from(hub, classes, week)
-    } else {
-      prove ended_by(classes, week) == ended_by(classes, week - 1)
-    }
-
-    weeks.push(week_absences.unabsorbed(hub, classes, week, spared.agents, spared.minimum_only))
-  }
-
-  weeks
-}
-
-fn describe_unabsorbed(hub: Hub, classes: [Class]) -> Text {
-  entries = unabsorbed_by_week(hub, classes).map(week => {
-    week.map(absence => risk_report.describe_cost(hub.people[absence.agent].name, absence.cost))
+fn describe_exceptions(hub: Hub, classes: [Class]) -> Text {
+  entries = week_absences.exceptions_by_week(hub, classes).map(week => {
+    week.map(absence => risk_report.describe_cost(hub, absence.agent, absence.cost))
   })
 
   weekly_section(hub, "ABSENCES THAT SOME WEEKS CAN'T ABSORB", entries)

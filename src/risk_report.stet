@@ -3,6 +3,7 @@ import ./absences { Gap, Outlook, Shortage }
 import ./bottlenecks { Bottleneck }
 import ./hub { Hub }
 import ./layout
+import ./standings { Standings }
 
 // A bottleneck, with its shortfall for each absence that causes it.
 pub data Group {
@@ -136,41 +137,30 @@ pub fn describe_group(hub: Hub, group: Group) -> Text {
   text
 }
 
-// Sorts every agent by what a week without them would do.
 pub fn describe_absences(hub: Hub, outlook: Outlook, indent: Size) -> Text {
-  var absorbed = List<Text>(), above_minimum = List<Text>(), below_minimum = List<Text>()
-  for number, person in hub.people {
-    if not person.is_agent { continue }
-    cost = outlook.cost_of_absence(number)
-    if outlook.absorbs(number) {
-      absorbed.push(person.name)
-    } else if outlook.keeps_minimum_without(number) {
-      above_minimum.push(describe_cost(person.name, cost))
-    } else {
-      below_minimum.push(describe_cost(person.name, cost))
-    }
-  }
-
   var text = ""
   if outlook.gap(none) != Gap {} {
     gap = describe_gap(outlook.gap(none))
     text.add("{" ".repeat(indent)}With everyone in, the hub is {gap}. Absences add to that.\n")
   }
 
+  sorted = Standings(hub, outlook)
+  var absorbed = names(hub, sorted.absorbed)
   if absorbed.is_empty() { absorbed.push("none") }
-  text.add(layout.list(indent, "Absorbed:", absorbed))
-  if not above_minimum.is_empty() {
-    text.add(layout.list(indent, "Minimum cover only:", above_minimum))
-  }
-
-  if not below_minimum.is_empty() {
-    text.add(layout.list(indent, "Below the minimum:", below_minimum))
-  }
-
   text
+    + layout.list(indent, "Absorbed:", absorbed)
+    + list_costs(hub, outlook, indent, "Minimum cover only:", sorted.minimum_only)
+    + list_costs(hub, outlook, indent, "Below the minimum:", sorted.below_minimum)
 }
 
-pub fn describe_cost(name: Str, cost: Gap) -> Text {
+// With no agents, there's no line.
+fn list_costs(hub: Hub, outlook: Outlook, indent: Size, label: Str, agents: [Size]) -> Text {
+  costs = agents.map(agent => describe_cost(hub, agent, outlook.cost_of_absence(agent)))
+  if costs.is_empty() { "" } else { layout.list(indent, label, costs) }
+}
+
+pub fn describe_cost(hub: Hub, agent: Size, cost: Gap) -> Text {
+  name = hub.people[agent].name
   if cost.minimum > 0 { "{name} ({cost.minimum} h under)" } else { "{name} ({cost.full} h short)" }
 }
 

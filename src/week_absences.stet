@@ -1,9 +1,10 @@
 // Tries absences against one of the plan's weeks, with its leave, special demand and classes.
-import ./absences { Gap }
+import ./absences { Gap, Outlook }
 import ./cover
 import ./hub { Hub, Level }
 import ./rota { Rota }
-import ./staffing { Class, is_planned }
+import ./staffing { Class, finished_by, is_planned }
+import ./standings { Standings, is_absorbed, keeps_minimum }
 
 // `cost` is what the absence adds to the gap that the week has anyway.
 pub data Absence { agent: Size, cost: Gap }
@@ -39,7 +40,7 @@ spec fn is_exact(absence: Absence, hub: Hub, classes: [Class], week: Int) -> Boo
 
 // However the week's hours are shared out as planned, the others could leave no more calls
 // unanswered without this agent.
-pub spec fn can_spare(hub: Hub, classes: [Class], week: Int, level: Level, agent: Size) -> Bool {
+spec fn can_spare(hub: Hub, classes: [Class], week: Int, level: Level, agent: Size) -> Bool {
   every planned: Rota {
     if is_planned(planned, hub, classes, week, level) {
       any without: Rota {
@@ -49,43 +50,108 @@ pub spec fn can_spare(hub: Hub, classes: [Class], week: Int, level: Level, agent
   }
 }
 
-pub spec fn can_absorb_in(hub: Hub, classes: [Class], week: Int, agent: Size) -> Bool {
+spec fn can_absorb_in(hub: Hub, classes: [Class], week: Int, agent: Size) -> Bool {
   can_spare(hub, classes, week, :minimum, agent) and can_spare(hub, classes, week, :full, agent)
 }
 
-pub spec fn is_listed(found: [Absence], agent: Size) -> Bool {
+spec fn is_listed(found: [Absence], agent: Size) -> Bool {
   any absence in found { absence.agent == agent }
 }
 
-// Those of the agents whose absence the week can't absorb, in the same order. For any who are in
-// `minimum_only`, just the minimum counts.
-pub fn unabsorbed(
+spec fn ended_by(classes: [Class], week: Int) -> [Class] {
+  classes.filter(class => class.first_week + class.course.weeks <= week)
+}
+
+// Rule 9 of NOTES.md.
+spec fn lists_just_the_exceptions(found: [Absence], hub: Hub, classes: [Class], week: Int) -> Bool {
+  every agent: Size {
+    is_listed(found, agent)
+      == if is_absorbed(hub, ended_by(classes, week), agent) {
+        not can_absorb_in(hub, classes, week, agent)
+      } else {
+        keeps_minimum(hub, ended_by(classes, week), agent)
+          and not can_spare(hub, classes, week, :minimum, agent)
+      }
+  }
+}
+
+// Each week's exceptions to the standings that the agents have by then.
+pub fn exceptions_by_week(hub: Hub, classes: [Class]) -> List<List<Absence>> {
+  claim result.size == hub.week_count
+  claim every week, found in result { lists_just_the_exceptions(found, hub, classes, week) }
+
+  var weeks = List<List<Absence>>(), latest = Standings {}
+  for week in 0..hub.week_count {
+    invariant weeks.size == week
+    invariant every earlier, found in weeks {
+      lists_just_the_exceptions(found, hub, classes, earlier)
+    }
+
+    invariant week == 0
+      or standings.are_true(latest, hub, ended_by(classes, week - 1), hub.people.size)
+
+    // The standings only change when a class ends.
+    if week == 0 or classes.any(class => class.end() == week) {
+      latest = standings_from(hub, classes, week)
+    } else {
+      prove ended_by(classes, week) == ended_by(classes, week - 1)
+    }
+
+    weeks.push(exceptions(hub, classes, week, latest))
+  }
+
+  weeks
+}
+
+fn standings_from(hub: Hub, classes: [Class], week: Int) -> Standings {
+  claim standings.are_true(result, hub, ended_by(classes, week), hub.people.size)
+
+  finished = finished_by(classes, week)
+  prove finished == ended_by(classes, week)
+  Standings(hub, Outlook(hub, finished))
+}
+
+// The week lacks the cover that the agent's standing promises.
+spec fn is_exception(
   hub: Hub,
   classes: [Class],
   week: Int,
-  agents: [Size],
-  minimum_only: [Size] = [],
-) -> List<Absence> {
-  claim every agent: Size {
-    is_spared = if minimum_only.has(agent) {
-      can_spare(hub, classes, week, :minimum, agent)
-    } else {
-      can_absorb_in(hub, classes, week, agent)
-    }
+  promised: Standings,
+  agent: Size,
+) -> Bool {
+  if promised.absorbed.has(agent) {
+    not can_absorb_in(hub, classes, week, agent)
+  } else {
+    promised.minimum_only.has(agent) and not can_spare(hub, classes, week, :minimum, agent)
+  }
+}
 
-    is_listed(result, agent) == (agents.has(agent) and not is_spared)
+// They're in the file's order.
+fn exceptions(hub: Hub, classes: [Class], week: Int, promised: Standings) -> List<Absence> {
+  claim every agent: Size {
+    is_listed(result, agent) == is_exception(hub, classes, week, promised, agent)
   }
 
   claim every absence in result { is_exact(absence, hub, classes, week) }
 
   minimum = staffing.week_rota(hub, classes, week, :minimum)
   full = staffing.week_rota(hub, classes, week, :full)
+  agents = (promised.absorbed + promised.minimum_only).sorted()
+  prove every agent: Size {
+    agents.has(agent) == (promised.absorbed.has(agent) or promised.minimum_only.has(agent))
+  }
+
   var found = List<Absence>()
-  for agent in agents {
+  for at, agent in agents {
+    invariant every other: Size {
+      is_listed(found, other)
+        == (agents[..at].has(other) and is_exception(hub, classes, week, promised, other))
+    }
+
     cost = Gap { minimum: hours_lost(minimum, agent), full: hours_lost(full, agent) }
     proof loss_decides(cost.minimum, minimum, hub, classes, week, :minimum, agent)
     proof loss_decides(cost.full, full, hub, classes, week, :full, agent)
-    if cost.minimum > 0 or (cost.full > 0 and not minimum_only.has(agent)) {
+    if cost.minimum > 0 or (cost.full > 0 and promised.absorbed.has(agent)) {
       found.push(Absence { agent, cost })
     }
   }

@@ -1,5 +1,10 @@
 import ./fixtures { anouk, bram, carla, class_of, dirk, leave_in, peak_in, small_hub }
 
+// Those of the agents whom the week can't absorb, if an ordinary week could absorb them all.
+fn unabsorbed(hub: Hub, classes: [Class], week: Int, take absorbed: List<Size>) -> List<Absence> {
+  exceptions(hub, classes, week, Standings { absorbed })
+}
+
 test "a week absorbs an absence to the hour, and an absent teacher frees no trainee" {
   var hub = small_hub()
   classes = [class_of(hub.courses[0], 0, carla, [bram])]
