@@ -5,7 +5,7 @@ import ./fixtures {
 }
 import ./hub { Course, Leave, Person, Study }
 import ./model
-import ./routes { Step }
+import ./model_search { hours_added, new_steps, paves_the_way, with_step }
 
 fn planned(hub: Hub) -> List<Text> {
   plan(hub).classes.map(class => {
@@ -249,44 +249,6 @@ test "a longer course for a prerequisite comes before training that gives less f
   expect planned(hub) == ["Slow for Bram in week 0", "Billing for Bram in week 2"]
 }
 
-// Every class for a step, from this week on, that could be added to the calendar.
-fn openings(hub: Hub, classes: [Class], step: Step, from: Int) -> List<Class> {
-  var found = List<Class>()
-  taught = hub.courses[step.course]
-  for first_week in from..=hub.week_count - taught.weeks {
-    for teacher in taught.teachers {
-      class = fixtures.class_of(taught, first_week, teacher, [step.trainee])
-      if model.is_allowed(hub, classes + [class]) { found.push(class) }
-    }
-  }
-
-  found
-}
-
-// The first step trains the second's teacher, or gives its trainee a prerequisite or half a call.
-fn paves_the_way(hub: Hub, first: Step, second: Step) -> Bool {
-  (skill, next) = (hub.courses[first.course].skill, hub.courses[second.course])
-  if first.trainee != second.trainee {
-    return skill == next.skill and next.teachers.has(first.trainee)
-  }
-
-  next.prerequisites.has(skill)
-    or hub.calls.any(kind => [kind.language, kind.product].sorted() == [skill, next.skill].sorted())
-}
-
-// Each course that would teach an agent something that they don't have after these classes.
-fn new_steps(hub: Hub, classes: [Class]) -> List<Step> {
-  var steps = List<Step>()
-  for trainee in 0..hub.people.size {
-    for number, taught in hub.courses {
-      is_new = not model.knows(hub, classes, trainee, taught.skill, hub.week_count)
-      if is_new and hub.people[trainee].is_agent { steps.push(Step { trainee, course: number }) }
-    }
-  }
-
-  steps
-}
-
 fn expect_no_pair_would_help(hub: Hub) {
   classes = classes_for(hub, each(Goal.all))
   risk = model.risk(hub, classes)
@@ -299,8 +261,11 @@ fn expect_no_pair_would_help(hub: Hub) {
       }
 
       if model.risk(trained, classes) == risk { continue }
-      for class in openings(hub, classes, first, 0) {
-        expect openings(hub, classes + [class], second, class.end()) == []
+      weeks = hub.courses[first.course].weeks
+      for first_week in 0..=hub.week_count - weeks {
+        for paved in model_search.ways_to_book(hub, classes, first, first_week) {
+          expect with_step(hub, paved, second, from: first_week + weeks) is none
+        }
       }
     }
   }
@@ -398,34 +363,6 @@ test "a plan is never worse than the one for an ordinary week" (seed: u64) {
   for at, gap in model.ordinary_gaps(hub, classes) {
     expect gap.0 <= before[at].0 and gap.1 <= before[at].1
   }
-}
-
-// The calendar with a step on its earliest dates, in a new class or a free seat. It replaces any
-// seat for the same skill, and has to end before that would.
-fn with_step(hub: Hub, booked: [Class], step: Step) -> List<Class>? {
-  taught = hub.courses[step.course]
-  var classes = copy booked
-  for edit class in classes {
-    if class.course.skill == taught.skill { class.trainees.retain(other => other != step.trainee) }
-  }
-
-  classes.retain(class => not class.trainees.is_empty())
-  for first_week in 0..=hub.week_count - taught.weeks {
-    if model.knows(hub, booked, step.trainee, taught.skill, first_week + taught.weeks) { break }
-    for at, class in classes {
-      if class.course != taught or class.first_week != first_week { continue }
-      var joined = copy classes
-      joined[at].trainees.push(step.trainee)
-      if model.is_allowed(hub, joined) { return joined }
-    }
-
-    for teacher in taught.teachers {
-      opened = classes + [fixtures.class_of(taught, first_week, teacher, [step.trainee])]
-      if model.is_allowed(hub, opened) { return opened }
-    }
-  }
-
-  none
 }
 
 test "no one more seat or move could lower a plan's hours under the minimum" (seed: u64) {
@@ -675,17 +612,6 @@ fn expect_most_cover_first(hub: Hub, in_pairs: Bool) {
 
     classes = chosen.classes
   }
-}
-
-// The hours of each course that a trainee has in the second calendar and not in the first.
-fn hours_added(before: [Class], after: [Class]) -> Int {
-  after.sum(class => {
-    added = class.trainees.count(trainee => {
-      not before.any(other => other.course == class.course and other.trainees.has(trainee))
-    })
-
-    added * class.course.weeks * class.course.hours
-  })
 }
 
 // Without this, the tests above could pass on plans that are just for an ordinary week.
