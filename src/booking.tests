@@ -110,7 +110,7 @@ test "a class doesn't end before a short week in which another class has its tra
   expect not bring_forward(hub, edit classes)
 }
 
-test "nor does that trainee take a free seat in one that does" {
+test "a trainee takes no free seat that ends before a short week in which they're in class" {
   (hub, teaches) = hub_where_bram_teaches()
   with_free_seat = class_of(hub.courses[0], 0, anouk, [dirk])
   expect book(hub, [teaches, with_free_seat], route_of([(bram, 0)]))?.end == 5

@@ -92,7 +92,9 @@ test "a calendar is accepted exactly when the model allows it" (seed: u64) {
   expect_model_verdicts(model.each_hub(seed), seed)
 }
 
-test "so is one whose classes compete for the same days" (seed: u64) {
+test "a calendar whose classes compete for days is accepted exactly when the model allows it" (
+  seed: u64,
+) {
   var hub = model.with_days_off(model.random_hub(seed), seed)
   (hub.week_count, hub.calls) = (min(hub.week_count, 3), [])
   for edit course in hub.courses { (course.weeks, course.prerequisites) = (1, []) }

@@ -13,6 +13,10 @@ pub const bram = 1
 pub const carla = 2
 pub const dirk = 3
 
+// The small hub doesn't have these two. A test that needs them adds them in this order.
+pub const eva = 4
+pub const femke = 5
+
 pub fn agent(name: Str, take skills: List<Size>) -> Person { Person { name, hours: 40, skills } }
 
 pub fn call(language: Size, product: Size, full: u32, minimum: u32) -> Call {

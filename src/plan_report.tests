@@ -253,7 +253,7 @@ test "classes that end in the same week get one list of absences, which counts t
 test "a seat is listed for the hours that it saves, and those of the seats that build on it" {
   var hub = small_hub()
   hub.people.push(fixtures.agent("Eva", [fixtures.dutch, fixtures.billing]))
-  for away in [anouk, 4] { hub.people[away].leave = [leave_in(8)] }
+  for away in [anouk, fixtures.eva] { hub.people[away].leave = [leave_in(8)] }
   hub.people[fixtures.bram].leave = [leave_in(8)]
   hub.calls.truncate(1)
   hub.calls[0].special_weeks = [peak_in(3, 90)]

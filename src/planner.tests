@@ -1,7 +1,7 @@
 import random
 import ./fixtures {
-  anouk, billing, bram, call, carla, course, dirk, dutch, german, leave_in, peak_in, returns,
-  small_hub,
+  anouk, billing, bram, call, carla, course, dirk, dutch, eva, femke, german, leave_in, peak_in,
+  returns, small_hub,
 }
 import ./hub { Course, Leave, Person, Study }
 import ./model
@@ -161,7 +161,7 @@ test "two classes on the same dates become one when a dropped seat makes room" {
   hub.people.push(fixtures.agent("Eva", [dutch]))
   hub.calls = [call(dutch, billing, 20, 0), call(german, billing, 20, 0)]
   hub.courses = [course("Billing", billing, 2, [anouk])]
-  expect plan(hub).classes.map(class => class.trainees.sorted()) == [[dirk, 4]]
+  expect plan(hub).classes.map(class => class.trainees.sorted()) == [[dirk, eva]]
 }
 
 test "no class in a plan could start sooner, or be held with another on its dates" (seed: u64) {
@@ -303,7 +303,7 @@ test "no class that paves the way for a second could lower a plan's risk" (seed:
 fn hub_with_leave() -> Hub {
   var hub = small_hub()
   hub.people.push(fixtures.agent("Eva", [dutch, billing]))
-  for away in [anouk, 4] { hub.people[away].leave = [leave_in(4), leave_in(5)] }
+  for away in [anouk, eva] { hub.people[away].leave = [leave_in(4), leave_in(5)] }
   hub
 }
 
@@ -349,7 +349,7 @@ test "a teacher is trained so that someone else can cover a peak" {
     course("Billing", billing, 2, [dirk]),
   ]
   hub.people[bram].skills = [dutch]
-  hub.people[each(anouk, 4)].leave = []
+  hub.people[each(anouk, eva)].leave = []
   hub.calls = [call(dutch, billing, 30, 20)]
   hub.calls[0].special_weeks = [peak_in(4, 50)]
   expect planned(hub) == ["In German for Dirk in week 0", "Billing for Bram in week 1"]
@@ -550,7 +550,9 @@ test "at every choice for an ordinary week, no seat gives more cover for each ho
   expect_most_cover_first(hub, in_pairs: false)
 }
 
-test "nor do two seats in a row" (seed: u64) {
+test "at every choice for an ordinary week, no two seats in a row give more cover for each hour" (
+  seed: u64,
+) {
   expect_most_cover_first(hard_to_book(seed), in_pairs: true)
 }
 
@@ -672,8 +674,8 @@ test "a trainee moves to an earlier class of their course before anyone else is 
   var hub = hub_with_leave()
   hub.people.push(fixtures.agent("Femke", [dutch]))
   hub.people[dirk].leave = [Leave { first_day: 0, last_day: 41 }]
-  shared = fixtures.class_of(hub.courses[0], 6, carla, [dirk, 5])
+  shared = fixtures.class_of(hub.courses[0], 6, carla, [dirk, femke])
   expect week_search.best_booking(hub, [shared])?.classes
       .map(class => (class.first_week, copy class.trainees))
-    == some([(6, [dirk]), (0, [5])])
+    == some([(6, [dirk]), (0, [femke])])
 }

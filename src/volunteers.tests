@@ -1,5 +1,5 @@
 import ./fixtures {
-  anouk, billing, bram, carla, class_of, dirk, dutch, leave_in, peak_in, small_hub,
+  anouk, billing, bram, carla, class_of, dirk, dutch, eva, femke, leave_in, peak_in, small_hub,
 }
 import ./hub { Leave, Study }
 import ./model
@@ -20,9 +20,9 @@ fn hub_with_a_free_seat() -> (Hub, Class) {
 test "a seat goes to the first agent in the file who wants the skill and lacks it" {
   var hub = small_hub()
   hub.people.append([fixtures.agent("Eva", [dutch]), fixtures.agent("Femke", [dutch])])
-  for agent in [anouk, bram, carla, 4, 5] { hub.people[agent].wants = [billing] }
+  for agent in [anouk, bram, carla, eva, femke] { hub.people[agent].wants = [billing] }
   hub.people[dirk].wants = [dutch]
-  expect seated(hub, [class_of(hub.courses[0], 0, carla, [bram])]) == [[bram, 4]]
+  expect seated(hub, [class_of(hub.courses[0], 0, carla, [bram])]) == [[bram, eva]]
 }
 
 test "someone whom the plan trains later doesn't take an earlier seat" {
