@@ -1,26 +1,10 @@
-import ./cover
-import ./rota { Offer }
-
-type Few = Int where 0 <= it <= 12
-data DrawnOffer { hours: Few, can_take: [Bool; 4] }
-
-fn bottlenecks_of(needs: [Few; 4], drawn: [DrawnOffer]) -> List<Bottleneck> {
-  offers = drawn.map(offer => Offer { hours: u8(offer.hours), can_take: copy offer.can_take[..] })
-  var rota = Rota(needs.map(hours => Size(hours)), offers)
-  cover.fill(edit rota)
-  find(rota)
-}
-
-fn excess(calls: [Size], needs: [Few; 4], offers: [DrawnOffer]) -> Int {
-  takers = offers.filter(offer => calls.any(call => offer.can_take[call]))
-  calls.sum(call => Int(needs[call])) - takers.sum(offer => Int(offer.hours))
-}
+import ./drawn_rotas { DrawnOffer, Few, excess, filled }
 
 test "the bottlenecks are the smallest set of calls with the worst excess" (
   needs: [Few; 4],
   offers: [DrawnOffer; 4],
 ) {
-  found = bottlenecks_of(needs, offers)
+  found = find(filled(needs, offers))
   for bottleneck in found {
     expect bottleneck.shortfall > 0
     expect bottleneck.shortfall == excess(bottleneck.calls, needs, offers)
@@ -38,6 +22,6 @@ test "calls that compete for a person are one bottleneck, and others are apart" 
     DrawnOffer { hours: 0, can_take: [true, true, true, true] },
     DrawnOffer { hours: 9, can_take: [false, false, false, true] },
   ]
-  expect bottlenecks_of([6, 6, 3, 9], offers)
+  expect find(filled([6, 6, 3, 9], offers))
     == [Bottleneck { calls: [0, 1], shortfall: 2 }, Bottleneck { calls: [2], shortfall: 3 }]
 }

@@ -1,23 +1,13 @@
-import ./rota { Offer }
-
-type Few = Int where 0 <= it <= 12
-data DrawnOffer { hours: Few, can_take: [Bool; 4] }
-
-fn filled(needs: [Few; 4], drawn: [DrawnOffer]) -> Rota {
-  offers = drawn.map(offer => Offer { hours: u8(offer.hours), can_take: copy offer.can_take[..] })
-  var rota = Rota(needs.map(hours => Size(hours)), offers)
-  fill(edit rota)
-  rota
-}
+import ./drawn_rotas { DrawnOffer, Few, excess, filled }
 
 // Hall's theorem: the least shortfall is the most by which any set of calls needs more hours than
 // all who can take one of them have.
 fn least_shortfall(needs: [Few; 4], offers: [DrawnOffer]) -> Int {
+  all_calls: List<Size> = [0, 1, 2, 3]
   var worst = 0
   for set in 0..16 {
-    calls = [0, 1, 2, 3].filter(call => (set >> call) & 1 == 1)
-    takers = offers.filter(offer => calls.any(call => offer.can_take[call]))
-    worst = max(worst, calls.sum(call => Int(needs[call])) - takers.sum(offer => Int(offer.hours)))
+    calls = all_calls.filter(call => (set >> call) & 1 == 1)
+    worst = max(worst, excess(calls, needs, offers))
   }
 
   worst
