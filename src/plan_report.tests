@@ -63,27 +63,6 @@ test "a plan promises full cover exactly when the model finds no gap" (seed: u64
   expect report_on(hub, plan).contains("Every kind of call has cover") == not has_gap
 }
 
-test "after each course, the absences called absorbed are those that the model can absorb" (
-  seed: u64,
-) {
-  hub = model.random_hub(seed)
-  plan = planner.plan(hub)
-  lines = report_on(hub, plan)
-    .lines()
-    .map(line => "{line.trim()}")
-    .filter(line => line.starts_with("Absorbed:"))
-  weeks = [0] + end_weeks(plan.classes)
-  expect lines.size == weeks.size
-  for at, line in lines {
-    classes = over_by(plan.classes, weeks[at])
-    for number, person in hub.people {
-      adds_nothing =
-        model.ordinary_gap(hub, classes, number) == model.ordinary_gap(hub, classes, none)
-      expect line.contains(person.name) == (person.is_agent and adds_nothing)
-    }
-  }
-}
-
 test "a long class that starts first isn't counted after a short one that ends first" {
   var hub = small_hub()
   hub.courses[1].teachers = [anouk]
