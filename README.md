@@ -1,65 +1,102 @@
 # cover
 
-Plans months of language and product training for a support hub, so that every kind of call has
-cover when someone is away. It finds the groups of demand that depend on too few people, picks
-trainees, teachers and dates, and says which absences the hub can absorb after each course, and in
-which weeks it can't. It trains for an ordinary week first, and then for any of the plan's own weeks
-that booked leave or a peak leaves under the minimum. Seats that are left go to volunteers.
+`cover` is a command for the manager of a support hub. It plans months of language and product
+training, so that every kind of call has cover when someone is away.
+
+You give it a file that lists your agents, their skills, the weekly demand and the courses on offer.
+It finds the demand that depends on too few people, and picks trainees, teachers and dates to relieve
+it. Then it prints a training calendar, and says who could be away after each course.
+
+## The words that it uses
+- A **kind of call** is a language together with a product skill, such as Dutch billing. Each has its
+  full demand, in hours a week, and a **minimum** that classes must leave covered.
+- An **ordinary week** has the usual demand, and nobody in class or on leave. The plan's own weeks
+  may differ, since they have classes, booked leave and peaks.
+- A week is **short** by the hours of its full demand that nobody can answer.
+- A week is **under** by the hours of its minimum that nobody can answer.
+- An agent's absence is **absorbed** if a week without them is no more short, and no more under, than
+  it is with everyone in.
+
+## A first plan
+Save this as `hub.json`.
+
+```json
+{
+  "start": "2027-01-11",
+  "weeks": 6,
+  "languages": ["Dutch"],
+  "skills": ["billing", "technical"],
+  "agents": [
+    {"name": "Anouk", "hours": 40, "languages": ["Dutch"], "skills": ["billing"]},
+    {"name": "Bram", "hours": 40, "languages": ["Dutch"], "skills": ["technical"]},
+    {"name": "Carla", "hours": 24, "languages": ["Dutch"], "skills": ["technical"]}
+  ],
+  "demand": [
+    {"language": "Dutch", "skill": "billing", "hours": 24, "minimum": 16},
+    {"language": "Dutch", "skill": "technical", "hours": 30, "minimum": 20}
+  ],
+  "courses": [
+    {"name": "Billing", "teaches": "billing", "weeks": 2, "hours": 8, "seats": 2, "teachers": ["Anouk"]}
+  ]
+}
+```
+
+Build the program with Stet, and ask it for a plan.
 
     stet build -o cover
-    ./cover risks examples/lisbon.json   # what depends on too few people today
-    ./cover plan examples/lisbon.json    # that, and the training to mend it
-    ./cover plan --ordinary examples/lisbon.json   # the same, but training only for an ordinary week
+    ./cover plan hub.json
 
-Here is part of the plan. [examples/lisbon.txt](examples/lisbon.txt) has all of it.
+It prints this report.
 
-    Dutch billing: 24 h a week, and only Anouk can take it (36 h)
-      24 h short without Anouk
+```text
+DEMAND THAT DEPENDS ON TOO FEW PEOPLE
+  Dutch billing: 24 h a week, and only Anouk can take it (40 h)
+    24 h short without Anouk
+  Dutch technical: 30 h a week, and 2 agents can take it (64 h)
+    6 h short without Bram
 
-    #  From        To          Course                  h/week  Teacher          Trainees
-    3  2027-01-18  2027-02-05  Billing                     10  Sofia            Bram, Mia
-    4  2027-01-11  2027-04-02  Dutch from German            8  Language school  Jonas
+ABSENCES TODAY (one agent away for an ordinary week)
+  Absorbed: Carla
+  Minimum cover only: Bram (6 h short)
+  Below the minimum: Anouk (16 h under)
 
-    SEATS THAT AN ORDINARY WEEK DOESN'T NEED
-      Without Bram in #3 Billing: 32 h more under the minimum
+TRAINING CALENDAR (2027-01-11 to 2027-02-19)
+  #  From        To          Course   h/week  Teacher  Trainees
+  1  2027-01-11  2027-01-22  Billing       8  Anouk    Bram
+  Trainees spend 16 h in class in all.
 
-    From 2027-04-05, after #4 Dutch from German
-      Newly absorbed: Anouk, Bram
+ABSENCES AFTER EACH COURSE (in an ordinary week, with nobody in class or on leave)
+  From 2027-01-25, after #1 Billing
+    Newly absorbed: Anouk
+    Absorbed: Anouk, Carla
+    Minimum cover only: Bram (6 h short)
 
-    ABSENCES THAT SOME WEEKS CAN'T ABSORB (with their leave, peaks and classes)
-      2027-01-18 to 2027-01-22: Chloé (4 h under), João (12 h short), Marta (8 h short),
-          Rui (8 h short), Sofia (2 h short)
+AT THE END OF THE PLAN
+  Dutch technical: 30 h a week, and 2 agents can take it (64 h)
+    6 h short without Bram
+    No course on offer would bring in an agent who has hours to spare.
+```
 
-"Absorbed" and "Minimum cover only" are for an ordinary week, so look at that last section before you
-grant leave. It gives the hours that a week's absence would add: `under` the minimum, or else `short`
-of the full demand. An agent with minimum cover only is there just for hours `under`, and one who's
-"Below the minimum" never is. Look at the calendar too: "absorbed" is about calls, and doesn't mean
-that the classes an agent teaches or takes can go on without them.
+Only Anouk can take Dutch billing today, so she teaches it to Bram. From 25 January, the hub can absorb
+her absence. It still can't absorb Bram's, since Carla alone can cover the minimum of technical calls
+but not all of them, and no course teaches that skill.
 
-An agent is on long leave if leave takes more than half of the plan's weekdays. Of training for an
-ordinary week that has dates and is worth the same, any that seats such an agent comes last. But they
-still count as present in an ordinary week, and are trained if that gives more cover for each hour.
+[examples/lisbon.json](examples/lisbon.json) is a larger hub, with leave, a peak and prerequisites.
+[examples/lisbon.txt](examples/lisbon.txt) is its plan.
 
-A seat's hours include those of any seats that build on it, so don't add them up. If any week is
-still under its minimum, the last line says how many are, and by how many hours in all.
+## Commands
+| Command | What it does |
+|-|-|
+| `cover risks FILE` | It lists what depends on too few people today, and plans nothing. |
+| `cover plan FILE` | It also plans training, first for an ordinary week, and then for any of the plan's own weeks that booked leave or a peak leaves under the minimum. |
+| `cover plan --ordinary FILE` | It does the same, but trains only for an ordinary week. |
 
-Once the training is chosen, each class's empty seats go to agents whose `wants` has its skill, in the
-calendar's order and then the file's. A volunteer keeps the same rules as any trainee, so one who
-can't be spared from the minimum waits, even if there's a seat.
-
-    1  2027-01-11  2027-01-22  Billing      18  School   Bram, Marta (volunteer), Rui (volunteer)
-    Trainees spend 108 h in class in all.
-    Still waiting for a seat: Rui (Dutch), Bram (technical), Sofia (billing), Sofia (Dutch)
-
-Volunteers may drop out, so no other seat is given up for their sake, and the section on seats ignores
-them. The rest of the report counts on them. If one does drop out, take out their wish and plan again.
-
-It exits with 0 once it has printed a report, even one with gaps left, with 1 for a mistake in the
-hub's file, with 2 for a wrong command or a file that it can't read, and with 3 if output was lost.
-A closed pipe, as with `| head`, ends it with 141.
+The program exits with 0 once it has printed a report, even one with gaps left. It exits with 1 for a
+mistake in the hub's file, with 2 for a wrong command or a file that it can't read, and with 3 if
+output was lost. A closed pipe, as with `| head`, ends it with 141.
 
 ## The hub's file
-It's JSON, like [examples/lisbon.json](examples/lisbon.json). Hours are whole hours a week, and dates
+The file is JSON, like the one above. Hours are whole hours a week, and dates
 look like `2027-01-11`. A field with a `?` can be left out.
 
 | Field | What it holds |
@@ -72,15 +109,60 @@ look like `2027-01-11`. A field with a `?` can be left out.
 | `courses?` | Each one's `name`, the language or skill that it `teaches`, its `prerequisites?`, `weeks`, `hours`, `seats` and `teachers`. An agent who's listed but lacks the skill can teach once they've learned it. Trainers take no courses. |
 | `study?` | The most hours that one agent may spend as a trainee in any week (`weekly?`) and in the whole plan (`total?`). Teaching doesn't count, and 0 means no training. An agent's own field replaces the hub's, and with neither there's no limit. |
 
+## Fine points
+
+### Before you grant leave
+The absences today and after each course are for an ordinary week. If one of the plan's own weeks has
+less cover than they promise, a further section says so. Look at it before you grant leave.
+
+    ABSENCES THAT SOME WEEKS CAN'T ABSORB (with their leave, peaks and classes)
+      2027-01-18 to 2027-01-22: Chloé (4 h under), João (12 h short), Marta (8 h short),
+          Rui (8 h short), Sofia (2 h short)
+
+It gives the hours under that a week's absence would add, or if there are none, the hours short. An
+agent with "Minimum cover only" is listed just for hours under, and one who's "Below the minimum" never
+is. Look at the calendar too: "absorbed" is about calls, and doesn't mean that the classes an agent
+teaches or takes can go on without them.
+
+### Weeks that fall short
+The report lists each of the plan's weeks that is short, and says how much of that is for classes. If
+any week is still under its minimum, the last line says how many are, and by how many hours in all.
+
 Classes may run in a week that misses its minimum, so long as they leave it no more hours under than
 it would be with none of them running. So a kind of call that nobody can take yet can have its real
 minimum.
+
+A seat that only the plan's own weeks need is listed with the hours that it saves. Those include the
+hours of any seats that build on it, so don't add them up.
+
+    SEATS THAT AN ORDINARY WEEK DOESN'T NEED
+      Without Bram in #3 Billing: 32 h more under the minimum
+
+### Long leave
+An agent is on long leave if leave takes more than half of the plan's weekdays. Of training for an
+ordinary week that has dates and is worth the same, any that seats such an agent comes last. But they
+still count as present in an ordinary week, and are trained if that gives more cover for each hour.
+
+### Volunteers
+Once the training is chosen, each class's empty seats go to agents whose `wants` has its skill, in the
+calendar's order and then the file's. A volunteer keeps the same rules as any trainee, so one who
+can't be spared from the minimum waits, even if there's a seat.
+
+    1  2027-01-11  2027-01-22  Billing      18  School   Bram, Marta (volunteer), Rui (volunteer)
+    Trainees spend 108 h in class in all.
+    Still waiting for a seat: Rui (Dutch), Bram (technical), Sofia (billing), Sofia (Dutch)
+
+Volunteers may drop out, so no other seat is given up for their sake, and the section on seats ignores
+them. The rest of the report counts on them, and one volunteer may count on another's new skill. If
+one does drop out, a later volunteer's class may take a week under its minimum, so take out the wish
+and plan again.
 
 ## What you can rely on
 Cover is counted by the week. Nothing here promises that calls are answered on a given day, even if
 leave forces a class onto that day.
 
-**Proved,** for every run that prints a report. Nothing proves that a run ends, or never panics.
+### What is proved
+These hold for every run that prints a report. Nothing proves that a run ends, or never panics.
 - Reading the file loses and adds nothing: every person's hours, skills, leave, limits on study and
   wishes, every call's demand and special weeks, and every course with all of its prerequisites and
   teachers. The proof starts from the decoded JSON.
@@ -92,7 +174,8 @@ leave forces a class onto that day.
   share those out would leave fewer calls unanswered.
 - An absence is judged absorbed exactly when the others could leave no more hours unanswered than
   with everyone in, both of the minimum and of the full demand. The hours that it costs are exact.
-  That's for an ordinary week, with nobody in class or on leave.
+  That's for an ordinary week. Any other agent is judged to leave minimum cover only exactly when the
+  others could do as well for the minimum, and otherwise to leave the hub below it.
 - The absences from a given Monday count just the skills that people have by then.
 - An agent whom an ordinary week could absorb, with the skills that people have by then, is listed for
   one of the plan's weeks exactly when that week as planned can't absorb them. One with minimum cover
@@ -113,8 +196,9 @@ leave forces a class onto that day.
 These proofs stop at the values that a report is made from. Handing the hub on from the file, and
 each value to the right section, is only tested, and so is the wording.
 
-**Checked on every run,** by a check that's proved to accept only such calendars. If it failed, the
-program would stop and print no plan. The calendar is checked without and with its volunteers.
+### What is checked on every run
+The check is proved to accept only calendars that keep these rules. If it failed, the program would
+stop and print no plan. The calendar is checked without and with its volunteers.
 - Every teacher has the skill, and every trainee the prerequisites, before their class starts.
 - Classes never leave a week further under its minimum than it would be with none running, so a week
   that would meet its minimum still does. Any call that an agent in class could take can still get
@@ -131,8 +215,9 @@ program would stop and print no plan. The calendar is checked without and with i
   ordinary week is covered at least as well, with everyone in and with any one agent away. This
   one leaves volunteers out, on both sides.
 
-**Only tested,** mostly against a slow model on generated hubs of up to nine people and five kinds of
-call:
+### What is only tested
+Most of these are tested against a slow model, on generated hubs of up to nine people and five kinds
+of call.
 - A good file is accepted and a bad one refused.
 - The check accepts every calendar that keeps the rules.
 - At every choice for an ordinary week, no seat that has dates gives more cover for each hour in class
@@ -147,6 +232,7 @@ call:
 - The report is right about the seats that an ordinary week doesn't need, the weeks that fall short,
   and why a group is left fragile. The tests read the printed text back.
 
+## Limits
 The planner takes the most useful training first, and its plan isn't always the cheapest. For an
 ordinary week and for the plan's own weeks alike, it can miss training that:
 - only helps if two agents both retrain or both move, even if one is listed as the other's teacher;
@@ -159,22 +245,34 @@ It also passes over dates on which a new skill would make its trainee needed in 
 when they're in another class, even if moving that class or training someone else would mend that.
 And a move isn't undone if later training would have let the cheaper course do.
 
+When the report says "No course on offer" or "found no dates", it means that the planner found nothing,
+and not that nothing exists.
+
+A class runs in consecutive weeks and can't pause, so a few single days off can rule out a long course.
+If a school has just the 8 h a week that its class needs, one trainee's day off rules out that week.
+
+A teacher is chosen by the class's first week alone. Of those who could teach it within the rules, it
+goes to the one whose time costs the fewest calls in that week. So a later week can be short while
+another teacher is free.
+
+### Running times
 These are times to plan a year, on four cores. A hub of 25 or 50 agents usually takes under a second,
 even if every agent is listed as a teacher of every course. With hardly an hour to spare, and several
 courses for a skill that have prerequisites, 25 agents can take 7 s and 50 can take 20 s.
 
+The larger hubs below are generated like the one in test/large.py. A peak's hours under are those that
+`plan --ordinary` leaves.
+
 | Hub | `plan --ordinary` | `plan` |
 |-|-|-|
 | 200 agents and 160 kinds of call, with no week under the minimum | 1 s | 1 s |
-| with a few weeks under it for leave | 1.5 s | 2.5 s |
-| with peaks that leave it 3,000 h under | 2 s | 5 to 15 s |
-| with peaks that leave it 12,000 h under | 4 s | 2 min |
-| with dozens of calls that nobody can take, and too few teachers | 70 s | 5 min |
-| 500 agents and 300 kinds, with no week under the minimum | 7 s | 8 s |
-| with weeks under it for leave, or for peaks too | 14 to 17 s | 22 to 65 s |
+| with peaks that leave it 1,650 h under | 1 s | 3 s |
+| with peaks that leave it 17,500 h under | 1.5 s | 70 s |
+| 500 agents and 300 kinds of call, with no week under the minimum | 10 s | 10 s |
+| with peaks that leave it 5,000 h under | 11 s | 31 s |
 
-The search is slowest when much training would help but can't get dates. For 200 agents, either plan
-takes about 50 s if every week's minimum needs all of everyone's hours.
+The search is slowest when much training would help but can't get dates. A hub of 200 agents, with 36
+kinds of call that nobody can take and one teacher for each course, hadn't finished after ten minutes.
 
 Volunteers add little with classes of four. If everyone wants everything and every class has a seat
-for them all, they add about 2 s for 200 agents, and 6 to 10 s for 500.
+for them all, the hub of 200 agents takes 2.5 s, and the hub of 500 takes 31 s.

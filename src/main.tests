@@ -2,6 +2,7 @@
 import server/scenarios { CommandResult, run_command }
 
 const lisbon: [u8] = embed "../examples/lisbon.json"
+const readme: [u8] = embed "../README.md"
 
 // Each hub, NAME.json, has what its owner expects from one or more commands: NAME.txt from `plan`,
 // NAME.ordinary.txt from `plan --ordinary`, and NAME.risks.txt from `risks`.
@@ -48,6 +49,20 @@ test "plan --ordinary leaves Lisbon under its minimum during Anouk's leave" with
     result = run_command("plan --ordinary hub.json")
     expect result.stdout.ends_with("  Weeks still under the minimum: 2 (32 h in all)\n")
     expect run_command("risks --ordinary hub.json").exit_code == 2
+  })
+}
+
+// The first fenced block of this kind in README.md.
+fn readme_block(kind: Str) -> Text {
+  text = readme.utf8_lossy()
+  (_, some(rest)) = text.cut_text("```{kind}\n") else panic("there's no {kind} block")
+  rest.cut_text("```").0
+}
+
+test "the hub in README.md gets the report that it shows" with scenarios {
+  scenarios.run(main, autostart: false, files: [("hub.json", readme_block("json"))], () => {
+    expect run_command("plan hub.json")
+      == CommandResult { exit_code: 0, stdout: readme_block("text") }
   })
 }
 
