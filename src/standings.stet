@@ -43,6 +43,7 @@ pub fn Standings.new(hub: Hub, outlook: Outlook) -> Standings {
 
   var found = Standings {}
   for number, person in hub.people {
+    // The agents so far are sorted, which is what `are_true` has its `end` for.
     invariant every finished: List<Class> {
       if is_outlook(outlook, hub, finished) { are_true(found, hub, finished, number) }
     }

@@ -106,9 +106,7 @@ pub fn exceptions_by_week(hub: Hub, classes: [Class]) -> List<List<Absence>> {
 fn standings_from(hub: Hub, classes: [Class], week: Int) -> Standings {
   claim standings.are_true(result, hub, ended_by(classes, week), hub.people.size)
 
-  finished = finished_by(classes, week)
-  prove finished == ended_by(classes, week)
-  Standings(hub, Outlook(hub, finished))
+  Standings(hub, Outlook(hub, finished_by(classes, week)))
 }
 
 // The week lacks the cover that the agent's standing promises.
@@ -137,10 +135,6 @@ fn exceptions(hub: Hub, classes: [Class], week: Int, promised: Standings) -> Lis
   minimum = staffing.week_rota(hub, classes, week, :minimum)
   full = staffing.week_rota(hub, classes, week, :full)
   agents = (promised.absorbed + promised.minimum_only).sorted()
-  prove every agent: Size {
-    agents.has(agent) == (promised.absorbed.has(agent) or promised.minimum_only.has(agent))
-  }
-
   var found = List<Absence>()
   for at, agent in agents {
     invariant every other: Size {
