@@ -116,6 +116,11 @@ pub fn Outlook.new(hub: Hub, classes: [Class]) -> Outlook {
       }
     }
 
+    // Without this, the second claim takes a long search.
+    invariant every shortage in outlook.shortages {
+      is_ordinary(shortage.rota, hub, classes, shortage.level, shortage.away)
+    }
+
     spec before = outlook
     everyone = staffing.ordinary_rota(hub, classes, level)
     proof best_is_least(everyone, hub, classes, level, none)  // as for each absence below
@@ -130,6 +135,11 @@ pub fn Outlook.new(hub: Hub, classes: [Class]) -> Outlook {
         every away: Size? {
           other == level or outlook.noted(away, other) == before.noted(away, other)
         }
+      }
+
+      // Without this, the second claim takes a long search.
+      invariant every shortage in outlook.shortages {
+        is_ordinary(shortage.rota, hub, classes, shortage.level, shortage.away)
       }
 
       if not person.is_agent { continue }
